@@ -1,0 +1,131 @@
+// One wheel on its test stand. Nothing here knows about the lamp.
+import ./strobe { Speed, Spokes, one_rpm }
+
+// The machinery moves in fixed steps, so that a shift runs the same on every screen.
+pub const ticks_a_second = 20
+
+// How far a wheel may be from its posted speed and still pass.
+pub const tolerance_rpm = 3
+pub const tolerance = tolerance_rpm * one_rpm
+
+pub type PostedRpm = Int where 600 <= it <= 2400
+
+// Each notch of a brake takes off one turn a minute. A sound wheel needs half of them.
+pub const tightest_brake = 240
+pub const neutral_brake = tightest_brake / 2
+pub type Brake = Int where 0 <= it <= tightest_brake
+
+pub const breaking_shake = 1_000_000
+pub type Shake = Int where 0 <= it <= breaking_shake
+
+// How quickly a stand's bolts work loose.
+pub type Wear = Int where 1 <= it <= 5
+
+// How much the belt and the bearing add to a wheel's speed, or take from it.
+const most_drift_rpm = 110
+type DriftRpm = Int where -most_drift_rpm <= it <= most_drift_rpm
+type Drift = Int where -most_drift_rpm * one_rpm <= it <= most_drift_rpm * one_rpm
+
+// A belt lets go or catches all at once, and a bearing takes its time.
+pub table Cause | label: Str      | is_belt: Bool | speeds_up: Bool {
+  belt_slips    | "belt slips"    | true          | false
+  belt_grips    | "belt grips"    | true          | true
+  bearing_drags | "bearing drags" | false         | false
+  bearing_frees | "bearing frees" | false         | true
+}
+
+pub type FaultRpm = Int where 0 <= it <= most_drift_rpm
+
+pub type Wheel {
+  pub readonly posted_rpm: PostedRpm,
+  pub readonly spokes: Spokes,
+  pub readonly speed: Speed,
+  pub readonly brake: Brake = neutral_brake,
+  pub readonly shake: Shake = 0,
+  wear: Wear,
+  drift: Drift = 0,
+  // Where the drift will end up, once the latest fault has run its course.
+  drift_goal_rpm: DriftRpm = 0,
+  drifts_quickly: Bool = false,
+}
+  // A wheel that has shaken loose has stopped.
+  claim if @shake == breaking_shake { @speed == 0 }
+
+// A wheel that's already running `off_by_rpm` from its posted speed.
+pub fn Wheel.new(posted_rpm: PostedRpm, spokes: Spokes, off_by_rpm: DriftRpm, wear: Wear) -> Wheel {
+  drift = off_by_rpm * one_rpm
+  speed = posted_rpm * one_rpm + drift
+  Wheel { posted_rpm, spokes, speed, wear, drift, drift_goal_rpm: off_by_rpm }
+}
+
+pub fn Wheel.error(self) -> Int { @speed - @posted_rpm * one_rpm }
+
+pub fn Wheel.is_loose(self) -> Bool { @shake == breaking_shake }
+
+pub fn Wheel.shake_percent(self) -> Int { @shake * 100 / breaking_shake }
+
+pub fn Wheel.passes(self) -> Bool {
+  // Only the true speed counts, and it has to be within 3 rpm of the posted one.
+  claim result == ((@posted_rpm - 3) * 1000 <= @speed <= (@posted_rpm + 3) * 1000)
+  claim if @is_loose() { not result }
+
+  @error().abs() <= tolerance
+}
+
+// A brake stops at either end of its travel.
+pub fn Wheel.set_brake(edit self, notches: Int) {
+  claim identical(self, Wheel { ..old self, brake: @brake })
+
+  if not @is_loose() { @brake = notches.clamp(0, tightest_brake) }
+}
+
+pub fn Wheel.suffer(edit self, cause: Cause, rpm: FaultRpm) {
+  change = if cause.speeds_up { rpm } else { -rpm }
+  @drift_goal_rpm = (@drift_goal_rpm + change).clamp(-most_drift_rpm, most_drift_rpm)
+  @drifts_quickly = cause.is_belt
+}
+
+pub fn Wheel.tick(edit self) {
+  // A wheel is never shaken while it's at its posted speed, and always is while it's not.
+  claim if old @passes() { @shake <= old @shake }
+  claim if not old @passes() and not old @is_loose() { @shake > old @shake }
+
+  // At the very worst, a calm wheel lasts a minute.
+  claim (@shake - old @shake) * 60 * ticks_a_second <= breaking_shake
+  claim if old @is_loose() { identical(self, old self) }
+
+  if @is_loose() { return }
+  shake = (@shake + @shake_a_tick()).clamp(0, breaking_shake)
+  pace = if @drifts_quickly { 4 * one_rpm } else { one_rpm / 4 }
+  @drift += (@drift_goal_rpm * one_rpm - @drift).clamp(-pace, pace)
+  settled = settled_speed(@posted_rpm, @drift, @brake)
+  @speed = if shake == breaking_shake { 0 } else { approach(@speed, settled) }
+  @shake = shake
+}
+
+fn Wheel.shake_a_tick(self) -> Int {
+  if @passes() { return -2000 }
+  (60 + min(@error().abs() / one_rpm, 100)) * @wear
+}
+
+fn settled_speed(posted_rpm: PostedRpm, drift: Drift, brake: Brake) -> Speed {
+  (posted_rpm + neutral_brake - brake) * one_rpm + drift
+}
+
+// A wheel is heavy, so each tick closes only a part of the gap.
+fn approach(speed: Speed, settled: Speed) -> Speed {
+  claim if speed < settled { speed < result <= settled }
+  claim if speed > settled { settled <= result < speed }
+  claim if speed == settled { result == speed }
+
+  step = (settled - speed).abs().ceil_div(4)
+  if speed < settled { speed + step } else { speed - step }
+}
+
+// However its faults add up, there's a notch at which a wheel settles at exactly its posted speed.
+pub proof fn a_brake_can_always_mend(wheel: Wheel) {
+  spec drift = wheel.drift_goal_rpm * one_rpm
+  claim any brake: Brake {
+    settled_speed(wheel.posted_rpm, drift, brake) == wheel.posted_rpm * one_rpm
+  }
+}
