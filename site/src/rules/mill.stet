@@ -1,0 +1,121 @@
+// A shift in progress: the wheels, the one lamp, the clock, and a log of all three.
+import ./strobe { Rate, Sighting, Speed, lowest_rate }
+import ./wheel { Cause, FaultRpm, Wheel, ticks_a_second }
+
+pub const entries_a_second = 4
+const ticks_an_entry = ticks_a_second / entries_a_second
+
+// `stand` is a wheel's place in the mill, counted from 0.
+pub data Lamp { stand: Size, rate: Rate }
+pub data Fault { second: Size, stand: Size, cause: Cause, rpm: FaultRpm }
+
+// One moment of the log. It has no lamp if the player had already gone home.
+pub data Entry { speeds: List<Speed>, lamp: Lamp? }
+
+pub type Mill {
+  pub readonly wheels: List<Wheel>,
+  pub readonly faults: List<Fault>,
+  pub readonly lamp: Lamp,
+  pub readonly top_rate: Rate,
+  pub readonly seconds: u16,
+  pub readonly ticks: Size = 0,
+  pub readonly log: List<Entry> = [],
+}
+  claim @lamp.stand < @wheels.size and @lamp.rate <= @top_rate
+
+pub fn Mill.new(
+  take wheels: List<Wheel>,
+  take faults: List<Fault>,
+  top_rate: Rate,
+  seconds: u16,
+) -> Mill {
+  require not wheels.is_empty()
+
+  // The last shift left the dial somewhere unhelpful.
+  lamp = Lamp { stand: 0, rate: min(437, top_rate) }
+  var mill = Mill { wheels, faults, lamp, top_rate, seconds }
+  mill.write_entry(lamp)
+  mill
+}
+
+pub fn Mill.lit_wheel(self) -> read Wheel { @wheels[@lamp.stand] }
+
+// What the lamp shows of a wheel, at the rate that it's set to now.
+pub fn Mill.sighting(self, stand: Size) -> Sighting {
+  require stand < @wheels.size
+
+  Sighting { speed: @wheels[stand].speed, spokes: @wheels[stand].spokes, rate: @lamp.rate }
+}
+
+pub fn Mill.seconds_gone(self) -> Int { @ticks / ticks_a_second }
+
+pub fn Mill.seconds_left(self) -> Int { @seconds - @seconds_gone() }
+
+pub fn Mill.is_over(self) -> Bool { @seconds_left() <= 0 }
+
+pub fn Mill.passed(self) -> Size { @wheels.count(wheel => wheel.passes()) }
+
+pub fn Mill.carry_lamp(edit self, stand: Int) {
+  claim identical(@wheels, old @wheels)
+
+  if 0 <= stand < @wheels.size { @lamp.stand = stand }
+}
+
+// The dial stops at either end.
+pub fn Mill.set_rate(edit self, rate: Int) {
+  claim identical(@wheels, old @wheels)
+
+  @lamp.rate = rate.clamp(lowest_rate, @top_rate)
+}
+
+// The player can reach only the brake that's beside the lamp.
+pub fn Mill.set_brake(edit self, notches: Int) {
+  claim every stand in 0..@wheels.size {
+    stand == @lamp.stand or identical(@wheels[stand], old @wheels[stand])
+  }
+
+  @wheels[@lamp.stand].set_brake(notches)
+}
+
+pub fn Mill.tick(edit self) {
+  // Nothing changes after the whistle.
+  claim if old @is_over() { identical(self, old self) }
+
+  // The wheels go their way wherever the lamp is, and whatever its rate.
+  claim if not old @is_over() { @wheels == after_tick(old @wheels, @faults, old @ticks) }
+
+  if not @is_over() { @advance(@lamp) }
+}
+
+// Leaves the wheels to run unwatched until the whistle, so going early dodges no faults.
+pub fn Mill.clock_out(edit self) {
+  claim @is_over()
+
+  while not @is_over() { @advance(none) }
+}
+
+fn Mill.advance(edit self, lamp: Lamp?) {
+  @wheels = after_tick(@wheels, @faults, @ticks)
+  @ticks += 1
+  if @ticks % ticks_an_entry == 0 { @write_entry(lamp) }
+}
+
+fn after_tick(take wheels: List<Wheel>, faults: [Fault], ticks: Size) -> List<Wheel> {
+  claim result.size == wheels.size
+
+  for stand, edit wheel in wheels {
+    for fault in faults {
+      if fault.stand == stand and fault.second * ticks_a_second == ticks {
+        wheel.suffer(fault.cause, fault.rpm)
+      }
+    }
+
+    wheel.tick()
+  }
+
+  wheels
+}
+
+fn Mill.write_entry(edit self, lamp: Lamp?) {
+  @log.push(Entry { speeds: @wheels.map(wheel => wheel.speed), lamp })
+}
