@@ -22,7 +22,7 @@ pub type Shake = Int where 0 <= it <= breaking_shake
 pub type Wear = Int where 1 <= it <= 5
 
 // How much the belt and the bearing add to a wheel's speed, or take from it.
-const most_drift_rpm = 110
+pub const most_drift_rpm = 110
 type DriftRpm = Int where -most_drift_rpm <= it <= most_drift_rpm
 type Drift = Int where -most_drift_rpm * one_rpm <= it <= most_drift_rpm * one_rpm
 

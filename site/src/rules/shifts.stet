@@ -1,0 +1,82 @@
+// The shifts that a player can work, and how each one's wheels and faults are dealt.
+import random { Rng }
+import ./chalk
+import ./mill { Fault, Mill }
+import ./strobe { Rate, Spokes }
+import ./wheel { Cause, PostedRpm, Wear, Wheel, most_drift_rpm }
+
+pub table Shift | title: Str | wheels: Size | seconds: u16 | top_rate: Rate | faults: Size
+    | wear: Wear {
+  apprentice | "The apprentice" | 3  | 240 | 900  | 0  | 1
+  morning    | "Morning shift"  | 6  | 180 | 1200 | 5  | 3
+  dozen      | "The full dozen" | 12 | 240 | 1000 | 9  | 3
+  old_lamp   | "The old lamp"   | 12 | 270 | 700  | 9  | 3
+  night      | "Night shift"    | 12 | 300 | 1200 | 10 | 3
+}
+
+pub fn Shift.has_chalk(self) -> Bool { self != :night }
+
+// These have many divisors, so that every wheel gets its chalk marks.
+const posted_speeds: List<PostedRpm> = [720, 840, 900, 960, 1080, 1200, 1260, 1440, 1680, 1800]
+const spoke_counts: List<Spokes> = [5, 6, 8, 10, 12, 16, 7, 9, 14, 15, 12, 16]
+
+// No fault starts this near either end of a shift, so there's time to deal with every one.
+const quiet_start = 25
+const quiet_end = 45
+
+// The same seed always deals the same shift.
+pub fn Shift.deal(self, seed: Int) -> Mill {
+  var rng = random.new(seed)
+  wheels = if self == :apprentice { lesson_wheels(@wear) } else { @deal_wheels(edit rng) }
+  Mill(wheels, @deal_faults(edit rng), @top_rate, @seconds)
+}
+
+// One wheel runs fast, one runs slow, and one stands still at its posted rate though it's wrong.
+fn lesson_wheels(wear: Wear) -> List<Wheel> {
+  [Wheel(720, 4, 12, wear), Wheel(900, 6, -23, wear), Wheel(600, 12, 50, wear)]
+}
+
+fn Shift.deal_wheels(self, edit rng: Rng) -> List<Wheel> {
+  var wheels = List<Wheel>()
+  for index, spokes in spoke_counts[..@wheels] {
+    posted_rpm = posted_speeds[rng.below(posted_speeds.size)]
+    size = match index % 3 {
+      0 => 0
+      1 => false_standstill_rpm(posted_rpm, spokes, @top_rate) else rng.between(25, 50)
+      else => rng.between(8, 25)
+    }
+
+    wheels.push(Wheel(posted_rpm, spokes, if rng.chance(0.5) { size } else { -size }, @wear))
+  }
+
+  rng.shuffle(edit wheels)
+  wheels
+}
+
+// The error that looks like none at a wheel's highest chalk mark, if a wheel can drift that far.
+fn false_standstill_rpm(posted_rpm: PostedRpm, spokes: Spokes, top_rate: Rate) -> Int? {
+  rate = try chalk.marks(posted_rpm, spokes, top_rate).last()
+  nearest_rpm = (rate + spokes / 2) / spokes
+  if nearest_rpm <= most_drift_rpm { nearest_rpm } else { none }
+}
+
+// Faults come at a steady pace, and each strikes a different wheel.
+fn Shift.deal_faults(self, edit rng: Rng) -> List<Fault> {
+  var faults = List<Fault>()
+  for index, stand in rng.sample(List.filled_by(@wheels, stand => stand), @faults) {
+    gap = (@seconds - quiet_start - quiet_end) / @faults
+    second = quiet_start + index * gap + rng.below(gap)
+    faults.push(Fault { second, stand, cause: deal_cause(edit rng), rpm: rng.between(12, 60) })
+  }
+
+  faults
+}
+
+fn deal_cause(edit rng: Rng) -> Cause {
+  match rng.below(6) {
+    0 | 1 => :belt_slips
+    2 | 3 => :bearing_drags
+    4 => :belt_grips
+    else => :bearing_frees
+  }
+}
