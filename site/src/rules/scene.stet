@@ -1,0 +1,55 @@
+// What the screen shows from one frame to the next.
+//
+// The lamp is never switched on and off here. Its light is steady, and the spokes glide at the
+// speed that its flashes would give them.
+import ./mill { Mill }
+import ./strobe { Sighting, one_rpm }
+
+// A longer frame counts as this long, so a slow screen slows the game and skips none of it.
+pub const longest_frame_ms = 40
+pub type FrameMs = Int where 0 <= it <= longest_frame_ms
+
+// The gap between two spokes, in units that make a spoke drift times a frame's length exact.
+pub const whole_gap = one_rpm * 60_000
+
+// The light takes this long to come up on a stand, or to leave it.
+pub const fade_ms = 400
+
+// How one stand looks. Spokes are all alike, so `phase` only says how far they are through a gap.
+pub data Look {
+  phase: Int where 0 <= it < whole_gap = 0,
+  light: Int where 0 <= it <= fade_ms = 0,
+  ms_since_loose: Size = 0,
+}
+
+pub fn Look.advance(edit self, sighting: Sighting, is_lit: Bool, ms: FrameMs) {
+  // The shortest way from the last picture to this one is just the sampled motion, so the screen's
+  // own frames add no second illusion.
+  spec half_gap = whole_gap / 2
+  claim (@phase - old @phase + half_gap).floor_mod(whole_gap) - half_gap
+    == sighting.spoke_drift() * ms
+
+  // The light never dips while the lamp is there, never rises while it's away, and never jumps.
+  claim if is_lit { @light >= old @light } else { @light <= old @light }
+  claim (@light - old @light).abs() * 400 <= fade_ms * ms
+
+  @phase = (@phase + sighting.spoke_drift() * ms).floor_mod(whole_gap)
+  @light = (@light + if is_lit { ms } else { -ms }).clamp(0, fade_ms)
+}
+
+// How brightly the stand is lit, from 0 to 1.
+pub fn Look.brightness(self) -> F64 { F64(@light) / F64(fade_ms) }
+
+pub type Scene { pub readonly looks: List<Look>, pub readonly ms: Size = 0 }
+
+pub fn Scene.new(mill: Mill) -> Scene { Scene { looks: List.filled(mill.wheels.size, Look {}) } }
+
+pub fn Scene.advance(edit self, mill: Mill, ms: FrameMs) {
+  require @looks.size == mill.wheels.size
+
+  @ms += ms
+  for stand, edit look in @looks {
+    look.advance(mill.sighting(stand), stand == mill.lamp.stand, ms)
+    if mill.wheels[stand].is_loose() { look.ms_since_loose += ms }
+  }
+}
