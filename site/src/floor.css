@@ -1,0 +1,65 @@
+.floor {
+  position: relative;
+  display: grid;
+  grid-auto-rows: minmax(0, 1fr);
+  flex: 1;
+  min-height: 0;
+  overflow: hidden;
+  border-radius: 10px;
+  box-shadow: 0 0 0 1px var(--edge);
+}
+
+.across-3 { grid-template-columns: repeat(3, minmax(0, 1fr)) }
+.across-4 { grid-template-columns: repeat(4, minmax(0, 1fr)) }
+
+canvas { position: absolute; inset: 0; width: 100%; height: 100% }
+
+.stand {
+  position: relative;
+  height: 100%;
+  padding: 0;
+  background: none;
+  outline-offset: -3px;
+  cursor: pointer;
+  container-type: inline-size;
+}
+
+/* A plate sits on the front of a bench, which paint/room.stet draws 46 pixels high. */
+.plate {
+  position: absolute;
+  inset: auto 3px 5px;
+  display: flex;
+  flex-wrap: wrap;
+  place-content: center space-between;
+  gap: 3px 4px;
+  align-items: baseline;
+  max-width: 196px;
+  height: 34px;
+  margin-inline: auto;
+  padding-inline: 8px;
+  border: 1px solid #5b4a30;
+  border-radius: 4px;
+  background: #17130f;
+  color: #d5c8ac;
+  font-size: 13px;
+  line-height: 1.1;
+  white-space: nowrap;
+  transition: border-color 0.4s, color 0.4s;
+}
+
+.plate b { color: var(--brass); font: bold 15px/1 var(--font-heading) }
+.spokes { color: var(--faint) }
+.stand:hover .plate { border-color: #9a7d48 }
+.stand[aria-pressed="true"] .plate { border-color: var(--brass); color: #fff3d6 }
+
+@container (width < 185px) {
+  .plate { padding-inline: 5px; font-size: 11px }
+  .plate b { font-size: 12px }
+  .spokes { display: none }
+}
+
+@media (width < 860px) {
+  .floor { flex: none; height: calc(63vw + 138px) }
+  .stands-6 { height: calc(56vw + 92px) }
+  .stands-3 { height: calc(30vw + 46px) }
+}

@@ -1,0 +1,78 @@
+// A wheel, centered on the origin. Its spokes are all drawn alike, since any odd one would give
+// away a false standstill.
+import browser
+import math { tau }
+import ../rules/scene { Look, whole_gap }
+import ../rules/strobe { Sighting }
+import ./pen { Pen, disc, line, place, ring, shape }
+
+pub const radius = 70.0
+const spoke_length = 61.0
+
+// In the dark a wheel is a blur, and the spokes come out of it as the light comes up.
+pub fn draw(pen: Pen, sighting: Sighting, look: Look, ms: Int) {
+  light = look.brightness()
+  disc(pen, (0.0, 0.0), spoke_length, "rgb(12 10 8 / {0.2 + 0.5 * light})")
+  if light < 1.0 { draw_blur(pen, 1.0 - light, ms) }
+  if light > 0.0 { draw_spokes(pen, sighting, look) }
+  draw_rim(pen, light)
+}
+
+// The streaks turn at the same pace on every wheel, so they say nothing about its speed.
+fn draw_blur(pen: Pen, opacity: F64, ms: Int) {
+  haze = pen.create_radial_gradient(0, 0, 10, 0, 0, spoke_length)
+  haze.add_color_stop(0, "rgb(150 142 120 / {0.8 * opacity})")
+  haze.add_color_stop(1, "rgb(110 116 116 / {0.3 * opacity})")
+  pen.fill_style = haze
+  pen.begin_path()
+  pen.arc(0, 0, spoke_length, 0, tau)
+  pen.fill()
+  for streak in 0..6 {
+    from = F64(ms) * (0.011 + 0.0013 * F64(streak)) + 2.4 * F64(streak)
+    color = "rgb(220 215 195 / {0.09 * opacity})"
+    ring(pen, 20.0 + 7.0 * F64(streak), 2.0, color, from: from, sweep: 3.6)
+  }
+}
+
+fn draw_spokes(pen: Pen, sighting: Sighting, look: Look) {
+  gap = tau / F64(sighting.spokes)
+  turned = F64(look.phase) / F64(whole_gap)
+
+  // Each spoke trails a smear over where it has just been. That shows which way it's going, and
+  // softens the flicker of spokes that go by quickly.
+  smear = gap * (F64(sighting.spoke_drift()) * 110.0 / F64(whole_gap)).clamp(-1.0, 1.0)
+  for spoke in 0..sighting.spokes {
+    place(pen, (0.0, 0.0), angle: gap * (F64(spoke) + turned), () => {
+      pen.global_alpha = look.brightness()
+      draw_smear(pen, smear)
+      pen.global_alpha = look.brightness() * (1.0 - 0.6 * (smear / gap).abs())
+      draw_spoke(pen, "#f2c879")
+    })
+  }
+}
+
+fn draw_smear(pen: Pen, angle: F64) {
+  pen.fill_style = "rgb(242 200 121 / 0.1)"
+  for layer in 1..=4 {
+    pen.begin_path()
+    pen.move_to(0, 0)
+    pen.arc(0, 0, spoke_length, 0, -angle * F64(layer) / 4.0, counterclockwise: angle > 0.0)
+    pen.fill()
+  }
+}
+
+fn draw_spoke(pen: Pen, color: Str) {
+  shape(pen, [(8.0, -3.0), (spoke_length, -2.0), (spoke_length, 2.0), (8.0, 3.0)], color)
+  line(pen, [(18.0, 0.0), (spoke_length - 5.0, 0.0)], 0.8, "rgb(255 250 230 / 0.6)")
+}
+
+fn draw_rim(pen: Pen, light: F64) {
+  ring(pen, 65.0, 11.0, "#0b0e10")
+  ring(pen, 65.0, 8.5, "hsl(168 {18.0 + 22.0 * light}% {25.0 + 12.0 * light}%)")
+  ring(pen, 69.0, 1.6, "hsl(42 {10.0 + 50.0 * light}% {42.0 + 36.0 * light}%)")
+  ring(pen, 65.0, 2.5, "rgb(255 245 220 / {0.1 + 0.3 * light})", from: 2.3, sweep: 1.5)
+  disc(pen, (0.0, 0.0), 14.0, "#0b0e10")
+  disc(pen, (0.0, 0.0), 12.5, "hsl(40 {22.0 + 40.0 * light}% {38.0 + 20.0 * light}%)")
+  ring(pen, 8.5, 1.0, "rgb(0 0 0 / 0.35)")
+  disc(pen, (0.0, 0.0), 4.5, "#22272a")
+}
