@@ -32,6 +32,8 @@ button { touch-action: manipulation }
 
 .masthead { display: flex; align-items: center; gap: 8px 16px; min-height: 40px }
 .masthead h1 { margin-right: auto; color: var(--brass); font-size: 1.6rem; white-space: nowrap }
+[role="timer"] { font-size: 1.5rem; font-weight: bold }
+[role="timer"].late { color: var(--alarm) }
 
 .workshop {
   display: grid;
@@ -47,6 +49,7 @@ button { touch-action: manipulation }
 @media (width < 860px) {
   main { gap: 6px; padding: 4px 8px 12px }
   .masthead { gap: 6px }
+  .masthead.busy h1 { min-width: 0; font-size: 0.95rem; line-height: 1; white-space: normal }
   .workshop { display: flex; flex-direction: column; gap: 8px; height: auto }
   .panel { padding: 8px 10px }
 }

@@ -1,4 +1,4 @@
-import test_tabs { css, open_tab }
+import test_tabs { css, open_tab, role, wait }
 
 with test_tabs
 
@@ -7,4 +7,23 @@ test "a click carries the lamp to a wheel" {
   expect tab.count(css(".stand")) == 12
   tab.click("Wheel 7")
   expect tab.name_of(css(".stand[aria-pressed=true]")) == "Wheel 7"
+}
+
+test "the clock starts with the shift, and keeps time at any frame rate" {
+  tab = open_tab("/")
+  tab.set_frame_rate(each(30, 144))
+  wait(1s)
+  tab.click("Morning shift")
+  expect tab.count(css(".stand")) == 6 and tab.texts(role(:timer)) == ["3:00"]
+  wait(1900ms)
+  expect tab.texts(role(:timer)) == ["2:59"]
+  wait(200ms)
+  expect tab.texts(role(:timer)) == ["2:58"]
+}
+
+test "each plate gives its wheel's posted speed and spokes" {
+  tab = open_tab("/")
+  tab.click("The apprentice")
+  expect tab.texts(css(".plate"))
+    == ["1 720 rpm 4 spokes", "2 900 rpm 6 spokes", "3 600 rpm 12 spokes"]
 }

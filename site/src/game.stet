@@ -1,11 +1,50 @@
 // The state of the game, and the frames that move it on.
+import ./rules/chalk
+import ./rules/mill { Mill }
 import ./rules/scene { FrameMs, Scene, longest_frame_ms }
 import ./rules/shifts { Shift }
+import ./rules/wheel { ticks_a_second }
 
-pub var mill = Shift.dozen.deal(1)
+const tick_ms = 1000 / ticks_a_second
+
+pub type Phase = lobby | working
+
+pub var phase = Phase.lobby
+pub var shift = Shift.dozen
+pub var mill = showpiece()
 pub var scene = Scene(@mill)
 
-pub fn carry_lamp(stand: Int) { @mill.carry_lamp(stand) }
+// Time that has been shown, but doesn't yet add up to a tick.
+var spare_ms = 0
+
+// In the lobby the clock stands still, and the lamp tunes itself to whichever wheel it's on.
+fn showpiece() -> Mill {
+  var shown = Shift.dozen.deal(3)
+  show_off(edit shown, 5)
+  shown
+}
+
+fn show_off(edit shown: Mill, stand: Int) {
+  shown.carry_lamp(stand)
+  marks = chalk.marks(shown.lit_wheel().posted_rpm, shown.lit_wheel().spokes, shown.top_rate)
+  if marks.last() is some(rate) { shown.set_rate(rate) }
+}
+
+pub fn start(chosen: Shift) {
+  @shift = chosen
+  open(chosen.deal(Random.below(1_000_000)), :working)
+}
+
+fn open(take fresh: Mill, next: Phase) {
+  @scene = Scene(fresh)
+  @mill = fresh
+  @spare_ms = 0
+  @phase = next
+}
+
+pub fn carry_lamp(stand: Int) {
+  if @phase == :lobby { show_off(edit @mill, stand) } else { @mill.carry_lamp(stand) }
+}
 
 task run_frames {
   var last_frame = await Window.next_frame()
@@ -18,4 +57,12 @@ task run_frames {
   }
 }
 
-fn advance(ms: FrameMs) { @scene.advance(@mill, ms) }
+fn advance(ms: FrameMs) {
+  @scene.advance(@mill, ms)
+  if @phase != :working { return }
+  @spare_ms += ms
+  while @spare_ms >= tick_ms {
+    @spare_ms -= tick_ms
+    @mill.tick()
+  }
+}

@@ -1,0 +1,5 @@
+// How numbers are written on the page.
+
+pub fn clock(seconds: Int) -> Text { "{seconds / 60}:{(seconds % 60).zero_pad(2)}" }
+
+expect clock(0) == "0:00" and clock(245) == "4:05"
