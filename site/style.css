@@ -28,6 +28,7 @@ main {
 }
 
 h1, h2, h3, p { margin: 0 }
+h1, h2, h3 { font-family: var(--font-heading); letter-spacing: 0 }
 button { touch-action: manipulation }
 
 .masthead { display: flex; align-items: center; gap: 8px 16px; min-height: 40px }

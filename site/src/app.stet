@@ -1,3 +1,4 @@
+import ./controls { Controls }
 import ./floor { Floor }
 import ./game
 import ./lobby { Lobby }
@@ -8,7 +9,7 @@ view Page() {
     <Masthead/>
     <div class="workshop">
       <div class="stage"><Floor/></div>
-      if game.phase == :lobby { <Lobby/> }
+      if game.phase == :lobby { <Lobby/> } else { <Controls/> }
     </div>
   </main>
 }

@@ -3,6 +3,7 @@ import ./rules/chalk
 import ./rules/mill { Mill }
 import ./rules/scene { FrameMs, Scene, longest_frame_ms }
 import ./rules/shifts { Shift }
+import ./rules/strobe { Rate }
 import ./rules/wheel { ticks_a_second }
 
 const tick_ms = 1000 / ticks_a_second
@@ -16,6 +17,16 @@ pub var scene = Scene(@mill)
 
 // Time that has been shown, but doesn't yet add up to a tick.
 var spare_ms = 0
+
+// These two change only when the lamp moves, so the marks aren't searched for on every tick.
+live lit_posted_rpm = @mill.lit_wheel().posted_rpm
+live lit_spokes = @mill.lit_wheel().spokes
+
+pub live chalk_marks: List<Rate> = if @shift.has_chalk() {
+  chalk.marks(@lit_posted_rpm, @lit_spokes, @shift.top_rate)
+} else {
+  []
+}
 
 // In the lobby the clock stands still, and the lamp tunes itself to whichever wheel it's on.
 fn showpiece() -> Mill {
@@ -45,6 +56,14 @@ fn open(take fresh: Mill, next: Phase) {
 pub fn carry_lamp(stand: Int) {
   if @phase == :lobby { show_off(edit @mill, stand) } else { @mill.carry_lamp(stand) }
 }
+
+pub fn set_rate(rate: Int) { @mill.set_rate(rate) }
+
+pub fn turn_dial(change: Int) { set_rate(@mill.lamp.rate + change) }
+
+pub fn set_brake(notches: Int) { @mill.set_brake(notches) }
+
+pub fn turn_brake(change: Int) { set_brake(@mill.lit_wheel().brake + change) }
 
 task run_frames {
   var last_frame = await Window.next_frame()

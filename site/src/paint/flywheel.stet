@@ -2,9 +2,9 @@
 // away a false standstill.
 import browser
 import math { tau }
-import ../rules/scene { Look, whole_gap }
+import ../rules/scene { Look, fade_ms, whole_gap }
 import ../rules/strobe { Sighting }
-import ./pen { Pen, disc, line, place, ring, shape }
+import ./pen { Pen, disc, glow, line, place, ring, shape }
 
 pub const radius = 70.0
 const spoke_length = 61.0
@@ -16,6 +16,14 @@ pub fn draw(pen: Pen, sighting: Sighting, look: Look, ms: Int) {
   if light < 1.0 { draw_blur(pen, 1.0 - light, ms) }
   if light > 0.0 { draw_spokes(pen, sighting, look) }
   draw_rim(pen, light)
+}
+
+// One wheel by itself in full light, filling a square canvas.
+pub fn draw_close_up(pen: Pen, size: F64, sighting: Sighting, look: Look) {
+  place(pen, (size / 2.0, size / 2.0), scale: size / (2.0 * radius + 4.0), () => {
+    glow(pen, (0.0, 0.0), radius, "255 186 96", 0.7)
+    draw(pen, sighting, Look { ..look, light: fade_ms }, 0)
+  })
 }
 
 // The streaks turn at the same pace on every wheel, so they say nothing about its speed.

@@ -1,0 +1,40 @@
+.controls { display: flex; flex-direction: column; gap: 12px; overflow-y: auto }
+
+.close-up { display: grid; flex: 1; gap: 8px; place-items: center; align-content: space-evenly; text-align: center }
+.close-up canvas { width: clamp(70px, 100dvh - 580px, 280px); aspect-ratio: 1; contain: size }
+.close-up h2 { font-size: 1.5rem }
+hgroup p, small, .reading span { color: var(--faint); font-size: 0.8rem }
+.seems { color: var(--brass); font: italic 1.25rem var(--font-heading); white-space: nowrap }
+.loose .seems { color: var(--alarm) }
+.loose canvas { opacity: 0.2; transition: opacity 1s }
+
+fieldset {
+  display: grid;
+  gap: 8px;
+  margin: 0;
+  padding: 12px 0 0;
+  border: 0;
+  border-top: 1px solid var(--edge);
+  border-radius: 0;
+}
+
+.reading { display: flex; align-items: baseline; gap: 8px }
+.reading h3 { margin-right: auto; font-size: 1.15rem }
+.reading input, .notches { font-size: 1.15rem; font-weight: bold }
+.reading input { width: 4.5rem; text-align: right }
+
+.dial { display: grid; grid-template-columns: 36px 1fr 36px; gap: 8px; align-items: center }
+input[type="range"] { width: 100%; min-width: 0; margin: 0 }
+
+.buttons { display: grid; grid-auto-flow: column; grid-auto-columns: 1fr; gap: 5px }
+.buttons button { min-height: 40px; padding-inline: 0; font-size: 0.8rem; white-space: nowrap }
+.chalk button { border-style: dashed; font: italic bold 1.2rem var(--font-heading) }
+.chalk button[aria-pressed="true"] { border-color: transparent; background: var(--brass); color: #1d1508 }
+
+@media (width < 860px) {
+  .controls { gap: 6px }
+  .close-up { grid-template-columns: auto 1fr; gap: 0 12px; justify-items: start; text-align: start }
+  .close-up canvas { grid-area: 1 / 1 / 3; width: 84px }
+  .close-up h2, .seems { font-size: 1.05rem }
+  fieldset { gap: 4px; padding-top: 6px }
+}

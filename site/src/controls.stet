@@ -1,0 +1,125 @@
+// The panel for the wheel that's under the lamp. It shows only what a person there could see.
+import browser
+import ./game
+import ./paint/flywheel
+import ./paint/pen { paint_each_frame }
+import ./rules/motion { motion_of }
+import ./rules/strobe { lowest_rate }
+import ./rules/wheel { tightest_brake, tolerance_rpm }
+
+const steps = [-10, -1, 1, 10]
+
+live stand = game.mill.lamp.stand
+live lit_wheel = game.mill.lit_wheel()
+
+pub view Controls() {
+  <aside class="panel controls"><CloseUp/><LampDial/><Brake/></aside>
+}
+
+fn paint(canvas: HTMLCanvasElement) {
+  await paint_each_frame(canvas, (pen, width, _) => {
+    flywheel.draw_close_up(pen, width, game.mill.sighting(@stand), game.scene.looks[@stand])
+  })
+}
+
+view CloseUp() {
+  <div class="close-up" class.loose={@lit_wheel.is_loose()}>
+    <hgroup>
+      <h2>"Wheel {@stand + 1}"</h2>
+      <p>"Posted {@lit_wheel.posted_rpm} ± {tolerance_rpm} rpm · {@lit_wheel.spokes} spokes"</p>
+    </hgroup>
+    <canvas
+      id="close-up"
+      role="img"
+      aria-label="The wheel under the lamp"
+      on.mount={await paint(element)}
+    ></canvas>
+    <p class="seems">
+      if @lit_wheel.is_loose() {
+        "Shaken loose"
+      } else {
+        "Seems to {motion_of(game.mill.sighting(@stand)).phrase()}"
+      }
+    </p>
+  </div>
+}
+
+view LampDial() {
+  live rate: Int = game.mill.lamp.rate
+
+  <fieldset aria-label="Lamp">
+    <div class="reading">
+      <h3>"Lamp"</h3>
+      <input
+        id="rate"
+        aria-label="Flashes a minute"
+        inputmode="numeric"
+        autocomplete="off"
+        value={@rate}
+        on.change={game.set_rate(value)}
+      />
+      <span>"flashes a minute"</span>
+    </div>
+    <div class="dial">
+      <button aria-label="Slow the lamp" on.click={game.turn_dial(-1)}>"−"</button>
+      <input
+        type="range"
+        aria-label="Lamp rate"
+        min={lowest_rate}
+        max={game.mill.top_rate}
+        value={@rate}
+        on.input={game.set_rate(value)}
+      />
+      <button aria-label="Quicken the lamp" on.click={game.turn_dial(1)}>"+"</button>
+    </div>
+    if game.shift.has_chalk() {
+      <div class="buttons chalk">
+        for index, mark in game.chalk_marks key index {
+          <button
+            aria-label="Chalk mark {mark}"
+            aria-pressed={@rate == mark}
+            on.click={game.set_rate(mark)}
+          >
+            "{mark}"
+          </button>
+        }
+      </div>
+      <small>
+        "At its posted speed, this wheel stands still at every one of these chalk marks."
+      </small>
+    } else {
+      <small>
+        "No chalk tonight. A true wheel stands still at any rate that divides posted speed × spokes."
+      </small>
+    }
+  </fieldset>
+}
+
+view Brake() {
+  live notches: Int = @lit_wheel.brake
+
+  <fieldset aria-label="Brake" disabled={@lit_wheel.is_loose()}>
+    <div class="reading">
+      <h3>"Brake"</h3>
+      <b class="notches">"{@notches}"</b>
+      <span>"notches, 1 rpm each"</span>
+    </div>
+    // The key ends a drag when the lamp moves, so that it can't yank the next wheel's brake.
+    <input
+      type="range"
+      key={@stand}
+      aria-label="Brake notches"
+      min="0"
+      max={tightest_brake}
+      value={@notches}
+      on.input={game.set_brake(value)}
+    />
+    <div class="buttons">
+      for step in steps {
+        <button on.click={game.turn_brake(step)}>
+          if step < 0 { "Ease {-step}" } else { "Tighten {step}" }
+        </button>
+      }
+    </div>
+  </fieldset>
+}

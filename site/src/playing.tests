@@ -1,0 +1,14 @@
+// Steps that the page tests share. The apprentice's wheels are always the same:
+//   1. Posted 720, with 4 spokes, and truly at 732.
+//   2. Posted 900, with 6 spokes, and truly at 877.
+//   3. Posted 600, with 12 spokes, and truly at 650.
+import test_tabs { BrowserTab, css, open_tab }
+
+pub fn start_shift(title: Str) -> BrowserTab {
+  tab = open_tab("/")
+  tab.set_frame_rate(25)
+  tab.click(title)
+  tab
+}
+
+pub fn text_of(tab: BrowserTab, selector: Str) -> Text { tab.texts(css(selector)).join(" | ") }
