@@ -1,3 +1,4 @@
+import widgets/toasts
 import ./controls { Controls }
 import ./floor { Floor }
 import ./game
@@ -11,6 +12,7 @@ view Page() {
       <div class="stage"><Floor/></div>
       if game.phase == :lobby { <Lobby/> } else { <Controls/> }
     </div>
+    <toasts.ToastList/>
   </main>
 }
 

@@ -52,6 +52,29 @@ canvas { position: absolute; inset: 0; width: 100%; height: 100% }
 .stand:hover .plate { border-color: #9a7d48 }
 .stand[aria-pressed="true"] .plate { border-color: var(--brass); color: #fff3d6 }
 
+.shake { flex: 0 0 100%; height: 6px; overflow: hidden; border-radius: 3px; background: #332b22 }
+.shake span { display: block; height: 100%; background: #e5a23f }
+.alarming .shake span { background: #ff5c42 }
+.plate.alarming { border-color: #ff5c42; background: #3a1510 }
+
+.noise {
+  position: absolute;
+  inset: auto 0 54px;
+  width: fit-content;
+  margin-inline: auto;
+  padding: 2px 10px;
+  border-radius: 3px;
+  background: #efe4c8;
+  color: #241a0c;
+  font: italic bold clamp(10px, 7cqi, 16px) / 1.3 var(--font-heading);
+  rotate: -3deg;
+  animation: appear 0.5s;
+}
+
+.noise.lost { bottom: 62%; background: #a3301e; color: #fff }
+
+@keyframes appear { from { opacity: 0 } }
+
 @container (width < 185px) {
   .plate { padding-inline: 5px; font-size: 11px }
   .plate b { font-size: 12px }

@@ -8,7 +8,9 @@ import ./rules/wheel { Wheel }
 
 fn paint(canvas: HTMLCanvasElement) {
   await paint_each_frame(canvas, (pen, width, height) => {
-    shop.draw(pen, Room { width, height, stands: game.mill.wheels.size }, game.mill, game.scene)
+    room = Room { width, height, stands: game.mill.wheels.size }
+    is_calm = Window.matches_media("(prefers-reduced-motion: reduce)")
+    shop.draw(pen, room, game.mill, game.scene, is_calm)
   })
 }
 
@@ -26,7 +28,7 @@ pub view Floor() {
   </div>
 }
 
-view Stand(stand: Int, wheel: Wheel) {
+view Stand(stand: Size, wheel: Wheel) {
   <button
     class="plain stand"
     aria-label="Wheel {stand + 1}"
@@ -34,10 +36,26 @@ view Stand(stand: Int, wheel: Wheel) {
     aria-pressed={game.mill.lamp.stand == stand}
     on.click={game.carry_lamp(stand)}
   >
-    <span class="plate" id="plate-{stand}">
-      <b>"{stand + 1} "</b>
-      <span class="posted">"{wheel.posted_rpm} rpm "</span>
-      <span class="spokes">"{wheel.spokes} spokes"</span>
-    </span>
+    if wheel.is_loose() {
+      <span class="noise lost">"Shaken loose"</span>
+    } else if game.mill.noise_at(stand) is some(cause) {
+      <span class="noise">
+        if cause.is_belt { "The belt squeals" } else { "The bearing groans" }
+      </span>
+    }
+    <Plate stand={stand} wheel={wheel}/>
   </button>
+}
+
+view Plate(stand: Size, wheel: Wheel) {
+  live percent = wheel.shake_percent()
+
+  <span class="plate" id="plate-{stand}" class.alarming={@percent >= 60}>
+    <b>"{stand + 1} "</b>
+    <span class="posted">"{wheel.posted_rpm} rpm "</span>
+    <span class="spokes">"{wheel.spokes} spokes"</span>
+    <span class="shake" role="img" aria-label="Shake {@percent}%">
+      <span style.width="{@percent}%"></span>
+    </span>
+  </span>
 }

@@ -1,4 +1,5 @@
 // The state of the game, and the frames that move it on.
+import widgets/toasts
 import ./rules/chalk
 import ./rules/mill { Mill }
 import ./rules/scene { FrameMs, Scene, longest_frame_ms }
@@ -82,6 +83,16 @@ fn advance(ms: FrameMs) {
   @spare_ms += ms
   while @spare_ms >= tick_ms {
     @spare_ms -= tick_ms
-    @mill.tick()
+    tick()
+  }
+}
+
+fn tick() {
+  were_loose = @mill.wheels.map(wheel => wheel.is_loose())
+  @mill.tick()
+  for stand, wheel in @mill.wheels {
+    if wheel.is_loose() and not were_loose[stand] {
+      toasts.show("Wheel {stand + 1} has shaken loose.")
+    }
   }
 }

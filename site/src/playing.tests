@@ -11,4 +11,11 @@ pub fn start_shift(title: Str) -> BrowserTab {
   tab
 }
 
+// A small window is quicker to paint, which matters when minutes of frames have to run.
+pub fn start_long_shift(title: Str) -> BrowserTab {
+  tab = start_shift(title)
+  tab.resize(320, 480)
+  tab
+}
+
 pub fn text_of(tab: BrowserTab, selector: Str) -> Text { tab.texts(css(selector)).join(" | ") }

@@ -6,8 +6,10 @@ import ./flywheel
 import ./pen { Pen, Point, glow, place }
 import ./room { Room }
 import ./stand { draw_belt, draw_brake, draw_frame, draw_lamp }
+import ./trouble
 
-pub fn draw(pen: Pen, room: Room, mill: Mill, scene: Scene) {
+// With `is_calm`, nothing wobbles, for those who have asked for less motion.
+pub fn draw(pen: Pen, room: Room, mill: Mill, scene: Scene, is_calm: Bool) {
   room.draw_wall(pen)
   room.draw_timbers(pen)
   for stand, look in scene.looks {
@@ -17,12 +19,9 @@ pub fn draw(pen: Pen, room: Room, mill: Mill, scene: Scene) {
   }
 
   for stand in 0..mill.wheels.size {
-    place(
-      pen,
-      room.axle(stand),
-      scale: room.scale(),
-      () => draw_stand(pen, room, mill, scene, stand),
-    )
+    place(pen, room.axle(stand), scale: room.scale(), () => {
+      draw_stand(pen, room, mill, scene, stand, is_calm)
+    })
   }
 
   if lamp_position(room, scene) is some(at) {
@@ -30,12 +29,24 @@ pub fn draw(pen: Pen, room: Room, mill: Mill, scene: Scene) {
   }
 }
 
-fn draw_stand(pen: Pen, room: Room, mill: Mill, scene: Scene, stand: Size) {
+fn draw_stand(pen: Pen, room: Room, mill: Mill, scene: Scene, stand: Size, is_calm: Bool) {
   (wheel, look) = (mill.wheels[stand], scene.looks[stand])
-  draw_belt(pen, room.shaft_rise(), look.brightness(), scene.ms + 370 * stand)
+
+  // Each stand has its own clock, or all the belts would flap in step.
+  ms = scene.ms + 370 * stand
+  draw_belt(pen, room.shaft_rise(), look.brightness(), ms)
   draw_frame(pen, look.brightness())
   draw_brake(pen, wheel, look.brightness())
-  flywheel.draw(pen, mill.sighting(stand), look, scene.ms + 370 * stand)
+  if wheel.is_loose() {
+    trouble.draw_fallen(pen, mill.sighting(stand), look)
+    return
+  }
+
+  offset = if is_calm { (0.0, 0.0) } else { trouble.wobble(wheel, ms) }
+  place(pen, offset, () => flywheel.draw(pen, mill.sighting(stand), look, ms))
+  if mill.noise_at(stand) is some(cause) {
+    trouble.draw_dust(pen, if cause.is_belt { (16.0, -62.0) } else { (0.0, 0.0) }, ms)
+  }
 }
 
 // The lamp is drawn at the center of its light, so it glides as that fades from stand to stand.

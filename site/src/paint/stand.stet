@@ -29,6 +29,8 @@ pub fn draw_belt(pen: Pen, rise: F64, light: F64, ms: Int) {
 pub fn draw_frame(pen: Pen, light: F64) {
   foot = axle_height - 5.0
   line(pen, [(-36.0, foot), (0.0, 0.0), (36.0, foot)], 9.0, iron(light - 0.6))
+  disc(pen, (0.0, 0.0), 14.0, iron(light + 0.5))
+  disc(pen, (0.0, 0.0), 4.5, "#111416")
   block(pen, (-54.0, axle_height - 7.0), 108.0, 7.0, iron(light))
   for x in [-50.0, 43.0] { block(pen, (x, axle_height - 11.0), 7.0, 4.0, brass(light)) }
 }

@@ -4,6 +4,7 @@ import ./wheel { Cause, FaultRpm, Wheel, ticks_a_second }
 
 pub const entries_a_second = 4
 const ticks_an_entry = ticks_a_second / entries_a_second
+const noise_seconds = 6
 
 // `stand` is a wheel's place in the mill, counted from 0.
 pub data Lamp { stand: Size, rate: Rate }
@@ -54,6 +55,17 @@ pub fn Mill.seconds_left(self) -> Int { @seconds - @seconds_gone() }
 pub fn Mill.is_over(self) -> Bool { @seconds_left() <= 0 }
 
 pub fn Mill.passed(self) -> Size { @wheels.count(wheel => wheel.passes()) }
+
+// The fault that's making a noise at a stand, if any.
+pub fn Mill.noise_at(self, stand: Size) -> Cause? {
+  require stand < @wheels.size
+
+  if @wheels[stand].is_loose() { return none }
+  now = @seconds_gone()
+  @faults.first_where(
+    fault => fault.stand == stand and 0 <= now - fault.second < noise_seconds
+  )?.cause
+}
 
 pub fn Mill.carry_lamp(edit self, stand: Int) {
   claim identical(@wheels, old @wheels)

@@ -59,3 +59,12 @@ test "waving the lamp about changes no verdict" (moves: List<(Bool, Rate)>) {
   ignored.clock_out()
   expect watched.wheels == ignored.wheels
 }
+
+test "a fault makes a noise at its own stand for six seconds" {
+  var mill = small_mill()
+  for second in 0..15 {
+    expect mill.noise_at(0) is none
+    expect (mill.noise_at(1) == Cause.belt_slips) == (5 <= second <= 10)
+    run_for(edit mill, 1)
+  }
+}
