@@ -31,7 +31,7 @@ pub live chalk_marks: List<Rate> = if @shift.has_chalk() {
 
 // In the lobby the clock stands still, and the lamp tunes itself to whichever wheel it's on.
 fn showpiece() -> Mill {
-  var shown = Shift.dozen.deal(3)
+  var shown = Shift.dozen.deal(7)
   show_off(edit shown, 5)
   shown
 }

@@ -36,14 +36,17 @@ fn lesson_wheels(wear: Wear) -> List<Wheel> {
   [Wheel(720, 4, 12, wear), Wheel(900, 6, -23, wear), Wheel(600, 12, 50, wear)]
 }
 
+// A third of the wheels start at a false standstill, a third sound, and the rest a little off.
 fn Shift.deal_wheels(self, edit rng: Rng) -> List<Wheel> {
-  var wheels = List<Wheel>()
-  for index, spokes in spoke_counts[..@wheels] {
+  var wheels = List<Wheel>(), traps = 0
+  for spokes in rng.sample(spoke_counts[..@wheels], @wheels) {
     posted_rpm = posted_speeds[rng.below(posted_speeds.size)]
-    size = match index % 3 {
-      0 => 0
-      1 => false_standstill_rpm(posted_rpm, spokes, @top_rate) else rng.between(25, 50)
-      else => rng.between(8, 25)
+    var size = 0
+    if traps < @wheels / 3 and false_standstill_rpm(posted_rpm, spokes, @top_rate) is some(rpm) {
+      size = rpm
+      traps += 1
+    } else if wheels.count(wheel => wheel.passes()) >= @wheels / 3 {
+      size = rng.between(8, 30)
     }
 
     wheels.push(Wheel(posted_rpm, spokes, if rng.chance(0.5) { size } else { -size }, @wear))

@@ -19,13 +19,23 @@ test "no failing speed that a wheel can settle at looks right at all of its chal
   }
 }
 
-test "a third of the dozen start sound, and at least one at a false standstill" {
-  mill = Shift.dozen.deal(each(0..20))
-  expect mill.wheels.size == 12 and mill.passed() == 4
-  expect mill.wheels.any(wheel => {
+test "a third of a shift's wheels start sound, and a third at a false standstill" {
+  shift = each(Shift.morning, Shift.dozen, Shift.old_lamp, Shift.night)
+  mill = shift.deal(each(0..20))
+  traps = mill.wheels.count(wheel => {
     rate = chalk.marks(wheel.posted_rpm, wheel.spokes, mill.top_rate).last() else panic("no marks")
     not wheel.passes() and seen(wheel.speed / one_rpm, wheel.spokes, rate).abs() <= one_rpm / 2
   })
+
+  expect mill.wheels.size == shift.wheels
+  expect 3 * mill.passed() == shift.wheels and 3 * traps == shift.wheels
+}
+
+test "a wheel's spokes don't give away whether it starts sound" {
+  spokes = each(spoke_counts)
+  dealt = List.filled_by(40, seed => seed).flat_map(seed => Shift.dozen.deal(seed).wheels)
+  alike = dealt.filter(wheel => wheel.spokes == spokes)
+  expect alike.any(wheel => wheel.passes()) and alike.any(wheel => not wheel.passes())
 }
 
 fn spend(edit mill: Mill, seconds: Int) {
