@@ -1,0 +1,95 @@
+// A finished shift, read back from its log: what the player saw, beside what was happening.
+import ./mill { Fault, Mill, entries_a_second }
+import ./motion { looks_right }
+import ./strobe { Rate, Sighting, Speed, Spokes, one_rpm }
+import ./wheel { PostedRpm, Wheel, tolerance }
+
+// One wheel at one moment. It has a rate only if the lamp was on it.
+pub data Reading { posted_rpm: PostedRpm, spokes: Spokes, speed: Speed, rate: Rate? }
+
+pub fn Reading.error(self) -> Int { @speed - @posted_rpm * one_rpm }
+
+// No brake can stop a wheel, so one that has stopped is off its stand.
+pub fn Reading.is_loose(self) -> Bool { @speed == 0 }
+
+pub fn Reading.sighting(self) -> Sighting? {
+  if @is_loose() { return none }
+  Sighting { speed: @speed, spokes: @spokes, rate: try @rate }
+}
+
+// What the lamp was telling the player.
+pub type Story = loose | unlit | false_standstill | mistuned | truthful | miscounted
+
+pub fn Reading.story(self) -> Story {
+  // A wheel that would have passed is never blamed for a false standstill.
+  claim if result == :false_standstill { @error().abs() > 3000 }
+
+  // A failing wheel that stood still under the lamp always is.
+  claim if @sighting() is some(seen) and seen.stands_still() and @error().abs() > 3000 {
+    result == :false_standstill
+  }
+
+  if @is_loose() { return :loose }
+  sighting = @sighting() else return :unlit
+  if looks_right(sighting) and @error().abs() > tolerance { return :false_standstill }
+  at_posted = Sighting { ..sighting, speed: @posted_rpm * one_rpm }
+  if not at_posted.stands_still() { return :mistuned }
+  if sighting.apparent_speed() == @error() { :truthful } else { :miscounted }
+}
+
+// A run of readings, with both ends included.
+pub data Span { first: Int, last: Int }
+
+// One wheel's whole shift. `wheel` is as the inspector found it.
+pub data Trace { wheel: Wheel, readings: List<Reading>, faults: List<Fault> }
+
+pub fn trace_of(mill: Mill, stand: Size) -> Trace {
+  wheel = mill.wheels[stand]
+  readings = mill.log.map(entry => Reading {
+    posted_rpm: wheel.posted_rpm,
+    spokes: wheel.spokes,
+    speed: entry.speeds[stand],
+    rate: if entry.lamp is some(lamp) and lamp.stand == stand { lamp.rate } else { none },
+  })
+
+  turning = readings.count(reading => not reading.is_loose())
+  faults = mill.faults.filter(it => it.stand == stand and it.second * entries_a_second < turning)
+  Trace { wheel, readings, faults }
+}
+
+pub fn Trace.seconds_watched(self) -> Int { @seconds_when(it => it.sighting() is not none) }
+
+pub fn Trace.seconds_fooled(self) -> Int { @seconds_when(it => it.story() == :false_standstill) }
+
+// Each reading stands for the time since the one before, and a part of a second is rounded up.
+fn Trace.seconds_when(self, holds: fn(Reading) -> Bool) -> Int {
+  @readings[1..].count(holds).ceil_div(entries_a_second)
+}
+
+// Each unbroken run of the readings that meet a test.
+pub fn Trace.spans_when(self, holds: fn(Reading) -> Bool) -> List<Span> {
+  var spans = List<Span>()
+  for index, reading in @readings {
+    if not holds(reading) { continue }
+    if spans.last()?.last == index - 1 {
+      spans[spans.size - 1].last = index
+    } else {
+      spans.push(Span { first: index, last: index })
+    }
+  }
+
+  spans
+}
+
+pub fn Trace.visits(self) -> List<Span> { @spans_when(it => it.sighting() is not none) }
+
+pub fn Trace.false_standstills(self) -> List<Span> {
+  @spans_when(it => it.story() == :false_standstill)
+}
+
+// The middle of the longest false standstill, or else of the longest visit, or else the whistle.
+pub fn Trace.most_telling(self) -> Int {
+  spans = if @false_standstills().is_empty() { @visits() } else { @false_standstills() }
+  longest = spans.max_by(span => span.last - span.first) else return @readings.size - 1
+  (longest.first + longest.last) / 2
+}

@@ -1,0 +1,46 @@
+import ./wheel { ticks_a_second }
+
+fn story_at(rpm: Int, rate: Rate?) -> Story {
+  Reading { posted_rpm: 600, spokes: 12, speed: rpm * one_rpm, rate }.story()
+}
+
+test "each moment gets the right story" {
+  expect story_at(0, 600) == :loose
+  expect story_at(650, none) == :unlit
+  expect story_at(650, 600) == :false_standstill and story_at(653, 600) == :false_standstill
+  expect story_at(610, 610) == :false_standstill
+  expect story_at(600, 610) == :mistuned
+  expect story_at(603, 600) == :truthful and story_at(580, 600) == :truthful
+  expect story_at(640, 600) == :miscounted and story_at(654, 600) == :miscounted
+}
+
+fn watch(edit mill: Mill, stand: Int, rate: Int, seconds: Int) {
+  mill.carry_lamp(stand)
+  mill.set_rate(rate)
+  for _ in 0..seconds * ticks_a_second { mill.tick() }
+}
+
+test "a trace has each visit and each false standstill of its own wheel" {
+  var mill = Mill([Wheel(720, 4, 0, 1), Wheel(600, 12, 50, 1), Wheel(900, 6, 0, 1)], [], 900, 30)
+  watch(edit mill, 0, 720, 2)
+  watch(edit mill, 1, 600, 1)
+  watch(edit mill, 1, 900, 2)
+  watch(edit mill, 0, 720, 5)
+  watch(edit mill, 1, 600, 4)
+  mill.clock_out()
+
+  trace = trace_of(mill, 1)
+  expect trace.visits() == [Span { first: 9, last: 20 }, Span { first: 41, last: 56 }]
+  expect trace.false_standstills() == [Span { first: 9, last: 12 }, Span { first: 41, last: 56 }]
+  expect trace.seconds_watched() == 7 and trace.seconds_fooled() == 5
+  expect [0, 1, 2].map(stand => trace_of(mill, stand).most_telling()) == [30, 48, 120]
+  expect trace_of(mill, 0).seconds_watched() == 7 and trace_of(mill, 0).seconds_fooled() == 0
+}
+
+test "a wheel that has fallen fools nobody, and suffers no more faults" {
+  late = Fault { second: 110, stand: 0, cause: :belt_slips, rpm: 20 }
+  var mill = Mill([Wheel(720, 18, 40, 5)], [late], 900, 120)
+  watch(edit mill, 0, 720, 120)
+  trace = trace_of(mill, 0)
+  expect trace.seconds_fooled() == 100 and trace.faults.is_empty()
+}
