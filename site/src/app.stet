@@ -1,25 +1,31 @@
+import widgets/dialog
 import widgets/toasts
 import ./controls { Controls }
 import ./floor { Floor }
 import ./game
 import ./lobby { Lobby }
+import ./report { Report }
 import ./words
 
 view Page() {
   <main class="dark">
     <Masthead/>
-    <div class="workshop">
-      <div class="stage"><Floor/></div>
-      if game.phase == :lobby { <Lobby/> } else { <Controls/> }
-    </div>
+    match game.phase {
+      :lobby => <div class="workshop"><div class="stage"><Floor/></div><Lobby/></div>
+      :report => <Report/>
+      else => <div class="workshop"><div class="stage"><Floor/></div><Controls/></div>
+    }
+    <dialog.ConfirmDialog/>
     <toasts.ToastList/>
   </main>
 }
 
 view Masthead() {
-  <header class="masthead" class.busy={game.phase == :working}>
+  live is_on_shift = game.phase is not :lobby | :report
+
+  <header class="masthead" class.busy={@is_on_shift}>
     <h1>"The Strobe Lamp Mill"</h1>
-    if game.phase == :working {
+    if @is_on_shift {
       <span class="wide-only muted">{game.shift.title}</span>
       <span
         role="timer"
@@ -28,6 +34,7 @@ view Masthead() {
       >
         {words.clock(game.mill.seconds_left())}
       </span>
+      <button on.click={game.clock_out()}>"Clock out"</button>
     }
   </header>
 }

@@ -1,7 +1,9 @@
 // The state of the game, and the frames that move it on.
+import widgets/dialog
 import widgets/toasts
 import ./rules/chalk
 import ./rules/mill { Mill }
+import ./rules/review { Trace, trace_of }
 import ./rules/scene { FrameMs, Scene, longest_frame_ms }
 import ./rules/shifts { Shift }
 import ./rules/strobe { Rate }
@@ -9,12 +11,17 @@ import ./rules/wheel { ticks_a_second }
 
 const tick_ms = 1000 / ticks_a_second
 
-pub type Phase = lobby | working
+// `clocking_out` lasts while the player is asked whether they mean it.
+pub type Phase = lobby | working | clocking_out | report
 
 pub var phase = Phase.lobby
 pub var shift = Shift.dozen
 pub var mill = showpiece()
 pub var scene = Scene(@mill)
+var seed = 0
+
+// Each wheel's story in the shift that finished last.
+pub var traces = List<Trace>()
 
 // Time that has been shown, but doesn't yet add up to a tick.
 var spare_ms = 0
@@ -44,14 +51,39 @@ fn show_off(edit shown: Mill, stand: Int) {
 
 pub fn start(chosen: Shift) {
   @shift = chosen
-  open(chosen.deal(Random.below(1_000_000)), :working)
+  @seed = Random.below(1_000_000)
+  retry()
 }
+
+pub fn retry() { open(@shift.deal(@seed), :working) }
+
+pub fn leave() { open(showpiece(), :lobby) }
 
 fn open(take fresh: Mill, next: Phase) {
   @scene = Scene(fresh)
   @mill = fresh
   @spare_ms = 0
   @phase = next
+}
+
+pub action clock_out() {
+  skip if running
+
+  @phase = :clocking_out
+  is_sure = await dialog.confirm(
+    "Clock out early?",
+    detail: "The wheels will run unwatched until the whistle, and then be inspected.",
+    accept: "Go to inspection",
+    decline: "Keep working",
+  )
+
+  if is_sure { finish() } else { @phase = :working }
+}
+
+fn finish() {
+  @mill.clock_out()
+  @traces = List.filled_by(@mill.wheels.size, stand => trace_of(@mill, stand))
+  @phase = :report
 }
 
 pub fn carry_lamp(stand: Int) {
@@ -67,6 +99,8 @@ pub fn set_brake(notches: Int) { @mill.set_brake(notches) }
 pub fn turn_brake(change: Int) { set_brake(@mill.lit_wheel().brake + change) }
 
 task run_frames {
+  run while @phase != :report
+
   var last_frame = await Window.next_frame()
   loop {
     now = await Window.next_frame()
@@ -85,6 +119,8 @@ fn advance(ms: FrameMs) {
     @spare_ms -= tick_ms
     tick()
   }
+
+  if @mill.is_over() { finish() }
 }
 
 fn tick() {

@@ -19,3 +19,8 @@ pub fn start_long_shift(title: Str) -> BrowserTab {
 }
 
 pub fn text_of(tab: BrowserTab, selector: Str) -> Text { tab.texts(css(selector)).join(" | ") }
+
+pub fn clock_out(tab: BrowserTab) {
+  tab.click("Clock out")
+  tab.click("Go to inspection")
+}

@@ -3,3 +3,11 @@
 pub fn clock(seconds: Int) -> Text { "{seconds / 60}:{(seconds % 60).zero_pad(2)}" }
 
 expect clock(0) == "0:00" and clock(245) == "4:05"
+
+// A speed without its sign, to the nearest tenth of a turn a minute.
+pub fn rpm(speed: Int) -> Text {
+  tenths = (speed.abs() + 50) / 100
+  if tenths % 10 == 0 { "{tenths / 10}" } else { "{tenths / 10}.{tenths % 10}" }
+}
+
+expect rpm(720_000) == "720" and rpm(719_960) == "720" and rpm(-12_340) == "12.3"

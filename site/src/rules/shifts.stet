@@ -16,6 +16,8 @@ pub table Shift | title: Str | wheels: Size | seconds: u16 | top_rate: Rate | fa
 
 pub fn Shift.has_chalk(self) -> Bool { self != :night }
 
+pub fn Shift.next(self) -> Shift? { Shift.all.get(Int(self) + 1) }
+
 // These have many divisors, so that every wheel gets its chalk marks.
 const posted_speeds: List<PostedRpm> = [720, 840, 900, 960, 1080, 1200, 1260, 1440, 1680, 1800]
 const spoke_counts: List<Spokes> = [5, 6, 8, 10, 12, 16, 7, 9, 14, 15, 12, 16]

@@ -1,0 +1,18 @@
+.report { display: grid; grid-template-columns: minmax(0, 1fr) 400px; gap: 14px; align-items: start }
+
+header {
+  display: flex;
+  flex-wrap: wrap;
+  grid-column: 1 / -1;
+  gap: 10px;
+  align-items: center;
+  justify-content: space-between;
+}
+
+h2 { font-size: 2.2rem; line-height: 1.1; outline: none }
+hgroup p { color: var(--faint) }
+
+@media (width < 1000px) {
+  .report { grid-template-columns: minmax(0, 1fr) }
+  h2 { font-size: 1.7rem }
+}

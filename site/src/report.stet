@@ -1,0 +1,102 @@
+// The inspector's report on a finished shift.
+import fields
+import extra/data_table { column }
+import ./game
+import ./rules/review { Trace }
+import ./words
+
+table Verdict | label: Str {
+  passed      | "Passed"
+  fast        | "Too fast"
+  slow        | "Too slow"
+  loose       | "Loose"
+}
+
+pub data Finding { wheel: Int, posted: Int, speed: Int, fooled: Int, verdict: Verdict }
+pub Finding is fields.Fields
+
+fn finding(stand: Int, trace: Trace) -> Finding {
+  wheel = trace.wheel
+  verdict: Verdict = if wheel.passes() {
+    :passed
+  } else if wheel.is_loose() {
+    :loose
+  } else if wheel.error() > 0 {
+    :fast
+  } else {
+    :slow
+  }
+
+  fooled = trace.seconds_fooled()
+  Finding { wheel: stand + 1, posted: wheel.posted_rpm, speed: wheel.speed, fooled, verdict }
+}
+
+pub view Report() {
+  <div class="report">
+    <Summary/>
+    <Findings/>
+  </div>
+}
+
+view Summary() {
+  live fooled = game.traces.sum(trace => trace.seconds_fooled())
+  live watched = game.traces.sum(trace => trace.seconds_watched())
+
+  <header>
+    <hgroup>
+      <h2 tabindex="-1" autofocus>
+        "{game.mill.passed()} of {game.mill.wheels.size} wheels passed"
+      </h2>
+      <p>
+        "{game.shift.title}. You watched for {@watched} s, and "
+        if @fooled == 0 {
+          "saw no false standstill."
+        } else {
+          "saw a false standstill for {@fooled} s."
+        }
+      </p>
+    </hgroup>
+    <div class="row">
+      <button class="ghost" on.click={game.leave()}>"All shifts"</button>
+      <button on.click={game.retry()}>"Same wheels again"</button>
+      if game.shift.next() is some(next) {
+        <button class="primary" on.click={game.start(next)}>"Next: {next.title}"</button>
+      }
+    </div>
+  </header>
+}
+
+view Findings() {
+  live findings = List.filled_by(game.traces.size, stand => finding(stand, game.traces[stand]))
+  live columns = [
+    column("wheel", "Wheel"),
+    column("posted", "Posted"),
+    column("speed", "True"),
+    column("fooled", "Fooled"),
+    column("verdict", "Verdict"),
+  ]
+  live table = data_table.table(@findings, it => "{it.wheel}", @columns, is_paged: false)
+
+  <data_table.Table
+    table={@table}
+    label="Speeds at inspection, in rpm"
+    cards={false}
+    class="findings"
+  >
+    view cell(row, field) {
+      match field {
+        "wheel" => "{row.wheel}"
+        "posted" => "{row.posted}"
+        "speed" => "{words.rpm(row.speed)}"
+        "fooled" => <span class.muted={row.fooled == 0}>"{row.fooled} s"</span>
+        else => <span
+          class="badge"
+          class.success={row.verdict == :passed}
+          class.danger={row.verdict != :passed}
+        >
+          {row.verdict.label}
+        </span>
+      }
+    }
+  </data_table.Table>
+}

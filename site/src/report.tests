@@ -1,0 +1,56 @@
+import test_tabs { css, role, wait }
+import ./playing { clock_out, start_long_shift, start_shift, text_of }
+
+with test_tabs
+
+test "the inspector goes by true speeds, whatever the lamp showed" {
+  tab = start_shift("The apprentice")
+  tab.type("Brake notches", "130")
+  tab.click("Wheel 3")
+  tab.click("Chalk mark 600")
+  wait(3s)
+  expect text_of(tab, ".seems") == "Seems to stand still"
+  clock_out(tab)
+  expect tab.is_visible("1 of 3 wheels passed")
+  expect tab.is_visible("The apprentice. You watched for 3 s, and saw a false standstill for 3 s.")
+  expect tab.texts(css("tbody tr:has(.badge)"))
+    == ["1 720 722 0 s Passed", "2 900 877 0 s Too slow", "3 600 650 3 s Too fast"]
+}
+
+test "the whistle ends a shift by itself" {
+  set_time_limit(5m)
+  tab = start_long_shift("Morning shift")
+  wait(179s)
+  expect tab.is_visible(role(:timer))
+  wait(2s)
+  passed = tab.count(css(".badge", text: "Passed"))
+  expect tab.is_visible("{passed} of 6 wheels passed")
+  expect tab.count(css(".badge", text: "Loose")) > 0
+}
+
+test "the clock waits while the player thinks about clocking out, and they can stay" {
+  tab = start_shift("The apprentice")
+  tab.click("Clock out")
+  wait(2s)
+  tab.click("Keep working")
+  wait(1500ms)
+  expect tab.texts(role(:timer)) == ["3:59"]
+}
+
+test "a shift can be tried again, followed by the next, or left for the lobby" {
+  tab = start_shift("The old lamp")
+  plates = text_of(tab, ".plate")
+  tab.click("Tighten 10")
+  clock_out(tab)
+  tab.click("Same wheels again")
+  expect text_of(tab, ".plate") == plates and text_of(tab, ".notches") == "120"
+  expect tab.texts(role(:timer)) == ["4:30"]
+
+  clock_out(tab)
+  tab.click("Next: Night shift")
+  expect tab.texts(role(:timer)) == ["5:00"]
+  clock_out(tab)
+  tab.click("All shifts")
+  tab.click("The old lamp")
+  expect text_of(tab, ".plate") != plates
+}
