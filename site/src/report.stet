@@ -2,6 +2,7 @@
 import fields
 import extra/data_table { column }
 import ./game
+import ./hindsight { Hindsight }
 import ./rules/review { Trace }
 import ./words
 
@@ -31,10 +32,31 @@ fn finding(stand: Int, trace: Trace) -> Finding {
   Finding { wheel: stand + 1, posted: wheel.posted_rpm, speed: wheel.speed, fooled, verdict }
 }
 
+// The report opens on the costliest false standstill, or else on the wheel that was watched most.
+fn most_telling_stand() -> Int {
+  stands = List.filled_by(game.traces.size, stand => stand)
+  stands.max_by(stand => {
+    trace = game.traces[stand]
+    (
+      not trace.wheel.passes() and trace.seconds_fooled() > 0,
+      trace.seconds_fooled(),
+      trace.seconds_watched(),
+    )
+  }) else panic("a shift has wheels")
+}
+
 pub view Report() {
+  var charted = most_telling_stand()
+
+  fn show_chart(stand: Int) {
+    @charted = stand
+    Window.scroll_into_view("hindsight")
+  }
+
   <div class="report">
     <Summary/>
-    <Findings/>
+    <Hindsight key={@charted} stand={@charted}/>
+    <Findings charted={@charted} on.choose={show_chart(value)}/>
   </div>
 }
 
@@ -66,7 +88,7 @@ view Summary() {
   </header>
 }
 
-view Findings() {
+view Findings(charted: Int, on.choose: Int) {
   live findings = List.filled_by(game.traces.size, stand => finding(stand, game.traces[stand]))
   live columns = [
     column("wheel", "Wheel"),
@@ -85,7 +107,14 @@ view Findings() {
   >
     view cell(row, field) {
       match field {
-        "wheel" => "{row.wheel}"
+        "wheel" => <button
+          class="plain row-link"
+          aria-label="Chart wheel {row.wheel}"
+          aria-current={if row.wheel == charted + 1 { "true" } else { none }}
+          on.click={on.choose(row.wheel - 1)}
+        >
+          "{row.wheel}"
+        </button>
         "posted" => "{row.posted}"
         "speed" => "{words.rpm(row.speed)}"
         "fooled" => <span class.muted={row.fooled == 0}>"{row.fooled} s"</span>

@@ -1,0 +1,33 @@
+.hindsight { display: grid; grid-template-columns: minmax(0, 1fr); gap: 8px }
+header, .zooms { display: flex; flex-wrap: wrap; gap: 6px; align-items: center }
+h3 { margin-right: auto; font-size: 1.25rem }
+.zooms [aria-pressed="true"] { background: var(--brass); color: #1d1508 }
+
+canvas {
+  width: 100%;
+  height: clamp(240px, 100dvh - 480px, 520px);
+  cursor: crosshair;
+  touch-action: pan-y;
+}
+
+/* The slider's travel lines up with the plot, whose margins are in paint/chart.stet. */
+.scrubber { grid-template-columns: 42px 1fr; gap: 0; align-items: center; padding-right: 8px }
+.scrubber input { width: 100%; margin: 0 }
+
+.legend {
+  display: flex;
+  flex-wrap: wrap;
+  gap: 2px 20px;
+  justify-content: center;
+  margin: 0;
+  padding: 0;
+  color: #cfc8b8;
+  font-size: 0.8rem;
+}
+
+.legend li { display: flex; gap: 6px; align-items: center; margin: 0 }
+.legend li::before { content: ""; width: 16px; height: 12px }
+.legend .truth::before { height: 4px; background: var(--truth) }
+.legend .seen::before { width: 7px; height: 7px; border-radius: 50%; background: var(--brass) }
+.legend .fooled::before { background: rgb(255 92 66 / 0.45) }
+.legend .passing::before { background: rgb(130 210 130 / 0.25) }

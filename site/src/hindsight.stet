@@ -1,0 +1,93 @@
+// The chart of one wheel, with a cursor that picks a moment to explain.
+import browser
+import ./game
+import ./paint/chart
+import ./paint/pen { paint_each_frame }
+import ./rules/mill { entries_a_second }
+import ./rules/review { Span }
+import ./words
+
+// A close look at a visit shows this many readings on either side of it.
+const margin = 2 * entries_a_second
+
+fn time_of(index: Int) -> Text { words.clock(index / entries_a_second) }
+
+pub view Hindsight(stand: Int) {
+  live trace = game.traces[stand]
+  live last = @trace.readings.size - 1
+
+  var cursor = @trace.most_telling()
+  var visit: Span? = none
+
+  live shown = if @visit is some(visit) {
+    Span { first: max(visit.first - margin, 0), last: min(visit.last + margin, @last) }
+  } else {
+    Span { first: 0, last: @last }
+  }
+
+  fn zoom_to(chosen: Span?) {
+    @visit = chosen
+    if chosen is some(span) and not (span.first <= @cursor <= span.last) {
+      @cursor = (span.first + span.last) / 2
+    }
+  }
+
+  fn follow(event: PointerEvent) { @cursor = chart.index_at(event.x, event.width, @shown) }
+
+  fn paint(canvas: HTMLCanvasElement) {
+    await paint_each_frame(canvas, (pen, width, height) => {
+      chart.draw(pen, width, height, @trace, @shown, @cursor)
+    })
+  }
+
+  <section class="panel hindsight" id="hindsight">
+    <header>
+      <h3>"Wheel {stand + 1}: what you saw, and what was true"</h3>
+      <Zooms visits={@trace.visits()} chosen={@visit} on.choose={zoom_to(value)}/>
+    </header>
+    <canvas
+      id="chart"
+      role="img"
+      aria-label="Apparent and true drift through the shift"
+      on.mount={await paint(element)}
+      on.pointerdown={follow(event)}
+      on.pointermove={follow(event)}
+    ></canvas>
+    <label class="scrubber">
+      <b>{time_of(@cursor)}</b>
+      <input
+        type="range"
+        key={@shown}
+        aria-label="Moment"
+        aria-valuetext={time_of(@cursor)}
+        min={@shown.first}
+        max={@shown.last}
+        value={edit @cursor}
+      />
+    </label>
+    <Legend/>
+  </section>
+}
+
+// A visit of under a second was only the lamp passing by.
+view Zooms(visits: List<Span>, chosen: Span?, on.choose: Span?) {
+  <div class="zooms" role="group" aria-label="Zoom">
+    <button class="small" aria-pressed={chosen is none} on.click={on.choose(none)}>
+      "Whole shift"
+    </button>
+    for visit in visits.filter(it => it.last - it.first >= entries_a_second) key visit.first {
+      <button class="small" aria-pressed={chosen == visit} on.click={on.choose(visit)}>
+        "Visit at {time_of(visit.first)}"
+      </button>
+    }
+  </div>
+}
+
+view Legend() {
+  <ul class="legend">
+    <li class="truth">"True speed, above or below posted"</li>
+    <li class="seen">"Motion you saw"</li>
+    <li class="fooled">"False standstill"</li>
+    <li class="passing">"Passing range"</li>
+  </ul>
+}

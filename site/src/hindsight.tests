@@ -1,0 +1,67 @@
+import test_tabs { BrowserTab, TestColor, css, wait }
+import ./playing { clock_out, start_shift, text_of }
+
+with test_tabs
+
+const true_color = TestColor { r: 0x6f, g: 0xd3, b: 0xc7, a: 255 }
+const seen_color = TestColor { r: 0xf2, g: 0xc8, b: 0x79, a: 255 }
+
+// Wheel 3 is truly 50 fast. It stands still for four seconds, and runs 10 backward for four more.
+pub fn fooled_by_wheel_3() -> BrowserTab {
+  tab = start_shift("The apprentice")
+  tab.click("Wheel 3")
+  for mark in [600, 720] {
+    tab.click("Chalk mark {mark}")
+    wait(4080ms)
+  }
+
+  clock_out(tab)
+  tab
+}
+
+// Where a second falls on a chart that shows the first ten.
+fn x_of(tab: BrowserTab, second: F64) -> F64 {
+  50.0 + (tab.bounding_box(css("#chart")).width - 66.0) * second / 10.0
+}
+
+// The color at a second and a speed, on a chart that reaches 60 rpm either way.
+fn plotted(tab: BrowserTab, second: F64, rpm: F64) -> TestColor {
+  height = tab.bounding_box(css("#chart")).height
+  tab.color_at(css("#chart"), x_of(tab, second), height / 2.0 - (height - 52.0) * rpm / 120.0)
+}
+
+test "the chart plots the true drift and the seen one, and marks the false standstill" {
+  tab = fooled_by_wheel_3()
+  expect tab.is_visible("Wheel 3: what you saw, and what was true")
+  tab.click("Visit at 0:00")
+  wait(100ms)
+  for second in [1.0, 6.0, 9.0] { expect plotted(tab, second, 50.0) == true_color }
+  expect plotted(tab, 1.0, 0.0) == seen_color and plotted(tab, 6.0, -10.0) == seen_color
+  expect plotted(tab, 6.0, 0.0) != seen_color and plotted(tab, 9.0, -10.0).a == 0
+
+  (fooled, lit) = (plotted(tab, 1.0, -45.0), plotted(tab, 6.0, -45.0))
+  expect fooled.r - fooled.g > 100 and 0 < lit.r - lit.g < 60
+}
+
+test "the cursor follows the pointer, and stays on the chart" {
+  tab = fooled_by_wheel_3()
+  expect text_of(tab, ".scrubber b") == "0:02"
+  tab.type("Moment", "400")
+  expect text_of(tab, ".scrubber b") == "1:40"
+  tab.click("Visit at 0:00")
+  expect text_of(tab, ".scrubber b") == "0:04"
+  tab.point_at(css("#chart"), x_of(tab, 7.0), 100.0)
+  expect tab.value("Moment") == "28"
+  tab.pointer_down()
+  tab.point_at(css("#chart"), 1100.0, 100.0)
+  tab.pointer_up()
+  expect text_of(tab, ".scrubber b") == "0:10"
+}
+
+test "a wheel that was never lit has a chart too, with no visits" {
+  tab = fooled_by_wheel_3()
+  tab.click("Visit at 0:00")
+  tab.click("Chart wheel 2")
+  expect tab.is_visible("Wheel 2: what you saw, and what was true")
+  expect text_of(tab, ".zooms button") == "Whole shift" and text_of(tab, ".scrubber b") == "4:00"
+}
