@@ -4,6 +4,7 @@ import ./game
 import ./paint/flywheel
 import ./paint/pen { paint_each_frame }
 import ./rules/motion { motion_of }
+import ./rules/scene { Look, fade_ms }
 import ./rules/strobe { lowest_rate }
 import ./rules/wheel { tightest_brake, tolerance_rpm }
 
@@ -18,7 +19,9 @@ pub view Controls() {
 
 fn paint(canvas: HTMLCanvasElement) {
   await paint_each_frame(canvas, (pen, width, _) => {
-    flywheel.draw_close_up(pen, width, game.mill.sighting(@stand), game.scene.looks[@stand])
+    // The close-up stays in full light, so that it doesn't blink when the lamp moves.
+    look = Look { ..game.scene.looks[@stand], light: fade_ms }
+    flywheel.draw_close_up(pen, width, game.mill.sighting(@stand), look, game.scene.ms)
   })
 }
 

@@ -4,7 +4,7 @@ import widgets/toasts
 import ./rules/chalk
 import ./rules/mill { Mill }
 import ./rules/review { Trace, trace_of }
-import ./rules/scene { FrameMs, Scene, longest_frame_ms }
+import ./rules/scene { FrameMs, Scene, frame_ms }
 import ./rules/shifts { Shift }
 import ./rules/strobe { Rate }
 import ./rules/wheel { ticks_a_second }
@@ -104,9 +104,7 @@ task run_frames {
   var last_frame = await Window.next_frame()
   loop {
     now = await Window.next_frame()
-
-    // Rounding the times, and not their difference, keeps the clock from running slow.
-    advance((now.round() - last_frame.round()).to_int_clamped(0, longest_frame_ms))
+    advance(frame_ms(last_frame, now))
     last_frame = now
   }
 }

@@ -3,6 +3,7 @@ import browser
 import ./game
 import ./paint/chart
 import ./paint/pen { paint_each_frame }
+import ./replay { Replay }
 import ./rules/mill { entries_a_second }
 import ./rules/review { Span }
 import ./words
@@ -66,6 +67,7 @@ pub view Hindsight(stand: Int) {
       />
     </label>
     <Legend/>
+    <Replay reading={@trace.readings[@cursor]}/>
   </section>
 }
 

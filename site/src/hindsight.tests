@@ -1,23 +1,10 @@
 import test_tabs { BrowserTab, TestColor, css, wait }
-import ./playing { clock_out, start_shift, text_of }
+import ./playing { fooled_by_wheel_3, text_of }
 
 with test_tabs
 
 const true_color = TestColor { r: 0x6f, g: 0xd3, b: 0xc7, a: 255 }
 const seen_color = TestColor { r: 0xf2, g: 0xc8, b: 0x79, a: 255 }
-
-// Wheel 3 is truly 50 fast. It stands still for four seconds, and runs 10 backward for four more.
-pub fn fooled_by_wheel_3() -> BrowserTab {
-  tab = start_shift("The apprentice")
-  tab.click("Wheel 3")
-  for mark in [600, 720] {
-    tab.click("Chalk mark {mark}")
-    wait(4080ms)
-  }
-
-  clock_out(tab)
-  tab
-}
 
 // Where a second falls on a chart that shows the first ten.
 fn x_of(tab: BrowserTab, second: F64) -> F64 {

@@ -2,7 +2,7 @@
 //   1. Posted 720, with 4 spokes, and truly at 732.
 //   2. Posted 900, with 6 spokes, and truly at 877.
 //   3. Posted 600, with 12 spokes, and truly at 650.
-import test_tabs { BrowserTab, css, open_tab }
+import test_tabs { BrowserTab, css, open_tab, wait }
 
 pub fn start_shift(title: Str) -> BrowserTab {
   tab = open_tab("/")
@@ -23,4 +23,17 @@ pub fn text_of(tab: BrowserTab, selector: Str) -> Text { tab.texts(css(selector)
 pub fn clock_out(tab: BrowserTab) {
   tab.click("Clock out")
   tab.click("Go to inspection")
+}
+
+// Wheel 3 is truly 50 fast. It stands still for four seconds, and runs 10 backward for four more.
+pub fn fooled_by_wheel_3() -> BrowserTab {
+  tab = start_shift("The apprentice")
+  tab.click("Wheel 3")
+  for mark in [600, 720] {
+    tab.click("Chalk mark {mark}")
+    wait(4080ms)
+  }
+
+  clock_out(tab)
+  tab
 }

@@ -18,12 +18,35 @@ pub fn draw(pen: Pen, sighting: Sighting, look: Look, ms: Int) {
   draw_rim(pen, light)
 }
 
-// One wheel by itself in full light, filling a square canvas.
-pub fn draw_close_up(pen: Pen, size: F64, sighting: Sighting, look: Look) {
-  place(pen, (size / 2.0, size / 2.0), scale: size / (2.0 * radius + 4.0), () => {
-    glow(pen, (0.0, 0.0), radius, "255 186 96", 0.7)
-    draw(pen, sighting, Look { ..look, light: fade_ms }, 0)
+// One wheel by itself, filling a square canvas.
+pub fn draw_close_up(pen: Pen, size: F64, sighting: Sighting, look: Look, ms: Int) {
+  fill_square(pen, size, () => {
+    glow(pen, (0.0, 0.0), radius, "255 186 96", 0.7 * look.brightness())
+    draw(pen, sighting, look, ms)
   })
+}
+
+// A dial with a single hand, which can't be mistaken for its neighbor.
+pub fn draw_gauge(pen: Pen, size: F64, angle: F64) {
+  fill_square(pen, size, () => {
+    disc(pen, (0.0, 0.0), 68.0, "#101a1b")
+    ring(pen, 68.0, 3.0, "#3d7770")
+    for notch in 0..12 {
+      ring(pen, 59.0, 3.0, "#3d7770", from: tau * F64(notch) / 12.0, sweep: 0.01)
+    }
+
+    place(
+      pen,
+      (0.0, 0.0),
+      angle: angle,
+      () => line(pen, [(-12.0, 0.0), (52.0, 0.0)], 5.0, "#6fd3c7"),
+    )
+    disc(pen, (0.0, 0.0), 7.0, "#6fd3c7")
+  })
+}
+
+fn fill_square(pen: Pen, size: F64, paint: fn()) {
+  place(pen, (size / 2.0, size / 2.0), paint, scale: size / (2.0 * radius + 4.0))
 }
 
 // The streaks turn at the same pace on every wheel, so they say nothing about its speed.
@@ -54,7 +77,7 @@ fn draw_spokes(pen: Pen, sighting: Sighting, look: Look) {
       pen.global_alpha = look.brightness()
       draw_smear(pen, smear)
       pen.global_alpha = look.brightness() * (1.0 - 0.6 * (smear / gap).abs())
-      draw_spoke(pen, "#f2c879")
+      draw_spoke(pen)
     })
   }
 }
@@ -69,8 +92,8 @@ fn draw_smear(pen: Pen, angle: F64) {
   }
 }
 
-fn draw_spoke(pen: Pen, color: Str) {
-  shape(pen, [(8.0, -3.0), (spoke_length, -2.0), (spoke_length, 2.0), (8.0, 3.0)], color)
+fn draw_spoke(pen: Pen) {
+  shape(pen, [(8.0, -3.0), (spoke_length, -2.0), (spoke_length, 2.0), (8.0, 3.0)], "#f2c879")
   line(pen, [(18.0, 0.0), (spoke_length - 5.0, 0.0)], 0.8, "rgb(255 250 230 / 0.6)")
 }
 

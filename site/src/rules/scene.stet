@@ -9,6 +9,11 @@ import ./strobe { Sighting, one_rpm }
 pub const longest_frame_ms = 40
 pub type FrameMs = Int where 0 <= it <= longest_frame_ms
 
+// Rounding the times, and not their difference, keeps the clock from running fast or slow.
+pub fn frame_ms(last_frame: F64, now: F64) -> FrameMs {
+  (now.round() - last_frame.round()).to_int_clamped(0, longest_frame_ms)
+}
+
 // The gap between two spokes, in units that make a spoke drift times a frame's length exact.
 pub const whole_gap = one_rpm * 60_000
 

@@ -1,0 +1,24 @@
+import test_tabs
+import ./playing { fooled_by_wheel_3, text_of }
+
+test "the replay says what was seen and what was true at each moment" with test_tabs {
+  tab = fooled_by_wheel_3()
+  expect text_of(tab, "figcaption") == "You saw a standstill | It was 50 rpm fast"
+  expect text_of(tab, ".replay p")
+    == "A false standstill. At 600 flashes a minute, 13.00 spokes went by between flashes. "
+      + "At the posted speed it would be 12.00. Any whole number looks still."
+
+  tab.type("Moment", "24")
+  expect text_of(tab, "figcaption") == "You saw 10 rpm backward | It was 50 rpm fast"
+  expect text_of(tab, ".replay p")
+    == "Your eye followed the wrong spoke. At 720 flashes a minute, 10.83 spokes went by between "
+      + "flashes. At the posted speed it would be 10.00."
+
+  tab.click("Chart wheel 2")
+  expect text_of(tab, "figcaption") == "You saw a blur | It was 23 rpm slow"
+}
+
+test "a fallen wheel isn't called a standstill, though the lamp is on it" {
+  fallen = Reading { posted_rpm: 600, spokes: 12, speed: 0, rate: 600 }
+  expect what_was_seen(fallen) == "a fallen wheel" and what_was_true(fallen) == "stopped"
+}
