@@ -58,11 +58,12 @@ fn Shift.deal_wheels(self, edit rng: Rng) -> List<Wheel> {
   wheels
 }
 
-// The error that looks like none at a wheel's highest chalk mark, if a wheel can drift that far.
+// An error that stands perfectly still at a chalk mark, if a wheel can drift that far. Players
+// reach for the highest mark, so this does too.
 fn false_standstill_rpm(posted_rpm: PostedRpm, spokes: Spokes, top_rate: Rate) -> Int? {
-  rate = try chalk.marks(posted_rpm, spokes, top_rate).last()
-  nearest_rpm = (rate + spokes / 2) / spokes
-  if nearest_rpm <= most_drift_rpm { nearest_rpm } else { none }
+  marks = chalk.marks(posted_rpm, spokes, top_rate)
+  rate = try marks.last_where(it => it % spokes == 0 and it / spokes <= most_drift_rpm)
+  rate / spokes
 }
 
 // Faults come at a steady pace, and each strikes a different wheel.

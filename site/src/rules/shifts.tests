@@ -19,16 +19,16 @@ test "no failing speed that a wheel can settle at looks right at all of its chal
   }
 }
 
-test "a third of a shift's wheels start sound, and a third at a false standstill" {
+test "a third of a shift's wheels start sound, and at least a third at a false standstill" {
   shift = each(Shift.morning, Shift.dozen, Shift.old_lamp, Shift.night)
   mill = shift.deal(each(0..20))
   traps = mill.wheels.count(wheel => {
-    rate = chalk.marks(wheel.posted_rpm, wheel.spokes, mill.top_rate).last() else panic("no marks")
-    not wheel.passes() and seen(wheel.speed / one_rpm, wheel.spokes, rate).abs() <= one_rpm / 2
+    marks = chalk.marks(wheel.posted_rpm, wheel.spokes, mill.top_rate)
+    not wheel.passes() and marks.any(rate => seen(wheel.speed / one_rpm, wheel.spokes, rate) == 0)
   })
 
   expect mill.wheels.size == shift.wheels
-  expect 3 * mill.passed() == shift.wheels and 3 * traps == shift.wheels
+  expect 3 * mill.passed() == shift.wheels and 3 * traps >= shift.wheels
 }
 
 test "a wheel's spokes don't give away whether it starts sound" {
