@@ -5,13 +5,13 @@ h3 { margin-right: auto; font-size: 1.25rem }
 
 canvas {
   width: 100%;
-  height: clamp(240px, 100dvh - 480px, 520px);
+  height: clamp(240px, 100dvh - 410px, 520px);
   cursor: crosshair;
   touch-action: pan-y;
 }
 
 /* The slider's travel lines up with the plot, whose margins are in paint/chart.stet. */
-.scrubber { grid-template-columns: 42px 1fr; gap: 0; align-items: center; padding-right: 8px }
+.scrubber { display: grid; grid-template-columns: 42px 1fr; align-items: center; padding-right: 8px }
 .scrubber input { width: 100%; margin: 0 }
 
 .legend {

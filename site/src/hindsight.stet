@@ -5,7 +5,7 @@ import ./paint/chart
 import ./paint/pen { paint_each_frame }
 import ./replay { Replay }
 import ./rules/mill { entries_a_second }
-import ./rules/review { Span }
+import ./rules/review { Span, Trace }
 import ./words
 
 // A close look at a visit shows this many readings on either side of it.
@@ -13,12 +13,24 @@ const margin = 2 * entries_a_second
 
 fn time_of(index: Int) -> Text { words.clock(index / entries_a_second) }
 
+// A visit of under a second was only the lamp passing by.
+fn long_visits(trace: Trace) -> List<Span> {
+  trace.visits().filter(visit => visit.last - visit.first >= entries_a_second)
+}
+
+// If the player was fooled, the chart opens on that visit, and otherwise on the whole shift.
+fn opening_visit(trace: Trace) -> Span? {
+  if trace.seconds_fooled() == 0 { return none }
+  moment = trace.most_telling()
+  long_visits(trace).first_where(visit => visit.first <= moment <= visit.last)
+}
+
 pub view Hindsight(stand: Int) {
   live trace = game.traces[stand]
   live last = @trace.readings.size - 1
 
   var cursor = @trace.most_telling()
-  var visit: Span? = none
+  var visit = opening_visit(@trace)
 
   live shown = if @visit is some(visit) {
     Span { first: max(visit.first - margin, 0), last: min(visit.last + margin, @last) }
@@ -44,7 +56,7 @@ pub view Hindsight(stand: Int) {
   <section class="panel hindsight" id="hindsight">
     <header>
       <h3>"Wheel {stand + 1}: what you saw, and what was true"</h3>
-      <Zooms visits={@trace.visits()} chosen={@visit} on.choose={zoom_to(value)}/>
+      <Zooms visits={long_visits(@trace)} chosen={@visit} on.choose={zoom_to(value)}/>
     </header>
     <canvas
       id="chart"
@@ -54,7 +66,7 @@ pub view Hindsight(stand: Int) {
       on.pointerdown={follow(event)}
       on.pointermove={follow(event)}
     ></canvas>
-    <label class="scrubber">
+    <div class="scrubber">
       <b>{time_of(@cursor)}</b>
       <input
         type="range"
@@ -65,19 +77,18 @@ pub view Hindsight(stand: Int) {
         max={@shown.last}
         value={edit @cursor}
       />
-    </label>
+    </div>
     <Legend/>
     <Replay reading={@trace.readings[@cursor]}/>
   </section>
 }
 
-// A visit of under a second was only the lamp passing by.
 view Zooms(visits: List<Span>, chosen: Span?, on.choose: Span?) {
   <div class="zooms" role="group" aria-label="Zoom">
     <button class="small" aria-pressed={chosen is none} on.click={on.choose(none)}>
       "Whole shift"
     </button>
-    for visit in visits.filter(it => it.last - it.first >= entries_a_second) key visit.first {
+    for visit in visits key visit.first {
       <button class="small" aria-pressed={chosen == visit} on.click={on.choose(visit)}>
         "Visit at {time_of(visit.first)}"
       </button>

@@ -20,7 +20,7 @@ fn plotted(tab: BrowserTab, second: F64, rpm: F64) -> TestColor {
 test "the chart plots the true drift and the seen one, and marks the false standstill" {
   tab = fooled_by_wheel_3()
   expect tab.is_visible("Wheel 3: what you saw, and what was true")
-  tab.click("Visit at 0:00")
+  expect text_of(tab, ".zooms [aria-pressed=true]") == "Visit at 0:00"
   wait(100ms)
   for second in [1.0, 6.0, 9.0] { expect plotted(tab, second, 50.0) == true_color }
   expect plotted(tab, 1.0, 0.0) == seen_color and plotted(tab, 6.0, -10.0) == seen_color
@@ -33,6 +33,7 @@ test "the chart plots the true drift and the seen one, and marks the false stand
 test "the cursor follows the pointer, and stays on the chart" {
   tab = fooled_by_wheel_3()
   expect text_of(tab, ".scrubber b") == "0:02"
+  tab.click("Whole shift")
   tab.type("Moment", "400")
   expect text_of(tab, ".scrubber b") == "1:40"
   tab.click("Visit at 0:00")

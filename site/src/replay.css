@@ -1,6 +1,6 @@
 .replay {
   display: grid;
-  grid-template-columns: 260px 220px 1fr;
+  grid-template-columns: 250px 240px 1fr;
   gap: 10px;
   align-items: center;
   margin-top: 4px;

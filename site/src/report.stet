@@ -56,7 +56,11 @@ pub view Report() {
   <div class="report">
     <Summary/>
     <Hindsight key={@charted} stand={@charted}/>
-    <Findings charted={@charted} on.choose={show_chart(value)}/>
+    <section class="panel sheet">
+      <h3>"Inspection sheet"</h3>
+      <p>"Speeds are in rpm. Pick a wheel to see its chart."</p>
+      <Findings charted={@charted} on.choose={show_chart(value)}/>
+    </section>
   </div>
 }
 
@@ -97,7 +101,7 @@ view Findings(charted: Int, on.choose: Int) {
     column("fooled", "Fooled"),
     column("verdict", "Verdict"),
   ]
-  live table = data_table.table(@findings, it => "{it.wheel}", @columns, is_paged: false)
+  live table = data_table.table(@findings, it => "{it.wheel}", @columns)
 
   <data_table.Table
     table={@table}

@@ -42,6 +42,7 @@ test "a shift can be tried again, followed by the next, or left for the lobby" {
   plates = text_of(tab, ".plate")
   tab.click("Tighten 10")
   clock_out(tab)
+  expect tab.count(css(".badge")) == 12 and not tab.overflows_horizontally(css(".findings"))
   tab.click("Same wheels again")
   expect text_of(tab, ".plate") == plates and text_of(tab, ".notches") == "120"
   expect tab.texts(role(:timer)) == ["4:30"]
