@@ -3,18 +3,21 @@ import widgets/toasts
 import ./controls { Controls }
 import ./floor { Floor }
 import ./game
+import ./handbook { Handbook }
+import ./keys
 import ./lobby { Lobby }
 import ./report { Report }
 import ./words
 
 view Page() {
-  <main class="dark">
+  <main class="dark" on.keydown={keys.press(event)}>
     <Masthead/>
     match game.phase {
       :lobby => <div class="workshop"><div class="stage"><Floor/></div><Lobby/></div>
       :report => <Report/>
       else => <div class="workshop"><div class="stage"><Floor/></div><Controls/></div>
     }
+    if game.phase == :paused { <Handbook/> }
     <dialog.ConfirmDialog/>
     <toasts.ToastList/>
   </main>
@@ -34,6 +37,7 @@ view Masthead() {
       >
         {words.clock(game.mill.seconds_left())}
       </span>
+      <button on.click={game.pause()}>"Pause & help"</button>
       <button on.click={game.clock_out()}>"Clock out"</button>
     }
   </header>

@@ -1,7 +1,7 @@
 .controls { display: flex; flex-direction: column; gap: 12px; overflow-y: auto }
 
 .close-up { display: grid; flex: 1; gap: 8px; place-items: center; align-content: space-evenly; text-align: center }
-.close-up canvas { width: clamp(70px, 100dvh - 580px, 280px); aspect-ratio: 1; contain: size }
+.close-up canvas { width: clamp(70px, 100dvh - 595px, 280px); aspect-ratio: 1; contain: size }
 .close-up h2 { font-size: 1.5rem }
 hgroup p, small, .reading span { color: var(--faint); font-size: 0.8rem }
 .seems { color: var(--brass); font: italic 1.25rem var(--font-heading); white-space: nowrap }
@@ -30,6 +30,12 @@ input[type="range"] { width: 100%; min-width: 0; margin: 0 }
 .buttons button { min-height: 40px; padding-inline: 0; font-size: 0.8rem; white-space: nowrap }
 .chalk button { border-style: dashed; font: italic bold 1.2rem var(--font-heading) }
 .chalk button[aria-pressed="true"] { border-color: transparent; background: var(--brass); color: #1d1508 }
+
+.keys { text-align: center }
+
+@media (width < 860px) or (height < 680px) or (pointer: coarse) {
+  .keys { display: none }
+}
 
 @media (width < 860px) {
   .controls { gap: 6px }

@@ -1,6 +1,7 @@
 // The panel for the wheel that's under the lamp. It shows only what a person there could see.
 import browser
 import ./game
+import ./keys
 import ./paint/flywheel
 import ./paint/pen { paint_each_frame }
 import ./rules/motion { motion_of }
@@ -14,7 +15,16 @@ live stand = game.mill.lamp.stand
 live lit_wheel = game.mill.lit_wheel()
 
 pub view Controls() {
-  <aside class="panel controls"><CloseUp/><LampDial/><Brake/></aside>
+  <aside class="panel controls">
+    <CloseUp/>
+    <LampDial/>
+    <Brake/>
+    <small class="keys">
+      <kbd>"←"</kbd><kbd>"→"</kbd>" wheel "
+      if game.shift.has_chalk() { <kbd>"1–4"</kbd>" mark " } else { <kbd>"R"</kbd>" rate " }
+      <kbd>"A"</kbd><kbd>"D"</kbd>" brake"
+    </small>
+  </aside>
 }
 
 fn paint(canvas: HTMLCanvasElement) {
@@ -60,6 +70,8 @@ view LampDial() {
         autocomplete="off"
         value={@rate}
         on.change={game.set_rate(value)}
+        on.focus={document.element("input#rate").select()}
+        on.keydown.enter.prevent={keys.focus_lit_stand()}
       />
       <span>"flashes a minute"</span>
     </div>
@@ -72,6 +84,7 @@ view LampDial() {
         max={game.mill.top_rate}
         value={@rate}
         on.input={game.set_rate(value)}
+        on.keydown={keys.keep_arrows(event)}
       />
       <button aria-label="Quicken the lamp" on.click={game.turn_dial(1)}>"+"</button>
     </div>
@@ -116,6 +129,7 @@ view Brake() {
       max={tightest_brake}
       value={@notches}
       on.input={game.set_brake(value)}
+      on.keydown={keys.keep_arrows(event)}
     />
     <div class="buttons">
       for step in steps {

@@ -31,6 +31,7 @@ pub view Floor() {
 view Stand(stand: Size, wheel: Wheel) {
   <button
     class="plain stand"
+    id="stand-{stand}"
     aria-label="Wheel {stand + 1}"
     aria-describedby="plate-{stand}"
     aria-pressed={game.mill.lamp.stand == stand}

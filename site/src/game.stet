@@ -12,7 +12,7 @@ import ./rules/wheel { ticks_a_second }
 const tick_ms = 1000 / ticks_a_second
 
 // `clocking_out` lasts while the player is asked whether they mean it.
-pub type Phase = lobby | working | clocking_out | report
+pub type Phase = lobby | working | paused | clocking_out | report
 
 pub var phase = Phase.lobby
 pub var shift = Shift.dozen
@@ -65,6 +65,10 @@ fn open(take fresh: Mill, next: Phase) {
   @spare_ms = 0
   @phase = next
 }
+
+pub fn pause() { @phase = :paused }
+
+pub fn resume() { @phase = :working }
 
 pub action clock_out() {
   skip if running

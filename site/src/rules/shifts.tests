@@ -19,6 +19,21 @@ test "no failing speed that a wheel can settle at looks right at all of its chal
   }
 }
 
+test "at the nearest false standstill, the next mark down shows which way to brake" {
+  top_rate = each(Shift.all).top_rate
+  for posted_rpm in posted_speeds {
+    for spokes in spoke_counts {
+      marks = chalk.marks(posted_rpm, spokes, top_rate)
+      for index in 1..marks.size {
+        error = marks[index] / spokes
+        if error > most_drift_rpm { continue }
+        expect seen(posted_rpm + error, spokes, marks[index - 1]) > 0
+        expect seen(posted_rpm - error, spokes, marks[index - 1]) < 0
+      }
+    }
+  }
+}
+
 test "a third of a shift's wheels start sound, and at least a third at a false standstill" {
   shift = each(Shift.morning, Shift.dozen, Shift.old_lamp, Shift.night)
   mill = shift.deal(each(0..20))

@@ -1,0 +1,40 @@
+// The pause screen, which doubles as the instructions.
+import widgets/dialog
+import ./game
+import ./keys { KeyList }
+import ./rules/wheel { tolerance_rpm }
+
+pub view Handbook() {
+  <dialog.Dialog
+    class="handbook"
+    aria-label="Paused"
+    on.close={game.resume()}
+    on.keydown={if event.key == "p" and not event.repeat { game.resume() }}
+  >
+    <h2>"Tea break"</h2>
+    <ol>
+      <li>
+        <b>"Carry the lamp "</b>
+        "to a wheel whose shake bar is growing. If that fills, the wheel is lost."
+      </li>
+      <li><b>"Set a chalk mark. "</b>"At any other rate, even a true wheel may seem to drift."</li>
+      <li>
+        <b>"Brake until it stands. "</b>
+        "Tighten if it goes forward (clockwise), and ease if it goes backward."
+      </li>
+      <li>
+        <b>"Try the other marks. "</b>
+        "If it moves at any of them, the standstill was false. The next one is rate ÷ spokes "
+        "notches away. A wheel that goes forward at the next mark down is usually too fast."
+      </li>
+    </ol>
+    <p>
+      "At the whistle, a wheel passes if its true speed is within {tolerance_rpm} rpm of the posted one."
+    </p>
+    <details><summary>"Keys"</summary><KeyList/></details>
+    <footer>
+      <button class="ghost" on.click={game.leave()}>"Abandon shift"</button>
+      <button class="primary" autofocus on.click={game.resume()}>"Back to work"</button>
+    </footer>
+  </dialog.Dialog>
+}
