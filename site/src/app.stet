@@ -2,6 +2,7 @@ import widgets/dialog
 import widgets/toasts
 import ./controls { Controls }
 import ./floor { Floor }
+import ./foreman { Foreman }
 import ./game
 import ./handbook { Handbook }
 import ./keys
@@ -15,7 +16,7 @@ view Page() {
     match game.phase {
       :lobby => <div class="workshop"><div class="stage"><Floor/></div><Lobby/></div>
       :report => <Report/>
-      else => <div class="workshop"><div class="stage"><Floor/></div><Controls/></div>
+      else => <Workshop/>
     }
     if game.phase == :paused { <Handbook/> }
     <dialog.ConfirmDialog/>
@@ -23,10 +24,21 @@ view Page() {
   </main>
 }
 
+view Workshop() {
+  // On a phone, the button that began the shift may have been far down the page.
+  <div class="workshop" on.mount={Window.scroll_into_view("masthead")}>
+    <div class="stage">
+      if game.shift == :apprentice { <Foreman/> }
+      <Floor/>
+    </div>
+    <Controls/>
+  </div>
+}
+
 view Masthead() {
   live is_on_shift = game.phase is not :lobby | :report
 
-  <header class="masthead" class.busy={@is_on_shift}>
+  <header id="masthead" class="masthead" class.busy={@is_on_shift}>
     <h1>"The Strobe Lamp Mill"</h1>
     if @is_on_shift {
       <span class="wide-only muted">{game.shift.title}</span>

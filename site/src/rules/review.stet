@@ -17,6 +17,12 @@ pub fn Reading.sighting(self) -> Sighting? {
   Sighting { speed: @speed, spokes: @spokes, rate: try @rate }
 }
 
+// Whether the lamp would have held the wheel still at its posted speed.
+pub fn Reading.is_tuned(self) -> Bool {
+  rate = @rate else return false
+  Sighting { speed: @posted_rpm * one_rpm, spokes: @spokes, rate }.stands_still()
+}
+
 // What the lamp was telling the player.
 pub type Story = loose | unlit | false_standstill | mistuned | truthful | miscounted
 
@@ -32,8 +38,7 @@ pub fn Reading.story(self) -> Story {
   if @is_loose() { return :loose }
   sighting = @sighting() else return :unlit
   if looks_right(sighting) and @error().abs() > tolerance { return :false_standstill }
-  at_posted = Sighting { ..sighting, speed: @posted_rpm * one_rpm }
-  if not at_posted.stands_still() { return :mistuned }
+  if not @is_tuned() { return :mistuned }
   if sighting.apparent_speed() == @error() { :truthful } else { :miscounted }
 }
 

@@ -1,0 +1,40 @@
+import test_tabs { BrowserTab, css, wait }
+import ./playing { clock_out, start_shift, text_of }
+
+with test_tabs
+
+fn obey(tab: BrowserTab, order: Str, button: Str, times: Int = 1) {
+  expect text_of(tab, ".foreman b") == order
+  for _ in 0..times { tab.click(button) }
+  wait(700ms)
+}
+
+test "an apprentice who does as the foreman says meets a false standstill, and passes" {
+  tab = start_shift("The apprentice")
+  obey(tab, "Set the lamp to the chalk mark 720.", "Chalk mark 720")
+  obey(tab, "Tighten the brake until it stands.", "Tighten 10")
+  obey(tab, "Pick wheel 2 to carry the lamp there.", "Wheel 2")
+  obey(tab, "Set the lamp to the chalk mark 900.", "Chalk mark 900")
+  obey(tab, "Ease the brake until it stands.", "Ease 10", times: 2)
+  tab.click("Ease 1")
+  wait(500ms)
+  obey(tab, "Pick wheel 3 to carry the lamp there.", "Wheel 3")
+  obey(tab, "Set the lamp to the chalk mark 600.", "Chalk mark 600")
+  obey(tab, "Try another chalk mark.", "Chalk mark 720")
+  obey(tab, "Tighten by tens, whichever way it seems to go.", "Tighten 10", times: 3)
+  obey(tab, "Tighten the brake until it stands.", "Tighten 10", times: 2)
+  expect text_of(tab, ".foreman b") == "Clock out, and see what was really happening."
+  clock_out(tab)
+  expect tab.is_visible("3 of 3 wheels passed")
+  tab.click("Next: Morning shift")
+  expect tab.count(css(".foreman")) == 0
+}
+
+test "the foreman talks an apprentice back from braking far too hard" {
+  tab = start_shift("The apprentice")
+  tab.click("Chalk mark 720")
+  obey(tab, "Tighten the brake until it stands.", "Tighten 10", times: 12)
+  obey(tab, "Ease by tens, whichever way it seems to go.", "Ease 10", times: 4)
+  obey(tab, "Ease the brake until it stands.", "Quicken the lamp")
+  obey(tab, "Set the lamp to the chalk mark 720.", "Chalk mark 720")
+}
