@@ -1,6 +1,7 @@
 // The state of the game, and the frames that move it on.
 import widgets/dialog
 import widgets/toasts
+import ./records
 import ./rules/chalk
 import ./rules/mill { Mill }
 import ./rules/review { Trace, trace_of }
@@ -88,6 +89,7 @@ fn finish() {
   @mill.clock_out()
   @traces = List.filled_by(@mill.wheels.size, stand => trace_of(@mill, stand))
   @phase = :report
+  records.note(@shift, @mill.passed())
 }
 
 pub fn carry_lamp(stand: Int) {

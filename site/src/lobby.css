@@ -24,3 +24,4 @@ small { margin-top: auto; color: var(--faint) }
 .shift:hover { border-color: var(--brass) }
 .suggested { background: var(--brass); color: #1d1508 }
 .suggested span { color: #43330f }
+.shift .perfect { color: var(--truth); font-weight: bold }

@@ -1,5 +1,6 @@
 // The panel where a player learns the idea and picks a shift.
 import ./game
+import ./records
 import ./rules/shifts { Shift }
 import ./words
 
@@ -30,13 +31,19 @@ pub view Lobby() {
 view ShiftButton(shift: Shift) {
   <button
     class="plain shift"
-    class.suggested={shift == :apprentice}
+    class.suggested={records.suggested == shift}
     aria-label={shift.title}
     aria-describedby="about-{shift.name}"
     on.click={game.start(shift)}
   >
     <b>{shift.title}</b>
-    <span class="size">"{shift.wheels} wheels · {words.clock(shift.seconds)}"</span>
+    if records.best(shift) is some(best) {
+      <span class="best" class.perfect={best == shift.wheels}>
+        "Best: {best} of {shift.wheels}"
+      </span>
+    } else {
+      <span>"{shift.wheels} wheels · {words.clock(shift.seconds)}"</span>
+    }
     <span class="about" id="about-{shift.name}">{summary(shift)}</span>
   </button>
 }
