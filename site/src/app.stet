@@ -1,3 +1,4 @@
+import icons { Icon }
 import widgets/dialog
 import widgets/toasts
 import ./controls { Controls }
@@ -7,6 +8,7 @@ import ./game
 import ./handbook { Handbook }
 import ./keys
 import ./lobby { Lobby }
+import ./noises
 import ./report { Report }
 import ./words
 
@@ -52,5 +54,13 @@ view Masthead() {
       <button on.click={game.pause()}>"Pause & help"</button>
       <button on.click={game.clock_out()}>"Clock out"</button>
     }
+    <button
+      class="ghost icon"
+      aria-label="Mute"
+      aria-pressed={noises.is_muted}
+      on.click={noises.toggle()}
+    >
+      <Icon name={if noises.is_muted { icons.volume_x } else { icons.volume_2 }}/>
+    </button>
   </header>
 }

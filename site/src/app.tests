@@ -28,3 +28,11 @@ test "each plate gives its wheel's posted speed and spokes" {
   expect tab.texts(css(".plate"))
     == ["1 720 rpm 4 spokes", "2 900 rpm 6 spokes", "3 600 rpm 12 spokes"]
 }
+
+test "muting is remembered" {
+  tab = open_tab("/")
+  expect tab.attribute("Mute", "aria-pressed") == "false"
+  tab.click("Mute")
+  tab.reload()
+  expect tab.attribute("Mute", "aria-pressed") == "true"
+}

@@ -1,6 +1,7 @@
 // The state of the game, and the frames that move it on.
 import widgets/dialog
 import widgets/toasts
+import ./noises
 import ./records
 import ./rules/chalk
 import ./rules/mill { Mill }
@@ -89,6 +90,7 @@ fn finish() {
   @mill.clock_out()
   @traces = List.filled_by(@mill.wheels.size, stand => trace_of(@mill, stand))
   @phase = :report
+  noises.play(:whistle)
   records.note(@shift, @mill.passed())
 }
 
@@ -100,7 +102,10 @@ pub fn set_rate(rate: Int) { @mill.set_rate(rate) }
 
 pub fn turn_dial(change: Int) { set_rate(@mill.lamp.rate + change) }
 
-pub fn set_brake(notches: Int) { @mill.set_brake(notches) }
+pub fn set_brake(notches: Int) {
+  @mill.set_brake(notches)
+  noises.play(:ratchet)
+}
 
 pub fn turn_brake(change: Int) { set_brake(@mill.lit_wheel().brake + change) }
 
@@ -127,12 +132,17 @@ fn advance(ms: FrameMs) {
   if @mill.is_over() { finish() }
 }
 
+// Moves the mill on, and tells the player of any new trouble.
 fn tick() {
   were_loose = @mill.wheels.map(wheel => wheel.is_loose())
+  were_quiet = List.filled_by(@mill.wheels.size, stand => @mill.noise_at(stand) is none)
   @mill.tick()
   for stand, wheel in @mill.wheels {
     if wheel.is_loose() and not were_loose[stand] {
       toasts.show("Wheel {stand + 1} has shaken loose.")
+      noises.play(:clang)
+    } else if were_quiet[stand] and @mill.noise_at(stand) is some(cause) {
+      noises.play(if cause.is_belt { :squeal } else { :groan })
     }
   }
 }
