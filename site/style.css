@@ -53,7 +53,14 @@ button { touch-action: manipulation }
 @media (width < 860px) {
   main { gap: 6px; padding: 4px 8px 12px }
   .masthead { gap: 6px }
-  .masthead.busy h1 { min-width: 0; font-size: 0.95rem; line-height: 1; white-space: normal }
   .workshop { display: flex; flex-direction: column; gap: 8px; height: auto }
   .panel { padding: 8px 10px }
+
+  /* Here a toast would cover the clock or a wheel, so it's left to screen readers. */
+  .toasts, .toast { opacity: 0; pointer-events: none }
+}
+
+@media (width < 620px) {
+  .masthead.busy h1 { display: none }
+  [role="timer"] { margin-right: auto }
 }

@@ -1,4 +1,5 @@
 import test_tabs { css, open_tab, role, wait }
+import ./playing { clock_out }
 
 with test_tabs
 
@@ -35,4 +36,16 @@ test "muting is remembered" {
   tab.click("Mute")
   tab.reload()
   expect tab.attribute("Mute", "aria-pressed") == "true"
+}
+
+test "on a phone, every wheel and the brake fit on one screen, and no screen is too wide" {
+  tab = open_tab("/")
+  tab.resize(360, 660)
+  expect not tab.overflows_horizontally(css("html"))
+  tab.click(each("The apprentice", "The old lamp"))
+  brake = tab.bounding_box("Tighten 10")
+  expect tab.bounding_box(role(:timer)).y >= 0.0 and brake.y + brake.height <= 660.0
+  expect not tab.overflows_horizontally(css("html"))
+  clock_out(tab)
+  expect not tab.overflows_horizontally(css("html, .findings"))
 }

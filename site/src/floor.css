@@ -56,6 +56,7 @@ canvas { position: absolute; inset: 0; width: 100%; height: 100% }
 .shake span { display: block; height: 100%; background: #e5a23f }
 .alarming .shake span { background: #ff5c42 }
 .plate.alarming { border-color: #ff5c42; background: #3a1510 }
+.lost + .plate { filter: grayscale(1); opacity: 0.5 }
 
 .noise {
   position: absolute;
@@ -79,10 +80,11 @@ canvas { position: absolute; inset: 0; width: 100%; height: 100% }
   .plate { padding-inline: 5px; font-size: 11px }
   .plate b { font-size: 12px }
   .spokes { display: none }
+  .noise { bottom: 48px; padding: 1px 3px; white-space: nowrap }
 }
 
 @media (width < 860px) {
-  .floor { flex: none; height: calc(63vw + 138px) }
-  .stands-6 { height: calc(56vw + 92px) }
+  .floor { flex: none; height: clamp(290px, 100dvh - 340px, 63vw + 138px) }
+  .stands-6 { height: clamp(230px, 100dvh - 340px, 56vw + 92px) }
   .stands-3 { height: calc(30vw + 46px) }
 }
