@@ -49,3 +49,23 @@ test "on a phone, every wheel and the brake fit on one screen, and no screen is 
   clock_out(tab)
   expect not tab.overflows_horizontally(css("html, .findings"))
 }
+
+test "a hidden tab loses no time" {
+  tab = open_tab("/")
+  tab.click("The apprentice")
+  tab.hide()
+  wait(5m)
+  tab.show()
+  wait(200ms)
+  expect tab.texts(role(:timer)) == ["4:00"]
+}
+
+test "clicking and typing at random breaks nothing, on a shift or in its report" {
+  set_time_limit(5m)
+  tab = open_tab("/")
+  tab.set_frame_rate(2)
+  tab.click("Morning shift")
+  if each(false, true) { clock_out(tab) }
+  tab.run_random_steps(60)
+  expect tab.count(css("main")) == 1
+}

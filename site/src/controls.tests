@@ -65,3 +65,23 @@ test "the night shift has no chalk marks" {
   tab = start_shift("Night shift")
   expect tab.count(css(".chalk button")) == 0
 }
+
+test "a rate that's left half typed doesn't outlast a click on a chalk mark" {
+  tab = start_shift("The apprentice")
+  tab.type("Flashes a minute", "7")
+  wait(1s)
+  expect tab.value("Flashes a minute") == "7"
+  tab.click("Chalk mark 576")
+  expect tab.value("Flashes a minute") == "576" and tab.value("Lamp rate") == "576"
+}
+
+test "carrying the lamp off in the middle of a drag leaves the next brake alone" {
+  tab = start_shift("The apprentice")
+  tab.point_at("Brake notches", 40.0, 8.0)
+  tab.pointer_down()
+  expect text_of(tab, ".notches") != "120"
+  tab.press_in("Wheel 2", "enter")
+  tab.point_at("Brake notches", 20.0, 8.0)
+  tab.pointer_up()
+  expect text_of(tab, ".close-up h2") == "Wheel 2" and text_of(tab, ".notches") == "120"
+}
