@@ -4,7 +4,7 @@ import ./game
 import ./paint/pen { paint_each_frame }
 import ./paint/room { Room, columns_for }
 import ./paint/shop
-import ./rules/wheel { Wheel }
+import ./rules/wheel { Cause, Wheel }
 
 fn paint(canvas: HTMLCanvasElement) {
   await paint_each_frame(canvas, (pen, width, height) => {
@@ -28,6 +28,10 @@ pub view Floor() {
   </div>
 }
 
+fn complaint(cause: Cause) -> Str {
+  if cause.is_belt { "The belt squeals" } else { "The bearing groans" }
+}
+
 view Stand(stand: Size, wheel: Wheel) {
   <button
     class="plain stand"
@@ -40,9 +44,7 @@ view Stand(stand: Size, wheel: Wheel) {
     if wheel.is_loose() {
       <span class="noise lost">"Shaken loose"</span>
     } else if game.mill.noise_at(stand) is some(cause) {
-      <span class="noise">
-        if cause.is_belt { "The belt squeals" } else { "The bearing groans" }
-      </span>
+      <span class="noise">{complaint(cause)}</span>
     }
     <Plate stand={stand} wheel={wheel}/>
   </button>

@@ -13,6 +13,13 @@ test "the shake builds at a false standstill, and not at a true one" {
   wait(10s)
   expect text_of(tab, ".seems") == "Seems to stand still"
   expect [1, 2, 3].map(wheel => shake_of(tab, wheel)) == ["Shake 0%", "Shake 1%", "Shake 2%"]
+  track = tab.bounding_box(css("#plate-2 .shake"))
+  expect tab.bounding_box(css("#plate-2 .shake span")).width.is_near(0.02 * track.width, 0.1)
+}
+
+test "belts squeal and bearings groan" {
+  expect complaint(each(Cause.belt_slips, Cause.belt_grips)) == "The belt squeals"
+  expect complaint(each(Cause.bearing_drags, Cause.bearing_frees)) == "The bearing groans"
 }
 
 test "in a neglected shop, faults make a noise and then a wheel shakes loose" {

@@ -13,6 +13,11 @@ const margin = 2 * entries_a_second
 
 fn time_of(index: Int) -> Text { words.clock(index / entries_a_second) }
 
+fn description(trace: Trace) -> Text {
+  events = trace.faults.map(fault => " The {fault.cause.label} at {words.clock(fault.second)}.")
+  "A chart of apparent and true drift.{events.join("")}"
+}
+
 // A visit of under a second was only the lamp passing by.
 fn long_visits(trace: Trace) -> List<Span> {
   trace.visits().filter(visit => visit.last - visit.first >= entries_a_second)
@@ -61,7 +66,7 @@ pub view Hindsight(stand: Int) {
     <canvas
       id="chart"
       role="img"
-      aria-label="Apparent and true drift through the shift"
+      aria-label={description(@trace)}
       on.mount={await paint(element)}
       on.pointerdown={follow(event)}
       on.pointermove={follow(event)}

@@ -1,5 +1,5 @@
-import test_tabs { BrowserTab, TestColor, css, wait }
-import ./playing { fooled_by_wheel_3, text_of }
+import test_tabs { BrowserTab, TestColor, becomes_true, css, wait }
+import ./playing { clock_out, fooled_by_wheel_3, start_long_shift, start_shift, text_of }
 
 with test_tabs
 
@@ -52,4 +52,35 @@ test "a wheel that was never lit has a chart too, with no visits" {
   tab.click("Chart wheel 2")
   expect tab.is_visible("Wheel 2: what you saw, and what was true")
   expect text_of(tab, ".zooms button") == "Whole shift" and text_of(tab, ".scrubber b") == "4:00"
+}
+
+test "the chart opens on the wheel that fooled the player longest" {
+  tab = start_shift("The apprentice")
+  for (wheel, rate, time) in [(1, 732, 1s), (1, 720, 2s), (2, 877, 2s)] {
+    tab.click("Wheel {wheel}")
+    tab.type("Lamp rate", "{rate}")
+    wait(time)
+  }
+
+  clock_out(tab)
+  expect tab.is_visible("Wheel 2: what you saw, and what was true")
+}
+
+test "a fault is flagged on its wheel's chart at the time that it was heard" {
+  set_time_limit(3m)
+  tab = start_long_shift("Morning shift")
+  expect becomes_true(50s, () => tab.count(css(".noise")) == 1)
+  wheel = text_of(tab, ".noise + .plate b")
+  left = text_of(tab, "[role=timer]").strip_prefix("2:")?.to_int() else panic("it's too late")
+  clock_out(tab)
+  tab.resize(1280, 800)
+  tab.click("Chart wheel {wheel}")
+  tab.click("Whole shift")
+  wait(100ms)
+  expect tab.name_of(css("#chart")).ends_with(" at 0:{60 - left}.")
+
+  // The flag's pole rises above the plot, and its label is to the right.
+  x = 50.0 + (tab.bounding_box(css("#chart")).width - 66.0) * F64(60 - left) / 180.0
+  expect tab.color_at(css("#chart"), x, 7.0).a > 0
+  expect tab.color_at(css("#chart"), x - 3.0, 7.0).a == 0
 }

@@ -32,17 +32,15 @@ fn finding(stand: Int, trace: Trace) -> Finding {
   Finding { wheel: stand + 1, posted: wheel.posted_rpm, speed: wheel.speed, fooled, verdict }
 }
 
-// The report opens on the costliest false standstill, or else on the wheel that was watched most.
+// A false standstill that cost a wheel comes first, then any other, and then time spent watching.
+fn interest(trace: Trace) -> (Bool, Int, Int) {
+  fooled = trace.seconds_fooled()
+  (fooled > 0 and not trace.wheel.passes(), fooled, trace.seconds_watched())
+}
+
 fn most_telling_stand() -> Int {
   stands = List.filled_by(game.traces.size, stand => stand)
-  stands.max_by(stand => {
-    trace = game.traces[stand]
-    (
-      not trace.wheel.passes() and trace.seconds_fooled() > 0,
-      trace.seconds_fooled(),
-      trace.seconds_watched(),
-    )
-  }) else panic("a shift has wheels")
+  stands.max_by(stand => interest(game.traces[stand])) else panic("a shift has wheels")
 }
 
 pub view Report() {

@@ -35,12 +35,7 @@ pub fn draw_gauge(pen: Pen, size: F64, angle: F64) {
       ring(pen, 59.0, 3.0, "#3d7770", from: tau * F64(notch) / 12.0, sweep: 0.01)
     }
 
-    place(
-      pen,
-      (0.0, 0.0),
-      angle: angle,
-      () => line(pen, [(-12.0, 0.0), (52.0, 0.0)], 5.0, "#6fd3c7"),
-    )
+    line(pen, [(0.0, 0.0), (52.0 * angle.cos(), 52.0 * angle.sin())], 5.0, "#6fd3c7")
     disc(pen, (0.0, 0.0), 7.0, "#6fd3c7")
   })
 }
