@@ -50,7 +50,7 @@ button { touch-action: manipulation }
 /* In their usual corner, toasts would cover the brake. */
 .toasts { --toasts-inset: 6px auto auto 12px }
 
-@media (width < 860px) {
+@media (width < 860px) or (height < 540px) {
   main { gap: 6px; padding: 4px 8px 12px }
   .masthead { gap: 6px }
   .workshop { display: flex; flex-direction: column; gap: 8px; height: auto }
@@ -63,4 +63,9 @@ button { touch-action: manipulation }
 @media (width < 620px) {
   .masthead.busy h1 { display: none }
   [role="timer"] { margin-right: auto }
+}
+
+/* A phone that's on its side has the controls beside the floor. */
+@media (height < 540px) and (width >= 620px) {
+  .workshop { display: grid; height: max(280px, 100dvh - 62px) }
 }

@@ -38,7 +38,7 @@ input[type="range"] { width: 100%; min-width: 0; margin: 0 }
   .close-up canvas { width: clamp(60px, 100dvh - 525px, 280px) }
 }
 
-@media (width < 860px) {
+@media (width < 860px) or (height < 540px) {
   .controls { gap: 6px }
   .close-up { grid-template-columns: auto 1fr; gap: 0 12px; justify-items: start; text-align: start }
   .close-up canvas { grid-area: 1 / 1 / 3; width: 84px }

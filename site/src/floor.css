@@ -83,7 +83,7 @@ canvas { position: absolute; inset: 0; width: 100%; height: 100% }
   .noise { bottom: 48px; padding: 1px 3px; white-space: nowrap }
 }
 
-@media (width < 860px) {
+@media (width < 620px) or ((width < 860px) and (height >= 540px)) {
   .floor { flex: none; height: clamp(290px, 100dvh - 340px, 63vw + 138px) }
   .stands-6 { height: clamp(230px, 100dvh - 340px, 56vw + 92px) }
   .stands-3 { height: calc(30vw + 46px) }
