@@ -27,13 +27,14 @@ pub fn Reading.is_tuned(self) -> Bool {
 pub type Story = loose | unlit | false_standstill | mistuned | truthful | miscounted
 
 pub fn Reading.story(self) -> Story {
-  // A wheel that would have passed is never blamed for a false standstill.
-  claim if result == :false_standstill { @error().abs() > 3000 }
+  spec would_pass = (@posted_rpm - 3) * 1000 <= @speed <= (@posted_rpm + 3) * 1000
+  spec stood_still = @rate is some(rate) and (@speed * @spokes) % (rate * 1000) == 0
 
-  // A failing wheel that stood still under the lamp always is.
-  claim if @sighting() is some(seen) and seen.stands_still() and @error().abs() > 3000 {
-    result == :false_standstill
-  }
+  // A wheel that would have passed is never blamed for a false standstill.
+  claim if would_pass { result != :false_standstill }
+
+  // A failing wheel that was turning, and stood still under the lamp, always is.
+  claim if not would_pass and @speed > 0 and stood_still { result == :false_standstill }
 
   if @is_loose() { return :loose }
   sighting = @sighting() else return :unlit
