@@ -1,6 +1,6 @@
 // A shift in progress: the wheels, the one lamp, the clock, and a log of all three.
 import ./strobe { Rate, Sighting, Speed, lowest_rate }
-import ./wheel { Cause, FaultRpm, Wheel, ticks_a_second }
+import ./wheel { Cause, FaultRpm, Wheel, notch_reached, ticks_a_second }
 
 pub const entries_a_second = 4
 const ticks_an_entry = ticks_a_second / entries_a_second
@@ -68,20 +68,28 @@ pub fn Mill.noise_at(self, stand: Size) -> Cause? {
 }
 
 pub fn Mill.carry_lamp(edit self, stand: Int) {
-  claim identical(@wheels, old @wheels)
+  claim identical(self, Mill { ..old self, lamp: @lamp }) and @lamp.rate == old @lamp.rate
+  claim @lamp.stand == if 0 <= stand < @wheels.size { stand } else { old @lamp.stand }
 
   if 0 <= stand < @wheels.size { @lamp.stand = stand }
 }
 
 // The dial stops at either end.
 pub fn Mill.set_rate(edit self, rate: Int) {
-  claim identical(@wheels, old @wheels)
+  claim identical(self, Mill { ..old self, lamp: @lamp }) and @lamp.stand == old @lamp.stand
+  claim @lamp.rate == if rate < 300 { 300 } else { min(rate, @top_rate) }
 
   @lamp.rate = rate.clamp(lowest_rate, @top_rate)
 }
 
 // The player can reach only the brake that's beside the lamp.
 pub fn Mill.set_brake(edit self, notches: Int) {
+  claim @wheels[@lamp.stand].brake == notch_reached(old @wheels[@lamp.stand], notches)
+
+  // Nothing else changes, so a brake takes time to act.
+  claim identical(self, Mill { ..old self, wheels: @wheels }) and @wheels.size == old @wheels.size
+  claim @wheels[@lamp.stand].speed == old @wheels[@lamp.stand].speed
+  claim @wheels[@lamp.stand].shake == old @wheels[@lamp.stand].shake
   claim every stand in 0..@wheels.size {
     stand == @lamp.stand or identical(@wheels[stand], old @wheels[stand])
   }

@@ -72,8 +72,15 @@ pub fn Wheel.passes(self) -> Bool {
   @error().abs() <= tolerance
 }
 
-// A brake stops at either end of its travel.
+// Where a brake ends up when it's turned to `notches`. It stops at either end of its travel, and a
+// loose wheel's doesn't move.
+pub spec fn notch_reached(wheel: Wheel, notches: Int) -> Int {
+  if wheel.is_loose() { return wheel.brake }
+  if notches < 0 { 0 } else if notches > 240 { 240 } else { notches }
+}
+
 pub fn Wheel.set_brake(edit self, notches: Int) {
+  claim @brake == notch_reached(old self, notches)
   claim identical(self, Wheel { ..old self, brake: @brake })
 
   if not @is_loose() { @brake = notches.clamp(0, tightest_brake) }
