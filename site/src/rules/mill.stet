@@ -23,6 +23,7 @@ pub type Mill {
   pub readonly log: List<Entry> = [],
 }
   claim @lamp.stand < @wheels.size and @lamp.rate <= @top_rate
+  claim @ticks <= @seconds * ticks_a_second
 
 pub fn Mill.new(
   take wheels: List<Wheel>,
@@ -103,18 +104,38 @@ pub fn Mill.tick(edit self) {
 
   // The wheels go their way wherever the lamp is, and whatever its rate.
   claim if not old @is_over() { @wheels == after_tick(old @wheels, @faults, old @ticks) }
+  claim if not old @is_over() { @ticks == old @ticks + 1 }
+  claim identical(self, Mill { ..old self, wheels: @wheels, ticks: @ticks, log: @log })
 
   if not @is_over() { @advance(@lamp) }
 }
 
 // Leaves the wheels to run unwatched until the whistle, so going early dodges no faults.
 pub fn Mill.clock_out(edit self) {
-  claim @is_over()
+  claim @is_over() and @ticks == @seconds * ticks_a_second
+
+  // The wheels end up just as they would if the player had stayed, and touched no brake.
+  claim @wheels == after_ticks(old @wheels, @faults, old @ticks, @ticks)
+  claim identical(self, Mill { ..old self, wheels: @wheels, ticks: @ticks, log: @log })
+
+  // The log keeps what it had, and says that nobody saw the rest.
+  claim @log.size >= old @log.size and @log[..old @log.size] == old @log
+  claim every index in old @log.size..@log.size { @log[index].lamp is none }
 
   while not @is_over() { @advance(none) }
 }
 
+spec fn after_ticks(wheels: List<Wheel>, faults: [Fault], from: Size, to: Size) -> List<Wheel> {
+  require wheels.size <= Size.max_items()
+  claim result.size == wheels.size
+
+  if to <= from { return wheels }
+  after_tick(after_ticks(wheels, faults, from, to - 1), faults, to - 1)
+}
+
 fn Mill.advance(edit self, lamp: Lamp?) {
+  proved require not @is_over()
+
   @wheels = after_tick(@wheels, @faults, @ticks)
   @ticks += 1
   if @ticks % ticks_an_entry == 0 { @write_entry(lamp) }
@@ -122,6 +143,13 @@ fn Mill.advance(edit self, lamp: Lamp?) {
 
 fn after_tick(take wheels: List<Wheel>, faults: [Fault], ticks: Size) -> List<Wheel> {
   claim result.size == wheels.size
+
+  // Time and faults move no brake, change no plate, and bring back no loose wheel.
+  claim every stand, was in wheels {
+    now = result[stand]
+    (now.brake, now.posted_rpm, now.spokes) == (was.brake, was.posted_rpm, was.spokes)
+      and (now.is_loose() or not was.is_loose())
+  }
 
   for stand, edit wheel in wheels {
     for fault in faults {

@@ -48,8 +48,8 @@ pub type Wheel {
   drift_goal_rpm: DriftRpm = 0,
   drifts_quickly: Bool = false,
 }
-  // A wheel that has shaken loose has stopped.
-  claim if @shake == breaking_shake { @speed == 0 }
+  // A wheel that has shaken loose has stopped, and nothing else stops one.
+  claim (@shake == breaking_shake) == (@speed == 0)
 
 // A wheel that's already running `off_by_rpm` from its posted speed.
 pub fn Wheel.new(posted_rpm: PostedRpm, spokes: Spokes, off_by_rpm: DriftRpm, wear: Wear) -> Wheel {
@@ -100,6 +100,12 @@ pub fn Wheel.tick(edit self) {
   // At the very worst, a calm wheel lasts a minute.
   claim (@shake - old @shake) * 60 * ticks_a_second <= breaking_shake
   claim if old @is_loose() { identical(self, old self) }
+
+  // Each notch takes off one turn a minute. The speed closes on that, and never overshoots.
+  claim if not @is_loose() {
+    goal = (@posted_rpm + 120 - @brake) * 1000 + @drift
+    @speed == goal or old @speed < @speed < goal or goal < @speed < old @speed
+  }
 
   if @is_loose() { return }
   shake = (@shake + @shake_a_tick()).clamp(0, breaking_shake)
