@@ -1,9 +1,7 @@
-import test_tabs { BrowserTab, becomes_true, css, wait }
-import ./playing { start_long_shift, text_of }
+import test_tabs { becomes_true, css, wait }
+import ./playing { shake_of, start_long_shift, text_of }
 
 with test_tabs
-
-fn shake_of(tab: BrowserTab, wheel: Int) -> Text { tab.name_of(css("#plate-{wheel - 1} .shake")) }
 
 test "the shake builds at a false standstill, and not at a true one" {
   tab = start_long_shift("The apprentice")

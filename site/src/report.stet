@@ -1,36 +1,10 @@
 // The inspector's report on a finished shift.
-import fields
 import extra/data_table { column }
 import ./game
 import ./hindsight { Hindsight }
+import ./rules/inspection
 import ./rules/review { Trace }
 import ./words
-
-table Verdict | label: Str {
-  passed      | "Passed"
-  fast        | "Too fast"
-  slow        | "Too slow"
-  loose       | "Loose"
-}
-
-pub data Finding { wheel: Int, posted: Int, speed: Int, fooled: Int, verdict: Verdict }
-pub Finding is fields.Fields
-
-fn finding(stand: Int, trace: Trace) -> Finding {
-  wheel = trace.wheel
-  verdict: Verdict = if wheel.passes() {
-    :passed
-  } else if wheel.is_loose() {
-    :loose
-  } else if wheel.error() > 0 {
-    :fast
-  } else {
-    :slow
-  }
-
-  fooled = trace.seconds_fooled()
-  Finding { wheel: stand + 1, posted: wheel.posted_rpm, speed: wheel.speed, fooled, verdict }
-}
 
 // A false standstill that cost a wheel comes first, then any other, and then time spent watching.
 fn interest(trace: Trace) -> (Bool, Int, Int) {
@@ -91,7 +65,7 @@ view Summary() {
 }
 
 view Findings(charted: Int, on.choose: Int) {
-  live findings = List.filled_by(game.traces.size, stand => finding(stand, game.traces[stand]))
+  live findings = inspection.sheet(game.traces)
   live columns = [
     column("wheel", "Wheel"),
     column("posted", "Posted"),

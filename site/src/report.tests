@@ -1,5 +1,5 @@
 import test_tabs { css, role, wait }
-import ./playing { clock_out, start_long_shift, start_shift, text_of }
+import ./playing { clock_out, shake_of, start_long_shift, start_shift, text_of }
 
 with test_tabs
 
@@ -15,6 +15,29 @@ test "the inspector goes by true speeds, whatever the lamp showed" {
   expect tab.is_visible("The apprentice. You watched for 3 s, and saw a false standstill for 3 s.")
   expect tab.texts(css("tbody tr:has(.badge)"))
     == ["1 720 722 0 s Passed", "2 900 877 0 s Too slow", "3 600 650 3 s Too fast"]
+}
+
+test "a wheel that's mended at the last moment passes, and a calm one that's spoiled then fails" {
+  set_time_limit(5m)
+  tab = start_long_shift("The apprentice")
+  tab.type("Brake notches", "132")
+  tab.click("Wheel 3")
+  tab.type("Brake notches", "0")
+  wait(238s)
+  tab.type("Brake notches", "170")
+  tab.click("Wheel 1")
+  tab.type("Brake notches", "136")
+  wait(1800ms)
+  expect [1, 3].map(wheel => shake_of(tab, wheel)) == ["Shake 0%", "Shake 72%"]
+  wait(400ms)
+  tab.resize(1280, 800)
+  expect tab.is_visible("1 of 3 wheels passed")
+
+  // On its way up to 770 rpm, wheel 3 went through a false standstill at 765.
+  expect text_of(tab, "tr:has(.success)") == "3 600 600 1 s Passed"
+  expect text_of(tab, "tr:has(.danger)") == "1 720 716 0 s Too slow | 2 900 877 0 s Too slow"
+  tab.click("All shifts")
+  expect text_of(tab, ".best") == "Best: 1 of 3"
 }
 
 test "the whistle ends a shift by itself" {

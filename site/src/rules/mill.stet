@@ -55,7 +55,11 @@ pub fn Mill.seconds_left(self) -> Int { @seconds - @seconds_gone() }
 
 pub fn Mill.is_over(self) -> Bool { @seconds_left() <= 0 }
 
-pub fn Mill.passed(self) -> Size { @wheels.count(wheel => wheel.passes()) }
+pub fn Mill.passed(self) -> Size {
+  claim result == @wheels.count(wheel => (wheel.speed - wheel.posted_rpm * 1000).abs() <= 3000)
+
+  @wheels.count(wheel => wheel.passes())
+}
 
 // The fault that's making a noise at a stand, if any.
 pub fn Mill.noise_at(self, stand: Size) -> Cause? {

@@ -1,0 +1,51 @@
+// The inspection sheet, which tells the player how each wheel did.
+import fields
+import ./review { Trace }
+import ./wheel { Wheel }
+
+pub table Verdict | label: Str {
+  passed          | "Passed"
+  fast            | "Too fast"
+  slow            | "Too slow"
+  loose           | "Loose"
+}
+
+// One row of the sheet. `wheel` is the number on its plate, and `fooled` is in seconds.
+pub data Finding { wheel: Int, posted: Int, speed: Int, fooled: Int, verdict: Verdict }
+pub Finding is fields.Fields
+
+// The verdict that's due, which can't depend on anything but these two speeds.
+spec fn deserved(posted_rpm: Int, speed: Int) -> Verdict {
+  if speed == 0 { return :loose }
+  if speed < (posted_rpm - 3) * 1000 { return :slow }
+  if speed > (posted_rpm + 3) * 1000 { :fast } else { :passed }
+}
+
+pub fn sheet(traces: [Trace]) -> List<Finding> {
+  claim result.size == traces.size
+
+  // Each row is about its own wheel, and judges it on its true speed alone.
+  claim every stand, row in result {
+    wheel = traces[stand].wheel
+    row.wheel == stand + 1 and row.posted == wheel.posted_rpm and row.speed == wheel.speed
+      and row.verdict == deserved(wheel.posted_rpm, wheel.speed)
+  }
+
+  List.filled_by(traces.size, stand => finding(stand, traces[stand]))
+}
+
+fn finding(stand: Int, trace: Trace) -> Finding {
+  Finding {
+    wheel: stand + 1,
+    posted: trace.wheel.posted_rpm,
+    speed: trace.wheel.speed,
+    fooled: trace.seconds_fooled(),
+    verdict: verdict_on(trace.wheel),
+  }
+}
+
+fn verdict_on(wheel: Wheel) -> Verdict {
+  if wheel.passes() { return :passed }
+  if wheel.is_loose() { return :loose }
+  if wheel.error() > 0 { :fast } else { :slow }
+}
