@@ -1,6 +1,7 @@
 // The inspection sheet, which tells the player how each wheel did.
 import fields
 import ./review { Trace }
+import ./strobe { one_rpm }
 import ./wheel { Wheel }
 
 pub table Verdict | label: Str {
@@ -27,8 +28,16 @@ pub fn sheet(traces: [Trace]) -> List<Finding> {
   // Each row is about its own wheel, and judges it on its true speed alone.
   claim every stand, row in result {
     wheel = traces[stand].wheel
-    row.wheel == stand + 1 and row.posted == wheel.posted_rpm and row.speed == wheel.speed
+    row.wheel == stand + 1
+      and row.posted == wheel.posted_rpm
       and row.verdict == deserved(wheel.posted_rpm, wheel.speed)
+  }
+
+  // The speed that's shown is true to a tenth of an rpm, and deserves the verdict beside it.
+  claim every stand, row in result {
+    row.speed % 100 == 0
+      and (row.speed - traces[stand].wheel.speed).abs() < 100
+      and row.verdict == deserved(row.posted, row.speed)
   }
 
   List.filled_by(traces.size, stand => finding(stand, traces[stand]))
@@ -38,10 +47,16 @@ fn finding(stand: Int, trace: Trace) -> Finding {
   Finding {
     wheel: stand + 1,
     posted: trace.wheel.posted_rpm,
-    speed: trace.wheel.speed,
+    speed: rounded_speed(trace.wheel),
     fooled: trace.seconds_fooled(),
     verdict: verdict_on(trace.wheel),
   }
+}
+
+// This rounds away from the posted speed, or a wheel that fails by a hair would seem to pass.
+fn rounded_speed(wheel: Wheel) -> Int {
+  tenth = one_rpm / 10
+  tenth * if wheel.error() > 0 { wheel.speed.ceil_div(tenth) } else { wheel.speed / tenth }
 }
 
 fn verdict_on(wheel: Wheel) -> Verdict {

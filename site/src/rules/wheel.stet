@@ -48,8 +48,8 @@ pub type Wheel {
   drift_goal_rpm: DriftRpm = 0,
   drifts_quickly: Bool = false,
 }
-  // A wheel that has shaken loose has stopped, and nothing else stops one.
-  claim (@shake == breaking_shake) == (@speed == 0)
+  // A wheel that has shaken loose has stopped. No brake or fault brings one anywhere near that.
+  claim if @shake == breaking_shake { @speed == 0 } else { @speed >= 370 * one_rpm }
 
 // A wheel that's already running `off_by_rpm` from its posted speed.
 pub fn Wheel.new(posted_rpm: PostedRpm, spokes: Spokes, off_by_rpm: DriftRpm, wear: Wear) -> Wheel {
