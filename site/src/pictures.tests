@@ -1,34 +1,14 @@
 // These read the canvases' pixels, since no claim can say what's drawn.
 import math { tau }
 import test_tabs { BrowserTab, TestColor, css, wait }
-import ./playing { fooled_by_wheel_3, start_shift }
+import ./pixels { Circle, filling, on_the_floor }
+import ./playing { clock_out, fooled_by_wheel_3, start_shift, text_of }
 
 with test_tabs
 
-// A circle on a canvas that crosses each of a wheel's spokes.
-data Circle { canvas: Text, x: F64, y: F64, radius: F64 }
-
-fn filling(tab: BrowserTab, selector: Str) -> Circle {
-  size = tab.bounding_box(css(selector)).width
-  Circle { canvas: css(selector), x: size / 2.0, y: size / 2.0, radius: size * 0.3 }
-}
-
-// One of the apprentice's three wheels.
-fn on_the_floor(tab: BrowserTab, wheel: Int) -> Circle {
-  shop = tab.bounding_box(css("#shop"))
-  scale = shop.width / 3.0 / 226.0
-  (x, y) = (shop.width * (F64(wheel) - 0.5) / 3.0, shop.height - 46.0 - 84.0 * scale)
-  Circle { canvas: css("#shop"), x, y, radius: 40.0 * scale }
-}
-
 // The angle at which each spoke begins, in degrees clockwise, to within three.
 fn spoke_angles(tab: BrowserTab, circle: Circle) -> List<Int> {
-  is_bright = List.filled_by(120, step => {
-    angle = tau * F64(step) / 120.0
-    (x, y) = (circle.x + circle.radius * angle.cos(), circle.y + circle.radius * angle.sin())
-    tab.color_at(circle.canvas, x, y).g > 160
-  })
-
+  is_bright = circle.colors(tab, 120).map(color => color.g > 160)
   steps = List.filled_by(120, step => step)
   steps.filter(step => is_bright[step] and not is_bright[(step + 119) % 120]).map(step => 3 * step)
 }
@@ -54,6 +34,62 @@ test "the spokes are drawn with the apparent motion, on the floor and in the clo
   expect_motion(tab, on_the_floor(tab, wheel), spokes, degrees)
   expect_motion(tab, filling(tab, "#close-up"), spokes, degrees)
   expect spoke_angles(tab, on_the_floor(tab, 2)).is_empty()
+}
+
+data Dealt { rpm: Int, spokes: Int }
+
+fn numbers_in(text: Str) -> List<Int> { text.split(' ').list().filter_map(word => word.to_int()) }
+
+// Learns each wheel's true starting speed from the report, and then begins the same shift again.
+fn peek_at_deal(tab: BrowserTab) -> List<Dealt> {
+  plates = tab.texts(css(".plate"))
+  clock_out(tab)
+  dealt = plates.map(plate => {
+    [wheel, posted, spokes] = numbers_in(plate) else panic("a plate has three numbers")
+    tab.click("Chart wheel {wheel}")
+    tab.type("Moment", "0")
+    truth = text_of(tab, ".truth b")
+    error = if truth == "dead on" { 0 } else { numbers_in(truth)[0] }
+    Dealt { rpm: if truth.ends_with("slow") { posted - error } else { posted + error }, spokes }
+  })
+
+  tab.click("Same wheels again")
+  dealt
+}
+
+// How far the spokes are through a gap. It weighs every pixel, so it's finer than `spoke_angles`.
+fn drawn_phase(tab: BrowserTab, circle: Circle, spokes: Int) -> F64 {
+  var x = 0.0, y = 0.0
+  for step, color in circle.colors(tab, 61) {
+    angle = tau * F64(step * spokes) / 61.0
+    x += F64(color.g) * angle.cos()
+    y += F64(color.g) * angle.sin()
+  }
+
+  y.atan2(x) / tau
+}
+
+test "each of a dozen stands shows its own wheel's spokes and motion, and so does the close-up" {
+  set_time_limit(3m)
+  tab = start_shift("The full dozen")
+  tab.set_reduced_motion(true)  // A wobble would move the wheel off the circle that's read.
+  for stand, dealt in peek_at_deal(tab) {
+    // Neighbors go opposite ways, at between one and two gaps a second.
+    way = if stand % 2 == 0 { 1 } else { -1 }
+    rates = List.filled_by(701, index => 300 + index)
+    drifts = rates.map(rate => (way * dealt.rpm * dealt.spokes).floor_mod(rate))
+    chosen = drifts.find_where(drift => 60 <= drift <= 120) else panic("some rate suits")
+    tab.click("Wheel {stand + 1}")
+    tab.type("Lamp rate", "{rates[chosen]}")
+    wait(600ms)
+    for circle in [on_the_floor(tab, stand + 1), filling(tab, "#close-up")] {
+      expect spoke_angles(tab, circle).size == dealt.spokes
+      before = drawn_phase(tab, circle, dealt.spokes)
+      wait(200ms)
+      gaps = (drawn_phase(tab, circle, dealt.spokes) - before + 0.5).floor_mod(1.0) - 0.5
+      expect gaps.is_near(F64(way * drifts[chosen]) / 300.0, 0.03)
+    }
+  }
 }
 
 test "in the replay, the wheel stands still while the gauge shows its true drift" {

@@ -20,7 +20,9 @@ pub fn start_long_shift(title: Str) -> BrowserTab {
 
 pub fn text_of(tab: BrowserTab, selector: Str) -> Text { tab.texts(css(selector)).join(" | ") }
 
-pub fn shake_of(tab: BrowserTab, wheel: Int) -> Text { tab.name_of(css("#plate-{wheel - 1} .shake")) }
+pub fn shake_of(tab: BrowserTab, wheel: Int) -> Text {
+  tab.name_of(css("#plate-{wheel - 1} .shake"))
+}
 
 pub fn clock_out(tab: BrowserTab) {
   tab.click("Clock out")

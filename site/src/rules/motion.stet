@@ -7,6 +7,12 @@ pub type Motion = stands | barely_creeps(Way) | creeps(Way) | runs(Way)
 
 pub fn motion_of(sighting: Sighting) -> Motion {
   claim if sighting.stands_still() { result == :stands }
+  claim (result == :stands) == (-500 <= sighting.apparent_speed() <= 500)
+
+  // The words never name the opposite way from the one that the spokes go.
+  claim if result is :barely_creeps(way) | :creeps(way) | :runs(way) {
+    (way == :forward) == (sighting.spoke_drift() > 0)
+  }
 
   speed = sighting.apparent_speed()
   way: Way = if speed > 0 { :forward } else { :backward }

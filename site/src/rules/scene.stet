@@ -27,12 +27,20 @@ pub data Look {
   ms_since_loose: Size = 0,
 }
 
+// How far the eye sees the spokes move between two pictures. Backward is negative.
+spec fn shortest_way(from: Int, to: Int) -> Int {
+  (to - from + whole_gap / 2).floor_mod(whole_gap) - whole_gap / 2
+}
+
+// A level of light, after `ms` more of an even fade.
+spec fn faded(light: Int, is_rising: Bool, ms: Int) -> Int {
+  if is_rising { min(light + ms, fade_ms) } else { max(light - ms, 0) }
+}
+
 pub fn Look.advance(edit self, sighting: Sighting, is_lit: Bool, ms: FrameMs) {
   // The shortest way from the last picture to this one is just the sampled motion, so the screen's
   // own frames add no second illusion.
-  spec half_gap = whole_gap / 2
-  claim (@phase - old @phase + half_gap).floor_mod(whole_gap) - half_gap
-    == sighting.spoke_drift() * ms
+  claim shortest_way(old @phase, @phase) == sighting.spoke_drift() * ms
 
   // The light never dips while the lamp is there, never rises while it's away, and never jumps.
   claim if is_lit { @light >= old @light } else { @light <= old @light }
@@ -51,6 +59,18 @@ pub fn Scene.new(mill: Mill) -> Scene { Scene { looks: List.filled(mill.wheels.s
 
 pub fn Scene.advance(edit self, mill: Mill, ms: FrameMs) {
   require @looks.size == mill.wheels.size
+  claim @looks.size == old @looks.size
+
+  // Every stand's spokes move as its own wheel's would under the lamp.
+  claim every stand, wheel in mill.wheels {
+    seen = Sighting { speed: wheel.speed, spokes: wheel.spokes, rate: mill.lamp.rate }
+    shortest_way((old @looks)[stand].phase, @looks[stand].phase) == seen.spoke_drift() * ms
+  }
+
+  // The light comes up where the lamp is, and goes down everywhere else.
+  claim every stand, look in @looks {
+    look.light == faded((old @looks)[stand].light, stand == mill.lamp.stand, ms)
+  }
 
   @ms += ms
   for stand, edit look in @looks {
