@@ -1,7 +1,7 @@
 // These read the canvases' pixels, since no claim can say what's drawn.
 import math { tau }
 import test_tabs { BrowserTab, TestColor, css, wait }
-import ./pixels { Circle, filling, on_the_floor }
+import ./pixels { Circle, brightness, filling, on_the_floor }
 import ./playing { clock_out, fooled_by_wheel_3, start_shift, text_of }
 
 with test_tabs
@@ -26,6 +26,8 @@ fn expect_motion(tab: BrowserTab, circle: Circle, spokes: Int, degrees: Int) {
 }
 
 test "the spokes are drawn with the apparent motion, on the floor and in the close-up" {
+  set_time_limit(3m)
+
   // Each rpm is 1.2 degrees in a fifth of a second.
   (wheel, mark, spokes, degrees) = each((1, 720, 4, 14), (3, 600, 12, 0), (3, 720, 12, -12))
   tab = start_shift("The apprentice")
@@ -88,6 +90,58 @@ test "each of a dozen stands shows its own wheel's spokes and motion, and so doe
       wait(200ms)
       gaps = (drawn_phase(tab, circle, dealt.spokes) - before + 0.5).floor_mod(1.0) - 0.5
       expect gaps.is_near(F64(way * drifts[chosen]) / 300.0, 0.03)
+    }
+  }
+}
+
+// The brightness at every third degree.
+fn profile(tab: BrowserTab, circle: Circle) -> List<F64> { circle.colors(tab, 120).map(brightness) }
+
+fn brightest_step(levels: [F64]) -> Int {
+  levels.find_where(level => levels.all(other => other <= level)) else panic("there are levels")
+}
+
+test "a spoke's smear lies where it has just been, and not where it's going" {
+  set_time_limit(2m)
+
+  // At these rates, wheel 1 seems to make 52 turns a minute, forward and then backward.
+  (rate, way) = each((680, 1), (784, -1))
+  tab = start_shift("The apprentice")
+  tab.type("Lamp rate", "{rate}")
+  wait(600ms)
+  for circle in [on_the_floor(tab, 1), filling(tab, "#close-up")] {
+    was = brightest_step(profile(tab, circle))
+    wait(40ms)
+    levels = profile(tab, circle)
+    spoke = brightest_step(levels)
+
+    // That's twelve degrees in a frame, or four steps, give or take the spoke's width.
+    expect 2 <= (way * (spoke - was)).floor_mod(30) <= 6
+    ahead = levels[(spoke + 4 * way).floor_mod(120)]
+    behind = levels[(spoke - 4 * way).floor_mod(120)]
+    far_behind = levels[(spoke - 10 * way).floor_mod(120)]
+    expect behind > ahead + 25.0 and behind > far_behind + 10.0
+  }
+}
+
+// How bright wheel 1's spokes are at a rate. Each of the four covers two steps of a profile.
+fn spoke_brightness(tab: BrowserTab, circle: Circle, rate: Int) -> F64 {
+  tab.type("Lamp rate", "{rate}")
+  wait(80ms)
+  F64(profile(tab, circle).map(level => level.to_int_clamped()).sorted()[112..].sum()) / 8.0
+}
+
+test "the faster the spokes go by, the dimmer they are, though they can still be seen" {
+  set_time_limit(2m)
+  tab = start_shift("The apprentice")
+  wait(600ms)
+  for circle in [on_the_floor(tab, 1), filling(tab, "#close-up")] {
+    // Three and a half spokes go by each second at 680, and seven at 836 and 837, in opposite ways.
+    still = spoke_brightness(tab, circle, 732)
+    middling = spoke_brightness(tab, circle, 680)
+    for rate in [836, 837] {
+      fast = spoke_brightness(tab, circle, rate)
+      expect fast < middling < still and 0.5 * still < fast < 0.8 * still
     }
   }
 }

@@ -27,3 +27,9 @@ pub fn Circle.color(self, tab: BrowserTab, turns: F64) -> TestColor {
 pub fn Circle.colors(self, tab: BrowserTab, steps: Size) -> List<TestColor> {
   List.filled_by(steps, step => @color(tab, F64(step) / F64(steps)))
 }
+
+// How bright a pixel looks, from 0 to 255. Where a canvas is clear, its dark panel shows through.
+pub fn brightness(color: TestColor) -> F64 {
+  own = 0.21 * F64(color.r) + 0.72 * F64(color.g) + 0.07 * F64(color.b)
+  (own * F64(color.a) + 27.0 * F64(255 - color.a)) / 255.0
+}
