@@ -1,6 +1,6 @@
 // These read the canvases' pixels, since no claim can say what's drawn.
 import math { tau }
-import test_tabs { BrowserTab, TestColor, css, wait }
+import test_tabs { BrowserTab, css, wait }
 import ./pixels { Circle, brightness, filling, on_the_floor }
 import ./playing { clock_out, fooled_by_wheel_3, start_shift, text_of }
 
@@ -150,35 +150,4 @@ test "in the replay, the wheel stands still while the gauge shows its true drift
   tab = fooled_by_wheel_3()
   expect_motion(tab, filling(tab, ".seen canvas"), 12, 0)
   expect_motion(tab, filling(tab, ".truth canvas"), 1, 60)
-}
-
-// The wall that's above and to the left of a wheel.
-fn wall_color(tab: BrowserTab, wheel: Int) -> TestColor {
-  circle = on_the_floor(tab, wheel)
-  tab.color_at(circle.canvas, circle.x - 1.6 * circle.radius, circle.y - 1.6 * circle.radius)
-}
-
-test "the light is the same in every frame, whatever the lamp's rate" {
-  tab = start_shift("The apprentice")
-  wait(600ms)
-  steady = wall_color(tab, 1)
-  expect steady.r > wall_color(tab, 3).r + 30
-  for rate in [300, 437, 900] {
-    tab.type("Lamp rate", "{rate}")
-    for _ in 0..12 {
-      wait(40ms)
-      expect wall_color(tab, 1) == steady
-    }
-  }
-}
-
-test "hurrying the lamp back and forth doesn't make the light jump" {
-  tab = start_shift("The apprentice")
-  wait(600ms)
-  for key in ["right", "left", "right", "right", "left", "left"] {
-    before = wall_color(tab, 1)
-    tab.press(key)
-    wait(40ms)
-    expect (wall_color(tab, 1).r - before.r).abs() < 15
-  }
 }

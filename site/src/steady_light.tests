@@ -1,0 +1,140 @@
+// The screen never flashes. These read every canvas in every frame, to see that nothing blinks.
+import test_tabs { BrowserTab, TestColor, css, wait }
+import ./pixels { Circle, brightness, filling, on_the_floor }
+import ./playing { clock_out, fooled_by_wheel_3, start_shift }
+
+with test_tabs
+
+// The wall that's above and to the left of a wheel.
+fn wall_color(tab: BrowserTab, wheel: Int) -> TestColor {
+  circle = on_the_floor(tab, wheel)
+  tab.color_at(circle.canvas, circle.x - 1.6 * circle.radius, circle.y - 1.6 * circle.radius)
+}
+
+test "the light is the same in every frame, whatever the lamp's rate" {
+  tab = start_shift("The apprentice")
+  wait(600ms)
+  steady = wall_color(tab, 1)
+  expect steady.r > wall_color(tab, 3).r + 30
+  for rate in [300, 437, 900] {
+    tab.type("Lamp rate", "{rate}")
+    for _ in 0..12 {
+      wait(40ms)
+      expect wall_color(tab, 1) == steady
+    }
+  }
+}
+
+test "hurrying the lamp back and forth doesn't make the light jump" {
+  tab = start_shift("The apprentice")
+  wait(600ms)
+  for key in ["right", "left", "right", "right", "left", "left"] {
+    before = wall_color(tab, 1)
+    tab.press(key)
+    wait(40ms)
+    expect (wall_color(tab, 1).r - before.r).abs() < 15
+  }
+}
+
+data Spot { canvas: Text, x: F64, y: F64 }
+
+// Spots all over a canvas. They avoid rows and columns, which could all miss one part of a stand.
+fn scatter(tab: BrowserTab, selector: Str, count: Size) -> List<Spot> {
+  box = tab.bounding_box(css(selector))
+  List.filled_by(count, index => Spot {
+    canvas: css(selector),
+    x: (box.width - 1.0) * (0.5 + 0.754878 * F64(index)).floor_mod(1.0),
+    y: (box.height - 1.0) * (0.5 + 0.569840 * F64(index)).floor_mod(1.0),
+  })
+}
+
+fn Spot.level(self, tab: BrowserTab) -> F64 { brightness(tab.color_at(@canvas, @x, @y)) }
+
+// The average brightness round a wheel, which doesn't depend on how far its spokes have turned.
+fn average(tab: BrowserTab, circle: Circle) -> F64 { circle.colors(tab, 61).sum(brightness) / 61.0 }
+
+// Reads some levels in each of a run of frames, and gives the widest range that any one covers.
+fn widest_swing(frames: Int, read_levels: fn() -> List<F64>) -> F64 {
+  var ranges = read_levels().map(level => (level, level)), widest = 0.0
+  for _ in 0..frames {
+    wait(40ms)
+    for index, level in read_levels() {
+      (low, high) = (min(ranges[index].0, level), max(ranges[index].1, level))
+      ranges[index] = (low, high)
+      widest = max(widest, high - low)
+    }
+  }
+
+  widest
+}
+
+fn swing_in_a_second(tab: BrowserTab, spots: [Spot]) -> F64 {
+  widest_swing(25, () => spots.map(spot => spot.level(tab)))
+}
+
+// A blur's streaks and a belt's flapping edge may change a pixel by this much, out of 255.
+const shimmer = 20.0
+
+test "all over the floor, nothing but the lit wheel's spokes does more than shimmer" {
+  set_time_limit(5m)
+  tab = start_shift("The full dozen")
+  tab.click("Wheel 6")
+  wait(600ms)
+  lit = on_the_floor(tab, 6)
+  spots = scatter(tab, "#shop", 240)
+  clear_of_spokes = spots.filter(it => (it.x - lit.x).hypot(it.y - lit.y) > 1.6 * lit.radius)
+  expect swing_in_a_second(tab, clear_of_spokes) <= shimmer
+  expect swing_in_a_second(tab, spots.filter(it => not clear_of_spokes.has(it))) > shimmer
+}
+
+test "between its streaks, each unlit wheel's blur is steady" {
+  set_time_limit(2m)
+  tab = start_shift("The full dozen")
+  wait(600ms)
+  spots = List.filled_by(11, index => {
+    wheel = on_the_floor(tab, index + 2)
+    Spot { canvas: wheel.canvas, x: wheel.x - wheel.radius * 30.5 / 40.0, y: wheel.y }
+  })
+
+  expect spots.all(spot => spot.level(tab) > 70.0)
+  expect swing_in_a_second(tab, spots) <= 2.0
+}
+
+test "a wheel that stands still is the same in every frame, in the close-up and in the replay" {
+  set_time_limit(3m)
+  tab = start_shift("The apprentice")
+  tab.click("Wheel 3")
+  tab.click("Chalk mark 600")
+  wait(600ms)
+  expect swing_in_a_second(tab, scatter(tab, "#close-up", 40)) == 0.0
+  clock_out(tab)
+  wait(600ms)
+  expect swing_in_a_second(tab, scatter(tab, ".seen canvas", 40)) == 0.0
+}
+
+test "a wheel whose spokes are moving is as bright in one frame as in the next" {
+  set_time_limit(5m)
+  tab = start_shift("The apprentice")
+
+  // Wheel 1 creeps backward at the lamp's lowest rate, and runs forward at this high one.
+  tab.type("Lamp rate", each("300", "837"))
+  wait(600ms)
+  circles = [on_the_floor(tab, 1), filling(tab, "#close-up")]
+  expect widest_swing(9, () => circles.map(circle => average(tab, circle))) <= 5.0
+  clock_out(tab)
+  wait(600ms)
+  replayed = filling(tab, ".seen canvas")
+  expect widest_swing(9, () => [average(tab, replayed)]) <= 5.0
+}
+
+test "in the report, the chart, the gauge and a replayed blur are steady" {
+  set_time_limit(3m)
+  tab = fooled_by_wheel_3()
+  wait(600ms)
+  expect swing_in_a_second(tab, scatter(tab, "#chart", 40)) == 0.0
+  gauge = filling(tab, ".truth canvas")
+  expect widest_swing(9, () => [average(tab, gauge)]) <= 5.0
+  tab.click("Chart wheel 2")
+  wait(600ms)
+  expect swing_in_a_second(tab, scatter(tab, ".seen canvas", 20)) <= shimmer
+}
