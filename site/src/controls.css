@@ -6,7 +6,6 @@
 hgroup p, small, .reading span { color: var(--faint); font-size: 0.8rem }
 .seems { color: var(--brass); font: italic 1.25rem var(--font-heading); white-space: nowrap }
 .loose .seems { color: var(--alarm) }
-.loose canvas { opacity: 0.2; transition: opacity 1s }
 
 fieldset {
   display: grid;

@@ -3,7 +3,7 @@ import browser
 import ./game
 import ./keys
 import ./paint/flywheel
-import ./paint/pen { paint_each_frame }
+import ./paint/pen { dim, paint_each_frame }
 import ./rules/motion { motion_of }
 import ./rules/scene { Look, fade_ms }
 import ./rules/strobe { lowest_rate }
@@ -28,10 +28,11 @@ pub view Controls() {
 }
 
 fn paint(canvas: HTMLCanvasElement) {
-  await paint_each_frame(canvas, (pen, width, _) => {
-    // The close-up stays in full light, so that it doesn't blink when the lamp moves.
+  await paint_each_frame(canvas, (pen, width, height) => {
+    // The close-up has a light of its own, so that it doesn't blink when the lamp moves.
     look = Look { ..game.scene.looks[@stand], light: fade_ms }
     flywheel.draw_close_up(pen, width, game.mill.sighting(@stand), look, game.scene.ms)
+    dim(pen, width, height, 0.2 + 0.8 * F64(game.scene.close_up_light) / F64(fade_ms))
   })
 }
 

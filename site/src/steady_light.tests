@@ -1,7 +1,7 @@
 // The screen never flashes. These read every canvas in every frame, to see that nothing blinks.
-import test_tabs { BrowserTab, TestColor, css, wait }
+import test_tabs { BrowserTab, TestColor, becomes_true, css, wait }
 import ./pixels { Circle, brightness, filling, on_the_floor }
-import ./playing { clock_out, fooled_by_wheel_3, start_shift }
+import ./playing { clock_out, fooled_by_wheel_3, shake_of, start_long_shift, start_shift, text_of }
 
 with test_tabs
 
@@ -137,4 +137,42 @@ test "in the report, the chart, the gauge and a replayed blur are steady" {
   tab.click("Chart wheel 2")
   wait(600ms)
   expect swing_in_a_second(tab, scatter(tab, ".seen canvas", 20)) <= shimmer
+}
+
+// Presses a key, and gives the close-up's opacity in percent after each of the next frames.
+fn close_up_after(tab: BrowserTab, key: Str, frames: Size) -> List<Int> {
+  hub = filling(tab, "#close-up")
+  tab.press(key)
+  List.filled_by(frames, _ => {
+    wait(40ms)
+    (100 * tab.color_at(hub.canvas, hub.x, hub.y).a + 127) / 255
+  })
+}
+
+test "a loose wheel's light comes up gently, and its close-up fades both down and up" {
+  set_time_limit(5m)
+  tab = start_long_shift("Morning shift")
+  tab.type("Brake notches", "240")
+  tab.click("Wheel 4")
+  expect becomes_true(150s, () => shake_of(tab, 1) == "Shake 99%")
+  tab.resize(1280, 800)
+  expect tab.count(css(".lost")) == 0
+  while tab.count(css("#stand-0 .lost")) == 0 { wait(40ms) }
+
+  // It was a blur in the dark, so its spokes mustn't shine out at once.
+  wait(40ms)
+  falling = on_the_floor(tab, 1)
+  expect falling.colors(tab, 120).all(color => brightness(color) < 140.0)
+  wait(1s)
+  fallen = Circle { ..falling, y: falling.y + falling.radius * 1.6, radius: falling.radius / 4.0 }
+  expect fallen.colors(tab, 120).any(color => brightness(color) > 180.0)
+
+  // Wheel 4, which is below it, is still turning.
+  expect close_up_after(tab, "up", 11) == [92, 84, 76, 68, 60, 52, 44, 36, 28, 20, 20]
+  expect text_of(tab, ".seems") == "Shaken loose"
+  expect close_up_after(tab, "down", 2) + close_up_after(tab, "up", 2) == [28, 36, 28, 20]
+  expect close_up_after(tab, "down", 11) == [28, 36, 44, 52, 60, 68, 76, 84, 92, 100, 100]
+
+  // Once it has come to rest, it lies in a steady light.
+  expect widest_swing(25, () => fallen.colors(tab, 12).map(brightness)) == 0.0
 }

@@ -36,6 +36,15 @@ pub fn place(pen: Pen, at: Point, draw: fn(), scale: F64 = 1.0, angle: F64 = 0.0
   pen.restore()
 }
 
+// Lets what's behind the canvas show through all that has been drawn.
+pub fn dim(pen: Pen, width: F64, height: F64, opacity: F64) {
+  if opacity >= 1.0 { return }
+  pen.save()
+  pen.global_composite_operation = :destination_out
+  block(pen, (0.0, 0.0), width, height, "rgb(0 0 0 / {1.0 - opacity})")
+  pen.restore()
+}
+
 pub fn block(pen: Pen, corner: Point, width: F64, height: F64, color: Str) {
   pen.fill_style = color
   pen.fill_rect(corner.0, corner.1, width, height)

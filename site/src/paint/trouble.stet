@@ -1,7 +1,7 @@
 // What goes wrong on a stand. The origin is at the wheel's axle.
 import browser
 import math { pi }
-import ../rules/scene { Look, fade_ms }
+import ../rules/scene { Look }
 import ../rules/strobe { Sighting }
 import ../rules/wheel { Wheel, breaking_shake }
 import ./flywheel
@@ -32,8 +32,6 @@ pub fn draw_fallen(pen: Pen, sighting: Sighting, look: Look) {
   pen.translate(-6.0 * fallen, (axle_height - 19.0) * fallen * fallen - 26.0 * (pi * fallen).sin())
   pen.rotate(0.5 * (pi * fallen).sin() - 0.1 * fallen)
   pen.scale(1, 1.0 - 0.74 * fallen * fallen)
-
-  // It has stopped, so it needs no lamp to show its spokes.
-  flywheel.draw(pen, sighting, Look { ..look, light: fade_ms }, 0)
+  flywheel.draw(pen, sighting, Look { ..look, light: look.wheel_light() }, 0)
   pen.restore()
 }

@@ -19,11 +19,12 @@ pub const whole_gap = one_rpm * 60_000
 
 // The light takes this long to come up on a stand, or to leave it.
 pub const fade_ms = 400
+pub type Light = Int where 0 <= it <= fade_ms
 
 // How one stand looks. Spokes are all alike, so `phase` only says how far they are through a gap.
 pub data Look {
   phase: Int where 0 <= it < whole_gap = 0,
-  light: Int where 0 <= it <= fade_ms = 0,
+  light: Light = 0,
   ms_since_loose: Size = 0,
 }
 
@@ -37,6 +38,9 @@ spec fn faded(light: Int, is_rising: Bool, ms: Int) -> Int {
   if is_rising { min(light + ms, fade_ms) } else { max(light - ms, 0) }
 }
 
+// Whether a light that changes at this pace takes at least 0.4 seconds between dark and full.
+spec fn is_gentle(from: Int, to: Int, ms: Int) -> Bool { (to - from).abs() * 400 <= fade_ms * ms }
+
 pub fn Look.advance(edit self, sighting: Sighting, is_lit: Bool, ms: FrameMs) {
   // The shortest way from the last picture to this one is just the sampled motion, so the screen's
   // own frames add no second illusion.
@@ -44,16 +48,27 @@ pub fn Look.advance(edit self, sighting: Sighting, is_lit: Bool, ms: FrameMs) {
 
   // The light never dips while the lamp is there, never rises while it's away, and never jumps.
   claim if is_lit { @light >= old @light } else { @light <= old @light }
-  claim (@light - old @light).abs() * 400 <= fade_ms * ms
+  claim is_gentle(old @light, @light, ms)
 
   @phase = (@phase + sighting.spoke_drift() * ms).floor_mod(whole_gap)
-  @light = (@light + if is_lit { ms } else { -ms }).clamp(0, fade_ms)
+  @light = fade(@light, is_lit, ms)
+}
+
+fn fade(light: Light, is_rising: Bool, ms: FrameMs) -> Light {
+  (light + if is_rising { ms } else { -ms }).clamp(0, fade_ms)
 }
 
 // How brightly the stand is lit, from 0 to 1.
 pub fn Look.brightness(self) -> F64 { F64(@light) / F64(fade_ms) }
 
-pub type Scene { pub readonly looks: List<Look>, pub readonly ms: Size = 0 }
+// A loose wheel has stopped, so it needs no lamp to show its spokes. They fade in as it falls.
+pub fn Look.wheel_light(self) -> Light { max(@light, min(@ms_since_loose, fade_ms)) }
+
+pub type Scene {
+  pub readonly looks: List<Look>,
+  pub readonly close_up_light: Light = fade_ms,
+  pub readonly ms: Size = 0,
+}
 
 pub fn Scene.new(mill: Mill) -> Scene { Scene { looks: List.filled(mill.wheels.size, Look {}) } }
 
@@ -72,7 +87,19 @@ pub fn Scene.advance(edit self, mill: Mill, ms: FrameMs) {
     look.light == faded((old @looks)[stand].light, stand == mill.lamp.stand, ms)
   }
 
+  // The close-up dims while the lamp is on a loose wheel, and otherwise comes back up.
+  claim @close_up_light
+    == faded(old @close_up_light, not mill.wheels[mill.lamp.stand].is_loose(), ms)
+
+  // Whatever has happened in the mill, no light goes between dark and full in under 0.4 seconds.
+  claim is_gentle(old @close_up_light, @close_up_light, ms)
+  claim every stand, was in old @looks {
+    is_gentle(was.light, @looks[stand].light, ms)
+      and is_gentle(was.wheel_light(), @looks[stand].wheel_light(), ms)
+  }
+
   @ms += ms
+  @close_up_light = fade(@close_up_light, not mill.lit_wheel().is_loose(), ms)
   for stand, edit look in @looks {
     look.advance(mill.sighting(stand), stand == mill.lamp.stand, ms)
     if mill.wheels[stand].is_loose() { look.ms_since_loose += ms }
