@@ -20,10 +20,13 @@ pub type Mill {
   pub readonly top_rate: Rate,
   pub readonly seconds: u16,
   pub readonly ticks: Size = 0,
-  pub readonly log: List<Entry> = [],
+  pub readonly log: List<Entry>,
 }
   claim @lamp.stand < @wheels.size and @lamp.rate <= @top_rate
   claim @ticks <= @seconds * ticks_a_second
+  // The log has the start and every quarter of a second since, with a speed for each wheel.
+  claim @log.size == 1 + @ticks * 4 / ticks_a_second
+  claim every entry in @log { entry.speeds.size == @wheels.size }
 
 pub fn Mill.new(
   take wheels: List<Wheel>,
@@ -32,12 +35,18 @@ pub fn Mill.new(
   seconds: u16,
 ) -> Mill {
   require not wheels.is_empty()
+  claim result.ticks == 0 and result.has_just_logged(result.lamp)
 
   // The last shift left the dial somewhere unhelpful.
   lamp = Lamp { stand: 0, rate: min(437, top_rate) }
-  var mill = Mill { wheels, faults, lamp, top_rate, seconds }
-  mill.write_entry(lamp)
-  mill
+  log: List<Entry> = [entry_for(wheels, lamp)]
+  Mill { wheels, faults, lamp, top_rate, seconds, log }
+}
+
+// Whether the latest entry has this lamp, and each wheel's true speed.
+spec fn Mill.has_just_logged(self, lamp: Lamp?) -> Bool {
+  entry = @log[@log.size - 1]
+  entry.lamp == lamp and every stand, wheel in @wheels { entry.speeds[stand] == wheel.speed }
 }
 
 pub fn Mill.lit_wheel(self) -> read Wheel { @wheels[@lamp.stand] }
@@ -111,6 +120,10 @@ pub fn Mill.tick(edit self) {
   claim if not old @is_over() { @ticks == old @ticks + 1 }
   claim identical(self, Mill { ..old self, wheels: @wheels, ticks: @ticks, log: @log })
 
+  // The log is never rewritten, and a new entry tells the truth.
+  claim @log.size >= old @log.size and @log[..old @log.size] == old @log
+  claim if @log.size > old @log.size { @has_just_logged(@lamp) }
+
   if not @is_over() { @advance(@lamp) }
 }
 
@@ -125,6 +138,7 @@ pub fn Mill.clock_out(edit self) {
   // The log keeps what it had, and says that nobody saw the rest.
   claim @log.size >= old @log.size and @log[..old @log.size] == old @log
   claim every index in old @log.size..@log.size { @log[index].lamp is none }
+  claim if not old @is_over() { @has_just_logged(none) }
 
   while not @is_over() { @advance(none) }
 }
@@ -139,10 +153,11 @@ spec fn after_ticks(wheels: List<Wheel>, faults: [Fault], from: Size, to: Size) 
 
 fn Mill.advance(edit self, lamp: Lamp?) {
   proved require not @is_over()
+  claim if @log.size > old @log.size { @has_just_logged(lamp) }
 
   @wheels = after_tick(@wheels, @faults, @ticks)
   @ticks += 1
-  if @ticks % ticks_an_entry == 0 { @write_entry(lamp) }
+  if @ticks % ticks_an_entry == 0 { @log.push(entry_for(@wheels, lamp)) }
 }
 
 fn after_tick(take wheels: List<Wheel>, faults: [Fault], ticks: Size) -> List<Wheel> {
@@ -168,6 +183,6 @@ fn after_tick(take wheels: List<Wheel>, faults: [Fault], ticks: Size) -> List<Wh
   wheels
 }
 
-fn Mill.write_entry(edit self, lamp: Lamp?) {
-  @log.push(Entry { speeds: @wheels.map(wheel => wheel.speed), lamp })
+fn entry_for(wheels: [Wheel], lamp: Lamp?) -> Entry {
+  Entry { speeds: wheels.map(wheel => wheel.speed), lamp }
 }

@@ -1,5 +1,5 @@
 // A finished shift, read back from its log: what the player saw, beside what was happening.
-import ./mill { Fault, Mill, entries_a_second }
+import ./mill { Fault, Lamp, Mill, entries_a_second }
 import ./motion { looks_right }
 import ./strobe { Rate, Sighting, Speed, Spokes, one_rpm }
 import ./wheel { PostedRpm, Wheel, tolerance }
@@ -50,6 +50,19 @@ pub data Span { first: Int, last: Int }
 pub data Trace { wheel: Wheel, readings: List<Reading>, faults: List<Fault> }
 
 pub fn trace_of(mill: Mill, stand: Size) -> Trace {
+  require stand < mill.wheels.size
+  claim identical(result.wheel, mill.wheels[stand]) and result.readings.size == mill.log.size
+
+  // Each reading is of this wheel, and has the lamp's rate just when the lamp was at this stand.
+  claim every index, entry in mill.log {
+    reading = result.readings[index]
+    reading.speed == entry.speeds[stand]
+      and (reading.posted_rpm, reading.spokes) == (result.wheel.posted_rpm, result.wheel.spokes)
+      and every rate: Rate {
+        (reading.rate == rate) == (entry.lamp == Lamp { stand, rate })
+      }
+  }
+
   wheel = mill.wheels[stand]
   readings = mill.log.map(entry => Reading {
     posted_rpm: wheel.posted_rpm,
