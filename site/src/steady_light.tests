@@ -38,13 +38,17 @@ test "hurrying the lamp back and forth doesn't make the light jump" {
 
 data Spot { canvas: Text, x: F64, y: F64 }
 
-// Spots all over a canvas. They avoid rows and columns, which could all miss one part of a stand.
+// Points that spread evenly over a unit square. Rows and columns could all miss one part of a
+// stand.
+fn scattered(index: Int) -> (F64, F64) {
+  ((0.5 + 0.754878 * F64(index)).floor_mod(1.0), (0.5 + 0.569840 * F64(index)).floor_mod(1.0))
+}
+
 fn scatter(tab: BrowserTab, selector: Str, count: Size) -> List<Spot> {
   box = tab.bounding_box(css(selector))
-  List.filled_by(count, index => Spot {
-    canvas: css(selector),
-    x: (box.width - 1.0) * (0.5 + 0.754878 * F64(index)).floor_mod(1.0),
-    y: (box.height - 1.0) * (0.5 + 0.569840 * F64(index)).floor_mod(1.0),
+  List.filled_by(count, index => {
+    (across, down) = scattered(index)
+    Spot { canvas: css(selector), x: (box.width - 1.0) * across, y: (box.height - 1.0) * down }
   })
 }
 
@@ -137,6 +141,40 @@ test "in the report, the chart, the gauge and a replayed blur are steady" {
   tab.click("Chart wheel 2")
   wait(600ms)
   expect swing_in_a_second(tab, scatter(tab, ".seen canvas", 20)) <= shimmer
+}
+
+// The average brightness of a square. Its middle and side are in a stand's units, from the axle.
+fn patch(tab: BrowserTab, wheel: Circle, middle: (F64, F64), side: F64) -> F64 {
+  unit = wheel.radius / 40.0
+  levels = List.filled_by(60, index => {
+    (across, down) = scattered(index)
+    x = wheel.x + unit * (middle.0 + side * (across - 0.5))
+    y = wheel.y + unit * (middle.1 + side * (down - 0.5))
+    brightness(tab.color_at(wheel.canvas, x, y))
+  })
+
+  levels.sum() / 60.0
+}
+
+test "neither a fault's dust nor a wheel that's about to come loose blinks" {
+  set_time_limit(5m)
+  tab = start_long_shift("Morning shift")
+  tab.type("Brake notches", "240")
+  tab.click("Wheel 4")
+  expect becomes_true(50s, () => tab.count(css(".noise")) == 1)
+  tab.resize(1280, 800)
+  wait(80ms)
+  dusty =
+    on_the_floor(tab, text_of(tab, ".noise + .plate b").to_int() else panic("it has a number"))
+  cloud = if text_of(tab, ".noise") == "The belt squeals" { (16.0, -86.0) } else { (0.0, -24.0) }
+  expect widest_swing(12, () => [patch(tab, dusty, cloud, 30.0)]) <= 10.0
+
+  tab.resize(320, 480)
+  expect becomes_true(100s, () => shake_of(tab, 1) == "Shake 95%")
+  tab.resize(1280, 800)
+  wait(80ms)
+  shaking = on_the_floor(tab, 1)
+  expect widest_swing(25, () => [patch(tab, shaking, (0.0, 0.0), 160.0)]) <= 10.0
 }
 
 // Presses a key, and gives the close-up's opacity in percent after each of the next frames.
