@@ -1,6 +1,6 @@
 // A shift in progress: the wheels, the one lamp, the clock, and a log of all three.
 import ./strobe { Rate, Sighting, Speed, lowest_rate }
-import ./wheel { Cause, FaultRpm, Wheel, notch_reached, ticks_a_second }
+import ./wheel { Cause, FaultRpm, Wheel, breaking_shake, notch_reached, ticks_a_second }
 
 pub const entries_a_second = 4
 const ticks_an_entry = ticks_a_second / entries_a_second
@@ -168,6 +168,13 @@ fn after_tick(take wheels: List<Wheel>, faults: [Fault], ticks: Size) -> List<Wh
     now = result[stand]
     (now.brake, now.posted_rpm, now.spokes) == (was.brake, was.posted_rpm, was.spokes)
       and (now.is_loose() or not was.is_loose())
+  }
+
+  // Each wheel's shake follows its own speed, and a calm one lasts a minute whatever strikes it.
+  claim every stand, was in wheels {
+    growth = result[stand].shake - was.shake
+    (growth > 0) == (not was.passes() and not was.is_loose())
+      and growth * 60 * ticks_a_second <= breaking_shake
   }
 
   for stand, edit wheel in wheels {
