@@ -33,3 +33,6 @@ pub fn brightness(color: TestColor) -> F64 {
   own = 0.21 * F64(color.r) + 0.72 * F64(color.g) + 0.07 * F64(color.b)
   (own * F64(color.a) + 27.0 * F64(255 - color.a)) / 255.0
 }
+
+// How much light a pixel gives, from 0 to 1, which is what a flash is measured in.
+pub fn luminance(color: TestColor) -> F64 { (brightness(color) / 255.0).pow(2.2) }

@@ -1,0 +1,40 @@
+// The screen never flashes, even while the player is busy. These act between every two frames.
+import test_tabs { BrowserTab, wait }
+import ./pixels { Circle, filling, luminance, on_the_floor }
+import ./playing { start_shift }
+
+with test_tabs
+
+// The usual limit is three flashes a second, each of them 0.1 up in luminance and 0.1 down. This
+// is that pace, for one of a second's 25 frames.
+const gentle_step = 3.0 * 0.2 / 25.0
+
+// Acts before each frame, and gives the most that the light round any wheel changes in one.
+fn steepest_step(tab: BrowserTab, circles: [Circle], frames: Int, act: fn(Int)) -> F64 {
+  var before = circles.map(circle => light_round(tab, circle)), steepest = 0.0
+  for frame in 0..frames {
+    act(frame)
+    wait(40ms)
+    for index, circle in circles {
+      now = light_round(tab, circle)
+      steepest = max(steepest, (now - before[index]).abs())
+      before[index] = now
+    }
+  }
+
+  steepest
+}
+
+fn light_round(tab: BrowserTab, circle: Circle) -> F64 {
+  circle.colors(tab, 61).sum(luminance) / 61.0
+}
+
+test "dragging the dial doesn't make the wheel flicker" {
+  set_time_limit(3m)
+  tab = start_shift("The apprentice")
+  tab.click("Wheel 3")
+  wait(600ms)
+  circles = [on_the_floor(tab, 3), filling(tab, "#close-up")]
+  steepest = steepest_step(tab, circles, 6, frame => tab.type("Lamp rate", "{700 + 40 * frame}"))
+  expect 0.0 < steepest <= gentle_step
+}
