@@ -31,7 +31,7 @@ fn paint(canvas: HTMLCanvasElement) {
   await paint_each_frame(canvas, (pen, width, height) => {
     // The close-up has a light of its own, so that it doesn't blink when the lamp moves.
     look = Look { ..game.scene.looks[@stand], light: fade_ms }
-    flywheel.draw_close_up(pen, width, game.mill.sighting(@stand), look, game.scene.ms)
+    flywheel.draw_close_up(pen, width, @lit_wheel.spokes, look, game.scene.ms)
     dim(pen, width, height, 0.2 + 0.8 * F64(game.scene.close_up_light) / F64(fade_ms))
   })
 }

@@ -33,7 +33,7 @@ pub view Replay(reading: Reading) {
   fn paint_seen(canvas: HTMLCanvasElement) {
     await paint_each_frame(
       canvas,
-      (pen, size, _) => flywheel.draw_close_up(pen, size, @sighting, @look, @ms),
+      (pen, size, _) => flywheel.draw_close_up(pen, size, reading.spokes, @look, @ms),
     )
   }
 

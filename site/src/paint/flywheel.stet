@@ -1,28 +1,29 @@
 // A wheel, centered on the origin. Its spokes are all drawn alike, since any odd one would give
-// away a false standstill.
+// away a false standstill. Nothing here is given the lamp's rate, which can jump, but only a Look,
+// which can't.
 import browser
 import math { tau }
 import ../rules/scene { Look, fade_ms, whole_gap }
-import ../rules/strobe { Sighting }
+import ../rules/strobe { Spokes }
 import ./pen { Pen, disc, glow, line, place, ring, shape }
 
 pub const radius = 70.0
 const spoke_length = 61.0
 
 // In the dark a wheel is a blur, and the spokes come out of it as the light comes up.
-pub fn draw(pen: Pen, sighting: Sighting, look: Look, ms: Int) {
+pub fn draw(pen: Pen, spokes: Spokes, look: Look, ms: Int) {
   light = look.brightness()
   disc(pen, (0.0, 0.0), spoke_length, "rgb(12 10 8 / {0.2 + 0.5 * light})")
   if light < 1.0 { draw_blur(pen, 1.0 - light, ms) }
-  if light > 0.0 { draw_spokes(pen, sighting, look) }
+  if light > 0.0 { draw_spokes(pen, spokes, look) }
   draw_rim(pen, light)
 }
 
 // One wheel by itself, filling a square canvas.
-pub fn draw_close_up(pen: Pen, size: F64, sighting: Sighting, look: Look, ms: Int) {
+pub fn draw_close_up(pen: Pen, size: F64, spokes: Spokes, look: Look, ms: Int) {
   fill_square(pen, size, () => {
     glow(pen, (0.0, 0.0), radius, "255 186 96", 0.7 * look.brightness())
-    draw(pen, sighting, look, ms)
+    draw(pen, spokes, look, ms)
   })
 }
 
@@ -60,18 +61,18 @@ fn draw_blur(pen: Pen, opacity: F64, ms: Int) {
   }
 }
 
-fn draw_spokes(pen: Pen, sighting: Sighting, look: Look) {
-  gap = tau / F64(sighting.spokes)
+fn draw_spokes(pen: Pen, spokes: Spokes, look: Look) {
+  gap = tau / F64(spokes)
   turned = F64(look.phase) / F64(whole_gap)
 
   // Each spoke trails a smear over where it has just been. That shows which way it's going, and
   // softens the flicker of spokes that go by quickly.
-  smear = gap * (F64(sighting.spoke_drift()) * 110.0 / F64(whole_gap)).clamp(-1.0, 1.0)
-  for spoke in 0..sighting.spokes {
+  smear = F64(look.smear) / F64(fade_ms)
+  for spoke in 0..spokes {
     place(pen, (0.0, 0.0), angle: gap * (F64(spoke) + turned), () => {
       pen.global_alpha = look.brightness()
-      draw_smear(pen, smear)
-      pen.global_alpha = look.brightness() * (1.0 - 0.6 * (smear / gap).abs())
+      draw_smear(pen, gap * if look.is_backward { -smear } else { smear })
+      pen.global_alpha = look.brightness() * (1.0 - 0.6 * smear)
       draw_spoke(pen)
     })
   }

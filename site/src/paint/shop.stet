@@ -38,12 +38,12 @@ fn draw_stand(pen: Pen, room: Room, mill: Mill, scene: Scene, stand: Size, is_ca
   draw_frame(pen, look.brightness())
   draw_brake(pen, wheel, look.brightness())
   if wheel.is_loose() {
-    trouble.draw_fallen(pen, mill.sighting(stand), look)
+    trouble.draw_fallen(pen, wheel.spokes, look)
     return
   }
 
   offset = if is_calm { (0.0, 0.0) } else { trouble.wobble(wheel, ms) }
-  place(pen, offset, () => flywheel.draw(pen, mill.sighting(stand), look, ms))
+  place(pen, offset, () => flywheel.draw(pen, wheel.spokes, look, ms))
   if mill.noise_at(stand) is some(cause) {
     trouble.draw_dust(pen, if cause.is_belt { (16.0, -62.0) } else { (0.0, 0.0) }, ms)
   }

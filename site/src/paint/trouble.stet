@@ -2,7 +2,7 @@
 import browser
 import math { pi }
 import ../rules/scene { Look }
-import ../rules/strobe { Sighting }
+import ../rules/strobe { Spokes }
 import ../rules/wheel { Wheel, breaking_shake }
 import ./flywheel
 import ./pen { Pen, Point, disc }
@@ -26,12 +26,12 @@ pub fn draw_dust(pen: Pen, from: Point, ms: Int) {
 }
 
 // A loose wheel hops off its axle, and topples flat on the bench.
-pub fn draw_fallen(pen: Pen, sighting: Sighting, look: Look) {
+pub fn draw_fallen(pen: Pen, spokes: Spokes, look: Look) {
   fallen = min(F64(look.ms_since_loose) / fall_ms, 1.0)
   pen.save()
   pen.translate(-6.0 * fallen, (axle_height - 19.0) * fallen * fallen - 26.0 * (pi * fallen).sin())
   pen.rotate(0.5 * (pi * fallen).sin() - 0.1 * fallen)
   pen.scale(1, 1.0 - 0.74 * fallen * fallen)
-  flywheel.draw(pen, sighting, Look { ..look, light: look.wheel_light() }, 0)
+  flywheel.draw(pen, spokes, Look { ..look, light: look.wheel_light() }, 0)
   pen.restore()
 }

@@ -21,10 +21,16 @@ pub const whole_gap = one_rpm * 60_000
 pub const fade_ms = 400
 pub type Light = Int where 0 <= it <= fade_ms
 
+// A spoke's smear covers where it has been in this time. At its fullest, that's a whole gap.
+const smear_ms = 110
+
 // How one stand looks. Spokes are all alike, so `phase` only says how far they are through a gap.
 pub data Look {
   phase: Int where 0 <= it < whole_gap = 0,
   light: Light = 0,
+  // Spokes that go by quickly are smeared and dimmed, to soften their flicker.
+  smear: Light = 0,
+  is_backward: Bool = false,
   ms_since_loose: Size = 0,
 }
 
@@ -50,8 +56,15 @@ pub fn Look.advance(edit self, sighting: Sighting, is_lit: Bool, ms: FrameMs) {
   claim if is_lit { @light >= old @light } else { @light <= old @light }
   claim is_gentle(old @light, @light, ms)
 
-  @phase = (@phase + sighting.spoke_drift() * ms).floor_mod(whole_gap)
+  // Nor does the spokes' dimming, however the rate or the speed jumps. Their smear is behind them.
+  claim is_gentle(old @smear, @smear, ms)
+  claim if not sighting.stands_still() { @is_backward == (sighting.spoke_drift() < 0) }
+
+  drift = sighting.spoke_drift()
+  @phase = (@phase + drift * ms).floor_mod(whole_gap)
   @light = fade(@light, is_lit, ms)
+  @smear = min(drift.abs() * smear_ms * fade_ms / whole_gap, fade_ms)
+  if drift != 0 { @is_backward = drift < 0 }
 }
 
 fn fade(light: Light, is_rising: Bool, ms: FrameMs) -> Light {
@@ -95,6 +108,7 @@ pub fn Scene.advance(edit self, mill: Mill, ms: FrameMs) {
   claim is_gentle(old @close_up_light, @close_up_light, ms)
   claim every stand, was in old @looks {
     is_gentle(was.light, @looks[stand].light, ms)
+      and is_gentle(was.smear, @looks[stand].smear, ms)
       and is_gentle(was.wheel_light(), @looks[stand].wheel_light(), ms)
   }
 
