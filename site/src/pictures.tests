@@ -127,7 +127,7 @@ test "a spoke's smear lies where it has just been, and not where it's going" {
 // How bright wheel 1's spokes are at a rate. Each of the four covers two steps of a profile.
 fn spoke_brightness(tab: BrowserTab, circle: Circle, rate: Int) -> F64 {
   tab.type("Lamp rate", "{rate}")
-  wait(80ms)
+  wait(480ms)
   F64(profile(tab, circle).map(level => level.to_int_clamped()).sorted()[112..].sum()) / 8.0
 }
 

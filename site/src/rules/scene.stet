@@ -63,7 +63,8 @@ pub fn Look.advance(edit self, sighting: Sighting, is_lit: Bool, ms: FrameMs) {
   drift = sighting.spoke_drift()
   @phase = (@phase + drift * ms).floor_mod(whole_gap)
   @light = fade(@light, is_lit, ms)
-  @smear = min(drift.abs() * smear_ms * fade_ms / whole_gap, fade_ms)
+  due_smear = min(drift.abs() * smear_ms * fade_ms / whole_gap, fade_ms)
+  @smear += (due_smear - @smear).clamp(-ms, ms)
   if drift != 0 { @is_backward = drift < 0 }
 }
 
