@@ -38,3 +38,12 @@ test "dragging the dial doesn't make the wheel flicker" {
   steepest = steepest_step(tab, circles, 6, frame => tab.type("Lamp rate", "{700 + 40 * frame}"))
   expect 0.0 < steepest <= gentle_step
 }
+
+test "hurrying the lamp between few spokes and many doesn't make the close-up flicker" {
+  set_time_limit(3m)
+  tab = start_shift("The apprentice")
+  wait(600ms)
+  circles = [filling(tab, "#close-up")]
+  steepest = steepest_step(tab, circles, 6, frame => tab.click("Wheel {3 - frame % 2 * 2}"))
+  expect 0.0 < steepest <= gentle_step
+}
