@@ -1,7 +1,8 @@
 // The screen never flashes, even while the player is busy. These act between every two frames.
+import random
 import test_tabs { BrowserTab, wait }
 import ./pixels { Circle, filling, luminance, on_the_floor }
-import ./playing { start_shift }
+import ./playing { fooled_by_wheel_3, start_shift }
 
 with test_tabs
 
@@ -45,5 +46,32 @@ test "hurrying the lamp between few spokes and many doesn't make the close-up fl
   wait(600ms)
   circles = [filling(tab, "#close-up")]
   steepest = steepest_step(tab, circles, 6, frame => tab.click("Wheel {3 - frame % 2 * 2}"))
+  expect 0.0 < steepest <= gentle_step
+}
+
+test "no run of moves with the lamp, the dial and the brake makes a wheel flicker" {
+  set_time_limit(5m)
+  tab = start_shift("The full dozen")
+  wait(600ms)
+  var rng = random.new(1)
+  circles = [on_the_floor(tab, 1), filling(tab, "#close-up")]
+  steepest = steepest_step(tab, circles, 40, _ => match rng.below(5) {
+    0 => tab.click("Wheel {rng.between(1, 12)}")
+    1 => tab.type("Lamp rate", "{rng.between(300, 1000)}")
+    2 => tab.type("Brake notches", "{rng.between(0, 240)}")
+    3 => tab.press("{rng.between(1, 4)}")
+    else => tab.click("Wheel 1")
+  })
+
+  expect 0.0 < steepest <= gentle_step
+}
+
+test "no run of moments makes the replay flicker" {
+  set_time_limit(3m)
+  tab = fooled_by_wheel_3()
+  wait(600ms)
+  var rng = random.new(1)
+  circles = [filling(tab, ".seen canvas")]
+  steepest = steepest_step(tab, circles, 15, _ => tab.type("Moment", "{rng.below(40)}"))
   expect 0.0 < steepest <= gentle_step
 }
