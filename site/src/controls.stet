@@ -5,7 +5,7 @@ import ./keys
 import ./paint/flywheel
 import ./paint/pen { dim, paint_each_frame }
 import ./rules/motion { motion_of }
-import ./rules/scene { Look, fade_ms }
+import ./rules/scene { fade_ms }
 import ./rules/strobe { lowest_rate }
 import ./rules/wheel { tightest_brake, tolerance_rpm }
 
@@ -29,9 +29,15 @@ pub view Controls() {
 
 fn paint(canvas: HTMLCanvasElement) {
   await paint_each_frame(canvas, (pen, width, height) => {
-    // The close-up has a light of its own, so that it doesn't blink when the lamp moves.
-    look = Look { ..game.scene.looks[@stand], light: fade_ms }
-    flywheel.draw_close_up(pen, width, @lit_wheel.spokes, look, game.scene.ms)
+    // When the lamp moves, the close-up stays lit, and one wheel's spokes fade into the next one's.
+    flywheel.draw_close_up(pen, width, 1.0, game.scene.ms, () => {
+      for stand, wheel in game.mill.wheels {
+        // Half the opacity gives far less than half the light, so a straight fade would dip.
+        look = game.scene.looks[stand]
+        flywheel.draw_spokes(pen, wheel.spokes, look, look.brightness().pow(0.6))
+      }
+    })
+
     dim(pen, width, height, 0.2 + 0.8 * F64(game.scene.close_up_light) / F64(fade_ms))
   })
 }

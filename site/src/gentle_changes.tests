@@ -10,20 +10,28 @@ with test_tabs
 // is that pace, for one of a second's 25 frames.
 const gentle_step = 3.0 * 0.2 / 25.0
 
-// Acts before each frame, and gives the most that the light round any wheel changes in one.
-fn steepest_step(tab: BrowserTab, circles: [Circle], frames: Int, act: fn(Int)) -> F64 {
-  var before = circles.map(circle => light_round(tab, circle)), steepest = 0.0
+// Acts before each frame, and gives the light round each wheel in every one.
+fn film(tab: BrowserTab, circles: [Circle], frames: Int, act: fn(Int)) -> List<List<F64>> {
+  var lights: List<List<F64>> = [circles.map(circle => light_round(tab, circle))]
   for frame in 0..frames {
     act(frame)
     wait(40ms)
-    for index, circle in circles {
-      now = light_round(tab, circle)
-      steepest = max(steepest, (now - before[index]).abs())
-      before[index] = now
+    lights.push(circles.map(circle => light_round(tab, circle)))
+  }
+
+  lights
+}
+
+// The most that any wheel's light changes between two frames that are so many `apart`.
+fn steepest(lights: [List<F64>], apart: Int = 1) -> F64 {
+  var most = 0.0
+  for frame in apart..lights.size {
+    for wheel, light in lights[frame] {
+      most = max(most, (light - lights[frame - apart][wheel]).abs())
     }
   }
 
-  steepest
+  most
 }
 
 fn light_round(tab: BrowserTab, circle: Circle) -> F64 {
@@ -36,8 +44,8 @@ test "dragging the dial doesn't make the wheel flicker" {
   tab.click("Wheel 3")
   wait(600ms)
   circles = [on_the_floor(tab, 3), filling(tab, "#close-up")]
-  steepest = steepest_step(tab, circles, 6, frame => tab.type("Lamp rate", "{700 + 40 * frame}"))
-  expect 0.0 < steepest <= gentle_step
+  lights = film(tab, circles, 6, frame => tab.type("Lamp rate", "{700 + 40 * frame}"))
+  expect 0.0 < steepest(lights) <= gentle_step
 }
 
 test "hurrying the lamp between few spokes and many doesn't make the close-up flicker" {
@@ -45,8 +53,8 @@ test "hurrying the lamp between few spokes and many doesn't make the close-up fl
   tab = start_shift("The apprentice")
   wait(600ms)
   circles = [filling(tab, "#close-up")]
-  steepest = steepest_step(tab, circles, 6, frame => tab.click("Wheel {3 - frame % 2 * 2}"))
-  expect 0.0 < steepest <= gentle_step
+  lights = film(tab, circles, 6, frame => tab.click("Wheel {3 - frame % 2 * 2}"))
+  expect 0.0 < steepest(lights) <= gentle_step
 }
 
 test "no run of moves with the lamp, the dial and the brake makes a wheel flicker" {
@@ -55,7 +63,7 @@ test "no run of moves with the lamp, the dial and the brake makes a wheel flicke
   wait(600ms)
   var rng = random.new(1)
   circles = [on_the_floor(tab, 1), filling(tab, "#close-up")]
-  steepest = steepest_step(tab, circles, 40, _ => match rng.below(5) {
+  lights = film(tab, circles, 40, _ => match rng.below(5) {
     0 => tab.click("Wheel {rng.between(1, 12)}")
     1 => tab.type("Lamp rate", "{rng.between(300, 1000)}")
     2 => tab.type("Brake notches", "{rng.between(0, 240)}")
@@ -63,7 +71,9 @@ test "no run of moves with the lamp, the dial and the brake makes a wheel flicke
     else => tab.click("Wheel 1")
   })
 
-  expect 0.0 < steepest <= gentle_step
+  // A fade and a dimming can add up in one frame, but not for the four that half a flash takes.
+  expect 0.0 < steepest(lights) <= 2.0 * gentle_step
+  expect steepest(lights, apart: 4) <= 4.0 * gentle_step
 }
 
 test "no run of moments makes the replay flicker" {
@@ -72,6 +82,6 @@ test "no run of moments makes the replay flicker" {
   wait(600ms)
   var rng = random.new(1)
   circles = [filling(tab, ".seen canvas")]
-  steepest = steepest_step(tab, circles, 15, _ => tab.type("Moment", "{rng.below(40)}"))
-  expect 0.0 < steepest <= gentle_step
+  lights = film(tab, circles, 15, _ => tab.type("Moment", "{rng.below(40)}"))
+  expect 0.0 < steepest(lights) <= gentle_step
 }

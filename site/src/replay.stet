@@ -31,10 +31,11 @@ pub view Replay(reading: Reading) {
   }
 
   fn paint_seen(canvas: HTMLCanvasElement) {
-    await paint_each_frame(
-      canvas,
-      (pen, size, _) => flywheel.draw_close_up(pen, size, reading.spokes, @look, @ms),
-    )
+    await paint_each_frame(canvas, (pen, size, _) => {
+      flywheel.draw_close_up(pen, size, @look.brightness(), @ms, () => {
+        flywheel.draw_spokes(pen, reading.spokes, @look, @look.brightness())
+      })
+    })
   }
 
   fn paint_true(canvas: HTMLCanvasElement) {

@@ -10,20 +10,23 @@ import ./pen { Pen, disc, glow, line, place, ring, shape }
 pub const radius = 70.0
 const spoke_length = 61.0
 
-// In the dark a wheel is a blur, and the spokes come out of it as the light comes up.
 pub fn draw(pen: Pen, spokes: Spokes, look: Look, ms: Int) {
-  light = look.brightness()
+  draw_body(pen, look.brightness(), ms, () => draw_spokes(pen, spokes, look, look.brightness()))
+}
+
+// In the dark a wheel is a blur, and the spokes come out of it as the light comes up.
+fn draw_body(pen: Pen, light: F64, ms: Int, paint_spokes: fn()) {
   disc(pen, (0.0, 0.0), spoke_length, "rgb(12 10 8 / {0.2 + 0.5 * light})")
   if light < 1.0 { draw_blur(pen, 1.0 - light, ms) }
-  if light > 0.0 { draw_spokes(pen, spokes, look) }
+  paint_spokes()
   draw_rim(pen, light)
 }
 
 // One wheel by itself, filling a square canvas.
-pub fn draw_close_up(pen: Pen, size: F64, spokes: Spokes, look: Look, ms: Int) {
+pub fn draw_close_up(pen: Pen, size: F64, light: F64, ms: Int, paint_spokes: fn()) {
   fill_square(pen, size, () => {
-    glow(pen, (0.0, 0.0), radius, "255 186 96", 0.7 * look.brightness())
-    draw(pen, spokes, look, ms)
+    glow(pen, (0.0, 0.0), radius, "255 186 96", 0.7 * light)
+    draw_body(pen, light, ms, paint_spokes)
   })
 }
 
@@ -61,7 +64,8 @@ fn draw_blur(pen: Pen, opacity: F64, ms: Int) {
   }
 }
 
-fn draw_spokes(pen: Pen, spokes: Spokes, look: Look) {
+pub fn draw_spokes(pen: Pen, spokes: Spokes, look: Look, opacity: F64) {
+  if opacity <= 0.0 { return }
   gap = tau / F64(spokes)
   turned = F64(look.phase) / F64(whole_gap)
 
@@ -70,9 +74,9 @@ fn draw_spokes(pen: Pen, spokes: Spokes, look: Look) {
   smear = F64(look.smear) / F64(fade_ms)
   for spoke in 0..spokes {
     place(pen, (0.0, 0.0), angle: gap * (F64(spoke) + turned), () => {
-      pen.global_alpha = look.brightness()
+      pen.global_alpha = opacity
       draw_smear(pen, gap * if look.is_backward { -smear } else { smear })
-      pen.global_alpha = look.brightness() * (1.0 - 0.6 * smear)
+      pen.global_alpha = opacity * (1.0 - 0.6 * smear)
       draw_spoke(pen)
     })
   }
