@@ -151,3 +151,17 @@ test "in the replay, the wheel stands still while the gauge shows its true drift
   expect_motion(tab, filling(tab, ".seen canvas"), 12, 0)
   expect_motion(tab, filling(tab, ".truth canvas"), 1, 60)
 }
+
+test "in the replay, the gauge of a wheel that has stopped doesn't turn" {
+  tab = start_shift("Morning shift")
+  tab.type("Brake notches", "240")
+  clock_out(tab)
+  tab.click("Chart wheel 1")
+  tab.type("Moment", "720")
+  expect text_of(tab, ".truth b") == "stopped"
+  gauge = filling(tab, ".truth canvas")
+  wait(200ms)
+  before = spoke_angles(tab, gauge)
+  wait(40ms)  // In any longer, a racing hand could come round to where it was.
+  expect before.size == 1 and spoke_angles(tab, gauge) == before
+}
