@@ -7,7 +7,12 @@ import ./wheel { PostedRpm, Wheel, tolerance }
 // One wheel at one moment. It has a rate only if the lamp was on it.
 pub data Reading { posted_rpm: PostedRpm, spokes: Spokes, speed: Speed, rate: Rate? }
 
-pub fn Reading.error(self) -> Int { @speed - @posted_rpm * one_rpm }
+// How far a turning wheel is from its posted speed. One that has stopped has no drift to show.
+pub fn Reading.error(self) -> Int {
+  proved require not @is_loose()
+
+  @speed - @posted_rpm * one_rpm
+}
 
 // No brake can stop a wheel, so one that has stopped is off its stand.
 pub fn Reading.is_loose(self) -> Bool { @speed == 0 }
