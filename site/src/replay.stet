@@ -5,7 +5,7 @@ import ./paint/flywheel
 import ./paint/pen { paint_each_frame }
 import ./rules/motion { motion_of }
 import ./rules/review { Reading }
-import ./rules/scene { Look, frame_ms }
+import ./rules/scene { FrameMs, Look, frame_ms }
 import ./rules/strobe { Sighting, lowest_rate, one_rpm }
 import ./words
 
@@ -26,7 +26,7 @@ pub view Replay(reading: Reading) {
       last_frame = now
       @ms += step
       @look.advance(@sighting, reading.story() != :unlit, step)
-      @true_angle += tau * F64(reading.error() * step) / F64(one_rpm * 60_000)
+      @true_angle += gauge_turn(reading, step)
     }
   }
 
@@ -57,6 +57,12 @@ pub view Replay(reading: Reading) {
     </figure>
     <p class.fooled={reading.story() == :false_standstill}>{explanation(reading, @sighting)}</p>
   </div>
+}
+
+// The angle that the gauge's hand goes through in a frame.
+fn gauge_turn(reading: Reading, ms: FrameMs) -> F64 {
+  if reading.is_loose() { return 0.0 }
+  tau * F64(reading.error() * ms) / F64(one_rpm * 60_000)
 }
 
 fn what_was_seen(reading: Reading) -> Text {
