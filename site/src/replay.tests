@@ -22,3 +22,8 @@ test "a fallen wheel isn't called a standstill, though the lamp is on it" {
   fallen = Reading { posted_rpm: 600, spokes: 12, speed: 0, rate: 600 }
   expect what_was_seen(fallen) == "a fallen wheel" and what_was_true(fallen) == "stopped"
 }
+
+test "a wheel that fails by a hair isn't replayed at a passing speed" {
+  reading = Reading { posted_rpm: 720, spokes: 4, speed: 723_040, rate: 723 }
+  expect reading.story() == :false_standstill and what_was_true(reading) == "3.1 rpm fast"
+}
