@@ -27,3 +27,21 @@ test "a wheel that fails by a hair isn't replayed at a passing speed" {
   reading = Reading { posted_rpm: 720, spokes: 4, speed: 723_040, rate: 723 }
   expect reading.story() == :false_standstill and what_was_true(reading) == "3.1 rpm fast"
 }
+
+// The speed that a caption gives, in thousandths of an rpm.
+fn read_back(caption: Str) -> Int {
+  if caption is "dead on" | "a standstill" { return 0 }
+  figure = caption.cut(' ').0.to_float() else panic("it begins with a number")
+  size = (figure * 1000.0).round().to_int_clamped()
+  if caption.ends_with("slow") or caption.ends_with("backward") { -size } else { size }
+}
+
+test "each caption is true to a tenth of an rpm, and on the right side of the tolerance" {
+  for error in -5000..=5000 {
+    // At this rate, what's seen is the true error.
+    reading = Reading { posted_rpm: 720, spokes: 4, speed: 720_000 + error, rate: 720 }
+    for shown in [read_back(what_was_seen(reading)), read_back(what_was_true(reading))] {
+      expect (shown - error).abs() < 100 and (shown.abs() <= 3000) == (error.abs() <= 3000)
+    }
+  }
+}
