@@ -4,10 +4,11 @@ pub fn clock(seconds: Int) -> Text { "{seconds / 60}:{(seconds % 60).zero_pad(2)
 
 expect clock(0) == "0:00" and clock(245) == "4:05"
 
-// A speed without its sign, to the nearest tenth of a turn a minute.
+// A speed without its sign, in tenths of a turn a minute. It's rounded up, or a drift that fails by
+// a hair would seem to pass.
 pub fn rpm(speed: Int) -> Text {
-  tenths = (speed.abs() + 50) / 100
+  tenths = speed.abs().ceil_div(100)
   if tenths % 10 == 0 { "{tenths / 10}" } else { "{tenths / 10}.{tenths % 10}" }
 }
 
-expect rpm(720_000) == "720" and rpm(719_960) == "720" and rpm(-12_340) == "12.3"
+expect rpm(720_000) == "720" and rpm(719_960) == "720" and rpm(-12_340) == "12.4"
