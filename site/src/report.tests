@@ -78,3 +78,16 @@ test "a shift can be tried again, followed by the next, or left for the lobby" {
   tab.click("The old lamp")
   expect text_of(tab, ".plate") != plates
 }
+
+test "a second that's shared between three wheels counts as one" {
+  tab = start_shift("The apprentice")
+  for (wheel, rate) in [(1, 732), (2, 877), (3, 650)] {
+    tab.click("Wheel {wheel}")
+    tab.type("Lamp rate", "{rate}")
+    wait(320ms)
+  }
+
+  clock_out(tab)
+  expect text_of(tab, "hgroup p")
+    == "The apprentice. You watched for 1 s, and saw a false standstill for 1 s."
+}
