@@ -3,7 +3,7 @@ import extra/data_table { column }
 import ./game
 import ./hindsight { Hindsight }
 import ./rules/inspection
-import ./rules/review { Trace }
+import ./rules/review { Trace, total_seconds_fooled, total_seconds_watched }
 import ./words
 
 // A false standstill that cost a wheel comes first, then any other, and then time spent watching.
@@ -37,8 +37,8 @@ pub view Report() {
 }
 
 view Summary() {
-  live fooled = game.traces.sum(trace => trace.seconds_fooled())
-  live watched = game.traces.sum(trace => trace.seconds_watched())
+  live fooled = total_seconds_fooled(game.traces)
+  live watched = total_seconds_watched(game.traces)
 
   <header>
     <hgroup>

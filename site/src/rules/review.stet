@@ -90,6 +90,10 @@ fn Trace.seconds_when(self, holds: fn(Reading) -> Bool) -> Int {
   @readings[1..].count(holds).ceil_div(entries_a_second)
 }
 
+pub fn total_seconds_watched(traces: [Trace]) -> Int { traces.sum(it => it.seconds_watched()) }
+
+pub fn total_seconds_fooled(traces: [Trace]) -> Int { traces.sum(it => it.seconds_fooled()) }
+
 // Each unbroken run of the readings that meet a test.
 pub fn Trace.spans_when(self, holds: fn(Reading) -> Bool) -> List<Span> {
   var spans = List<Span>()

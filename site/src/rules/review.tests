@@ -44,3 +44,22 @@ test "a wheel that has fallen fools nobody, and suffers no more faults" {
   trace = trace_of(mill, 0)
   expect trace.seconds_fooled() == 100 and trace.faults.is_empty()
 }
+
+test "the totals go by the clock, however the time is shared out" (visits: List<(u8, u8)>) {
+  // At 600 flashes a minute, the first wheel is at a true standstill and the others at false ones.
+  var mill = Mill([Wheel(600, 4, 0, 1), Wheel(600, 12, 50, 1), Wheel(600, 6, 100, 1)], [], 900, 60)
+  mill.set_rate(600)
+  var quarters_fooled = 0
+  for (stand, quarters) in visits {
+    mill.carry_lamp(stand % 3)
+    arrival = mill.ticks
+    for _ in 0..5 * (quarters % 8) { mill.tick() }
+    if mill.lamp.stand > 0 { quarters_fooled += (mill.ticks - arrival) / 5 }
+  }
+
+  seconds_played = Int(mill.ticks).ceil_div(ticks_a_second)
+  mill.clock_out()
+  traces = [0, 1, 2].map(stand => trace_of(mill, stand))
+  expect total_seconds_watched(traces) == seconds_played
+  expect total_seconds_fooled(traces) == quarters_fooled.ceil_div(4)
+}
