@@ -81,18 +81,27 @@ pub fn trace_of(mill: Mill, stand: Size) -> Trace {
   Trace { wheel, readings, faults }
 }
 
-pub fn Trace.seconds_watched(self) -> Int { @seconds_when(it => it.sighting() is not none) }
+// Each reading stands for the time since the one before, so the first doesn't count.
+fn Trace.readings_watched(self) -> Int { @readings[1..].count(it => it.sighting() is not none) }
 
-pub fn Trace.seconds_fooled(self) -> Int { @seconds_when(it => it.story() == :false_standstill) }
-
-// Each reading stands for the time since the one before, and a part of a second is rounded up.
-fn Trace.seconds_when(self, holds: fn(Reading) -> Bool) -> Int {
-  @readings[1..].count(holds).ceil_div(entries_a_second)
+fn Trace.readings_fooled(self) -> Int {
+  @readings[1..].count(it => it.story() == :false_standstill)
 }
 
-pub fn total_seconds_watched(traces: [Trace]) -> Int { traces.sum(it => it.seconds_watched()) }
+// A part of a second is rounded up, so add up the readings first.
+fn seconds_in(readings: Int) -> Int { readings.ceil_div(entries_a_second) }
 
-pub fn total_seconds_fooled(traces: [Trace]) -> Int { traces.sum(it => it.seconds_fooled()) }
+pub fn Trace.seconds_watched(self) -> Int { seconds_in(@readings_watched()) }
+
+pub fn Trace.seconds_fooled(self) -> Int { seconds_in(@readings_fooled()) }
+
+pub fn total_seconds_watched(traces: [Trace]) -> Int {
+  seconds_in(traces.sum(it => it.readings_watched()))
+}
+
+pub fn total_seconds_fooled(traces: [Trace]) -> Int {
+  seconds_in(traces.sum(it => it.readings_fooled()))
+}
 
 // Each unbroken run of the readings that meet a test.
 pub fn Trace.spans_when(self, holds: fn(Reading) -> Bool) -> List<Span> {
