@@ -85,3 +85,10 @@ test "carrying the lamp off in the middle of a drag leaves the next brake alone"
   tab.pointer_up()
   expect text_of(tab, ".close-up h2") == "Wheel 2" and text_of(tab, ".notches") == "120"
 }
+
+test "a rate with a fraction isn't left in the box as if the lamp had taken it" {
+  tab = start_shift("Night shift")
+  tab.type("Flashes a minute", "720.5")
+  tab.press("enter")
+  expect tab.value("Lamp rate") == "437" and tab.value("Flashes a minute") == "437"
+}
