@@ -92,3 +92,23 @@ test "a rate with a fraction isn't left in the box as if the lamp had taken it" 
   tab.press("enter")
   expect tab.value("Lamp rate") == "437" and tab.value("Flashes a minute") == "437"
 }
+
+test "whatever is typed, and however the box is left, it then gives the lamp's rate" {
+  tab = start_shift("Night shift")
+  way_out = each("enter", "tab", "click")
+  for typed in [
+    "640", "fast", "", " 0500", "6e2", "1,000", "99999999999999999999", "5000", "5001",
+  ] {
+    tab.type("Flashes a minute", typed)
+    if way_out == "click" { tab.click("Wheel 2") } else { tab.press(way_out) }
+    wait(40ms)
+    expect tab.value("Flashes a minute") == tab.value("Lamp rate")
+    expect tab.is_focused(match way_out {
+      "enter" => "Wheel 1"
+      "tab" => "Slow the lamp"
+      else => "Wheel 2"
+    })
+  }
+
+  expect tab.value("Lamp rate") == "1200"
+}
