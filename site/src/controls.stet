@@ -66,19 +66,28 @@ view CloseUp() {
 
 view LampDial() {
   live rate: Int = game.mill.lamp.rate
+  var entries = 0
+
+  // Leaving the box sets the rate. A new key then replaces it, in case its text wasn't a rate.
+  fn finish_entry() {
+    keys.focus_lit_stand()
+    await next_draw()
+    @entries += 1
+  }
 
   <fieldset aria-label="Lamp">
     <div class="reading">
       <h3>"Lamp"</h3>
       <input
         id="rate"
+        key={@entries}
         aria-label="Flashes a minute"
         inputmode="numeric"
         autocomplete="off"
         value={@rate}
         on.change={game.set_rate(value)}
         on.focus={document.element("input#rate").select()}
-        on.keydown.enter.prevent={keys.focus_lit_stand()}
+        on.keydown.enter.prevent={await finish_entry()}
       />
       <span>"flashes a minute"</span>
     </div>

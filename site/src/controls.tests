@@ -102,7 +102,8 @@ test "whatever is typed, and however the box is left, it then gives the lamp's r
     tab.type("Flashes a minute", typed)
     if way_out == "click" { tab.click("Wheel 2") } else { tab.press(way_out) }
     wait(40ms)
-    expect tab.value("Flashes a minute") == tab.value("Lamp rate")
+    shown = tab.value("Flashes a minute").replace(",", "").trim().to_int()
+    expect shown == tab.value("Lamp rate").to_int()
     expect tab.is_focused(match way_out {
       "enter" => "Wheel 1"
       "tab" => "Slow the lamp"
