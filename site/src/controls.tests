@@ -113,3 +113,19 @@ test "whatever is typed, and however the box is left, it then gives the lamp's r
 
   expect tab.value("Lamp rate") == "1200"
 }
+
+test "a drag that began before a pause moves nothing during it" {
+  tab = start_shift("The apprentice")
+  slider = each("Brake notches", "Lamp rate")
+  tab.point_at(slider, 20.0, 8.0)
+  tab.pointer_down()
+  held = tab.value(slider)
+  expect held is not "120" | "437"
+  tab.press("p")
+  tab.point_at(css("dialog"), 150.0, 8.0)
+  tab.pointer_up()
+  tab.click("Back to work")
+  expect tab.value(slider) == held
+  expect text_of(tab, ".notches") == tab.value("Brake notches")
+  expect tab.value("Flashes a minute") == tab.value("Lamp rate")
+}
