@@ -1,4 +1,4 @@
-import test_tabs { css, wait }
+import test_tabs { BrowserTab, css, wait }
 import ./playing { start_shift, text_of }
 
 with test_tabs
@@ -114,18 +114,24 @@ test "whatever is typed, and however the box is left, it then gives the lamp's r
   expect tab.value("Lamp rate") == "1200"
 }
 
-test "a drag that began before a pause moves nothing during it" {
+fn settings(tab: BrowserTab) -> List<Text> {
+  fields = ["Flashes a minute", "Lamp rate", "Brake notches"].map(label => tab.value(label))
+  fields + [text_of(tab, ".close-up h2, .notches")]
+}
+
+test "a press or a drag that began before a pause moves nothing during it" {
+  set_time_limit(3m)
   tab = start_shift("The apprentice")
-  slider = each("Brake notches", "Lamp rate")
-  tab.point_at(slider, 20.0, 8.0)
-  tab.pointer_down()
-  held = tab.value(slider)
-  expect held is not "120" | "437"
-  tab.press("p")
-  tab.point_at(css("dialog"), 150.0, 8.0)
-  tab.pointer_up()
-  tab.click("Back to work")
-  expect tab.value(slider) == held
-  expect text_of(tab, ".notches") == tab.value("Brake notches")
-  expect tab.value("Flashes a minute") == tab.value("Lamp rate")
+  for control in [
+    "Brake notches", "Lamp rate", "Wheel 2", "Slow the lamp", "Chalk mark 720", "Tighten 10",
+  ] {
+    tab.point_at(control, 20.0, 8.0)
+    tab.pointer_down()
+    held = settings(tab)
+    tab.press("p")
+    tab.point_at(css("dialog"), 150.0, 8.0)
+    tab.pointer_up()
+    tab.click("Back to work")
+    expect settings(tab) == held
+  }
 }
