@@ -98,11 +98,15 @@ pub fn carry_lamp(stand: Int) {
   if @phase == :lobby { show_off(edit @mill, stand) } else { @mill.carry_lamp(stand) }
 }
 
-pub fn set_rate(rate: Int) { @mill.set_rate(rate) }
+// A slider that's held goes on sending values behind a dialog, so this and `set_brake` check.
+pub fn set_rate(rate: Int) {
+  if @phase == :working { @mill.set_rate(rate) }
+}
 
 pub fn turn_dial(change: Int) { set_rate(@mill.lamp.rate + change) }
 
 pub fn set_brake(notches: Int) {
+  if @phase != :working { return }
   @mill.set_brake(notches)
   noises.play(:ratchet)
 }
