@@ -53,3 +53,24 @@ test "the keys do nothing once the shift is over" {
   tab.press("p")
   expect tab.is_visible("0 of 3 wheels passed") and tab.count(role(:dialog)) == 0
 }
+
+test "P pauses or resumes just once, however long it's held" {
+  tab = start_shift("The apprentice")
+  for dialogs in [1, 0] {
+    tab.key_down("p")
+    for _ in 0..3 {
+      expect tab.count(role(:dialog)) == dialogs
+      tab.key_repeat("p")
+    }
+
+    tab.key_up("p")
+  }
+}
+
+test "a key resumes just if it would pause, with Caps Lock on or with Ctrl held" {
+  tab = start_shift("The apprentice")
+  for (key, dialogs) in [("ctrl+p", 0), ("P", 1), ("P", 0), ("p", 1), ("ctrl+p", 1)] {
+    tab.press(key)
+    expect tab.count(role(:dialog)) == dialogs
+  }
+}
