@@ -9,7 +9,7 @@ pub view Handbook() {
     class="handbook"
     aria-label="Paused"
     on.close={game.resume()}
-    on.keydown={if event.key == "p" and not event.repeat { game.resume() }}
+    on.keydown={keys.press_while_paused(event)}
   >
     <h2>"Tea break"</h2>
     <ol>

@@ -6,6 +6,8 @@ import ./rules/chalk { most_marks }
 
 type Move = walk(across: Int, down: Int) | dial(Int) | mark(Size) | brake(Int) | type_rate | pause
 
+const pause_command = Command { id: Move.pause, label: "Pause", keys: "p" }
+
 var listener = shortcuts.Listener()
 
 fn commands() -> List<Command<Move>> {
@@ -27,7 +29,7 @@ fn commands() -> List<Command<Move>> {
     Command { id: Move.brake(-10), label: "Ease the brake by 10", keys: "shift+a" },
     Command { id: Move.brake(1), label: "Tighten the brake by 1", keys: "d" },
     Command { id: Move.brake(10), label: "Tighten the brake by 10", keys: "shift+d" },
-    Command { id: Move.pause, label: "Pause", keys: "p" },
+    pause_command,
   ]
 }
 
@@ -40,8 +42,12 @@ pub fn press(event: KeyEvent) {
     :mark(index) => if game.chalk_marks.get(index) is some(rate) { game.set_rate(rate) }
     :brake(change) => game.turn_brake(change)
     :type_rate => Window.focus("rate")
-    :pause => game.pause()
+    :pause => if not event.repeat { game.pause() }
   }
+}
+
+pub fn press_while_paused(event: KeyEvent) {
+  if @listener.press(event, [pause_command]) is not none and not event.repeat { game.resume() }
 }
 
 // The lamp stops at the walls.

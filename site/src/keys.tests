@@ -69,7 +69,13 @@ test "P pauses or resumes just once, however long it's held" {
 
 test "a key resumes just if it would pause, with Caps Lock on or with Ctrl held" {
   tab = start_shift("The apprentice")
-  for (key, dialogs) in [("ctrl+p", 0), ("P", 1), ("P", 0), ("p", 1), ("ctrl+p", 1)] {
+  for dialogs in [1, 0] {
+    tab.key_down("P")  // `press` would add Shift.
+    tab.key_up("P")
+    expect tab.count(role(:dialog)) == dialogs
+  }
+
+  for (key, dialogs) in [("ctrl+p", 0), ("p", 1), ("ctrl+p", 1)] {
     tab.press(key)
     expect tab.count(role(:dialog)) == dialogs
   }
