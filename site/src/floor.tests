@@ -32,3 +32,10 @@ test "in a neglected shop, faults make a noise and then a wheel shakes loose" {
   tab.press_in(wheel, "enter")
   expect text_of(tab, ".seems") == "Shaken loose" and tab.is_disabled("Tighten 1")
 }
+
+test "on a small phone that's on its side, the last wheel's shake bar stays on its plate" {
+  tab = start_long_shift("The full dozen")
+  tab.resize(667, 375)
+  (plate, bar) = (tab.bounding_box(css("#plate-11")), tab.bounding_box(css("#plate-11 .shake")))
+  expect bar.y + bar.height < plate.y + plate.height
+}

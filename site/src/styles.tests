@@ -43,3 +43,12 @@ test "no style's animation repeats forever" {
     expect not (name.ends_with(".css") and bytes.contains("infinite"))
   }
 }
+
+const floor_styles: [u8] = embed "floor.css"
+
+// A page test can't turn on forced colors, which would wipe the backgrounds that make up a bar.
+test "a shake bar keeps its colors in a high-contrast theme" {
+  expect floor_styles.utf8_lossy().split('}').list().any(rule => {
+    rule.contains(`.shake {`) and rule.contains("forced-color-adjust: none")
+  })
+}
