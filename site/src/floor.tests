@@ -33,9 +33,16 @@ test "in a neglected shop, faults make a noise and then a wheel shakes loose" {
   expect text_of(tab, ".seems") == "Shaken loose" and tab.is_disabled("Tighten 1")
 }
 
-test "on a small phone that's on its side, the last wheel's shake bar stays on its plate" {
+test "at any width from 320 pixels, each shake bar stays on its plate" {
+  set_time_limit(3m)
   tab = start_long_shift("The full dozen")
-  tab.resize(667, 375)
-  (plate, bar) = (tab.bounding_box(css("#plate-11")), tab.bounding_box(css("#plate-11 .shake")))
-  expect bar.y + bar.height < plate.y + plate.height
+  height = each(375, 800)
+  for width in 320..=1280 by 16 {
+    tab.resize(width, height)
+    for stand in 0..12 {
+      plate = tab.bounding_box(css("#plate-{stand}"))
+      bar = tab.bounding_box(css("#plate-{stand} .shake"))
+      expect bar.y + bar.height < plate.y + plate.height
+    }
+  }
 }
