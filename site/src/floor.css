@@ -52,7 +52,15 @@ canvas { position: absolute; inset: 0; width: 100%; height: 100% }
 .stand:hover .plate { border-color: #9a7d48 }
 .stand[aria-pressed="true"] .plate { border-color: var(--brass); color: #fff3d6 }
 
-.shake { flex: 0 0 100%; height: 6px; overflow: hidden; border-radius: 3px; background: #332b22 }
+.shake {
+  flex: 0 0 100%;
+  height: 6px;
+  overflow: hidden;
+  border-radius: 3px;
+  background: #332b22;
+  forced-color-adjust: none;
+}
+
 .shake span { display: block; height: 100%; background: #e5a23f }
 .alarming .shake span { background: #ff5c42 }
 .plate.alarming { border-color: #ff5c42; background: #3a1510 }
@@ -81,6 +89,11 @@ canvas { position: absolute; inset: 0; width: 100%; height: 100% }
   .plate b { font-size: 12px }
   .spokes { display: none }
   .noise { bottom: 48px; padding: 1px 3px; white-space: nowrap }
+}
+
+@container (width < 86px) {
+  .plate { column-gap: 2px; inset-inline: 1px; padding-inline: 2px; font-size: min(11px, 14.5cqi) }
+  .plate b { font-size: 1.1em }
 }
 
 @media (width < 620px) or ((width < 860px) and (height >= 540px)) {
