@@ -53,6 +53,9 @@ pub type Wheel {
 
 // A wheel that's already running `off_by_rpm` from its posted speed.
 pub fn Wheel.new(posted_rpm: PostedRpm, spokes: Spokes, off_by_rpm: DriftRpm, wear: Wear) -> Wheel {
+  claim result.speed == (posted_rpm + off_by_rpm) * 1000 and result.drift == off_by_rpm * 1000
+  claim result.drift_goal_rpm == off_by_rpm and result.brake == 120 and result.shake == 0
+
   drift = off_by_rpm * one_rpm
   speed = posted_rpm * one_rpm + drift
   Wheel { posted_rpm, spokes, speed, wear, drift, drift_goal_rpm: off_by_rpm }
@@ -87,6 +90,15 @@ pub fn Wheel.set_brake(edit self, notches: Int) {
 }
 
 pub fn Wheel.suffer(edit self, cause: Cause, rpm: FaultRpm) {
+  // A slip or a drag slows a wheel, and the others speed it up, by no more than 110 rpm in all.
+  spec due = old @drift_goal_rpm + if cause is :belt_slips | :bearing_drags { -rpm } else { rpm }
+  claim @drift_goal_rpm == max(-110, min(due, 110))
+  claim identical(self, Wheel {
+    ..old self,
+    drift_goal_rpm: @drift_goal_rpm,
+    drifts_quickly: @drifts_quickly,
+  })
+
   change = if cause.speeds_up { rpm } else { -rpm }
   @drift_goal_rpm = (@drift_goal_rpm + change).clamp(-most_drift_rpm, most_drift_rpm)
   @drifts_quickly = cause.is_belt
@@ -100,6 +112,13 @@ pub fn Wheel.tick(edit self) {
   // At the very worst, a calm wheel lasts a minute.
   claim (@shake - old @shake) * 60 * ticks_a_second <= breaking_shake
   claim if old @is_loose() { identical(self, old self) }
+
+  // A fault runs its course, and never mends itself.
+  claim @drift_goal_rpm == old @drift_goal_rpm
+  claim if not old @is_loose() {
+    goal = @drift_goal_rpm * 1000
+    @drift == goal or old @drift < @drift < goal or goal < @drift < old @drift
+  }
 
   // Each notch takes off one turn a minute. The speed closes on that, and never overshoots.
   claim if not @is_loose() {
