@@ -18,6 +18,11 @@ pub fn Reading.error(self) -> Int {
 pub fn Reading.is_loose(self) -> Bool { @speed == 0 }
 
 pub fn Reading.sighting(self) -> Sighting? {
+  claim (result is none) == (@speed == 0 or @rate is none)
+  claim if result is some(seen) {
+    seen.speed == @speed and seen.spokes == @spokes and @rate == seen.rate
+  }
+
   if @is_loose() { return none }
   Sighting { speed: @speed, spokes: @spokes, rate: try @rate }
 }
@@ -40,6 +45,13 @@ pub fn Reading.story(self) -> Story {
 
   // A failing wheel that was turning, and stood still under the lamp, always is.
   claim if not would_pass and @speed > 0 and stood_still { result == :false_standstill }
+
+  // The player is told of one exactly when a failing wheel seemed within 3 rpm of still, and is
+  // told that the lamp was right only when it showed the true error.
+  spec seen = @sighting().map(it => it.apparent_speed())
+  claim (result == :false_standstill)
+    == (not would_pass and seen is some(speed) and speed.abs() <= 3000)
+  claim if result == :truthful { seen is some(speed) and speed == @speed - @posted_rpm * 1000 }
 
   if @is_loose() { return :loose }
   sighting = @sighting() else return :unlit
