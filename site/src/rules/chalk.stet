@@ -10,8 +10,22 @@ pub fn marks(posted_rpm: PostedRpm, spokes: Spokes, top_rate: Rate) -> List<Rate
     rate <= top_rate and Sighting { speed: posted_rpm * one_rpm, spokes, rate }.stands_still()
   }
 
+  // No such rate is left out, unless there are four marks already.
+  claim result.size == 4 or every rate: Rate {
+    if rate <= top_rate and Sighting { speed: posted_rpm * one_rpm, spokes, rate }.stands_still() {
+      result.has(rate)
+    }
+  }
+
   var found = List<Rate>()
   for rate in reverse lowest_rate..=top_rate {
+    invariant found.size <= 4
+    invariant found.size == 4 or every higher in rate + 1..=top_rate {
+      if Sighting { speed: posted_rpm * one_rpm, spokes, rate: higher }.stands_still() {
+        found.has(higher)
+      }
+    }
+
     at_posted = Sighting { speed: posted_rpm * one_rpm, spokes, rate }
     if found.size < most_marks and at_posted.stands_still() { found.insert(0, rate) }
   }
