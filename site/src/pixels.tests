@@ -2,12 +2,21 @@
 import math { tau }
 import test_tabs { BrowserTab, TestColor, css }
 
-// A circle on a canvas that crosses each of a wheel's spokes.
-pub data Circle { canvas: Text, x: F64, y: F64, radius: F64 }
+// A circle on a canvas that crosses each of a wheel's spokes. `scale` is how many pixels there are
+// to each of the wheel's own units, in which its spokes show from 14 out to 59.
+pub data Circle { canvas: Text, x: F64, y: F64, radius: F64, scale: F64 }
+
+pub fn Circle.at(self, units: F64) -> Circle { Circle { ..self, radius: units * @scale } }
 
 pub fn filling(tab: BrowserTab, selector: Str) -> Circle {
   size = tab.bounding_box(css(selector)).width
-  Circle { canvas: css(selector), x: size / 2.0, y: size / 2.0, radius: size * 0.3 }
+  Circle {
+    canvas: css(selector),
+    x: size / 2.0,
+    y: size / 2.0,
+    radius: size * 0.3,
+    scale: size / 144.0,
+  }
 }
 
 // The wheel that's drawn behind the button with that number.
@@ -15,7 +24,7 @@ pub fn on_the_floor(tab: BrowserTab, wheel: Int) -> Circle {
   (shop, bay) = (tab.bounding_box(css("#shop")), tab.bounding_box(css("#stand-{wheel - 1}")))
   scale = min(bay.width / 226.0, (bay.height - 46.0) / 188.0)
   (x, y) = (bay.x - shop.x + bay.width / 2.0, bay.y - shop.y + bay.height - 46.0 - 84.0 * scale)
-  Circle { canvas: css("#shop"), x, y, radius: 40.0 * scale }
+  Circle { canvas: css("#shop"), x, y, radius: 40.0 * scale, scale }
 }
 
 // The color at an angle, which is in turns, clockwise from three o'clock.
@@ -28,11 +37,22 @@ pub fn Circle.colors(self, tab: BrowserTab, steps: Size) -> List<TestColor> {
   List.filled_by(steps, step => @color(tab, F64(step) / F64(steps)))
 }
 
-// How bright a pixel looks, from 0 to 255. Where a canvas is clear, its dark panel shows through.
-pub fn brightness(color: TestColor) -> F64 {
-  own = 0.21 * F64(color.r) + 0.72 * F64(color.g) + 0.07 * F64(color.b)
-  (own * F64(color.a) + 27.0 * F64(255 - color.a)) / 255.0
+// Where a canvas is clear, its dark panel shows through.
+fn over_panel(level: F64, opacity: Int) -> F64 {
+  (level * F64(opacity) + 27.0 * F64(255 - opacity)) / 255.0
 }
 
-// How much light a pixel gives, from 0 to 1, which is what a flash is measured in.
-pub fn luminance(color: TestColor) -> F64 { (brightness(color) / 255.0).pow(2.2) }
+// How bright a pixel looks, from 0 to 255.
+pub fn brightness(color: TestColor) -> F64 {
+  over_panel(0.21 * F64(color.r) + 0.72 * F64(color.g) + 0.07 * F64(color.b), color.a)
+}
+
+// A pixel's relative luminance, from 0 to 1, which is what a flash is measured in.
+pub fn luminance(color: TestColor) -> F64 {
+  [(0.2126, color.r), (0.7152, color.g), (0.0722, color.b)].sum(((weight, own)) => {
+    level = over_panel(F64(own), color.a) / 255.0
+    weight * if level <= 0.04045 { level / 12.92 } else { ((level + 0.055) / 1.055).pow(2.4) }
+  })
+}
+
+expect luminance(TestColor { r: 0xf2, g: 0xc8, b: 0x79, a: 255 }).is_near(0.616, 0.001)

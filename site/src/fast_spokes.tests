@@ -1,0 +1,130 @@
+// Passing spokes never make a point flash more than three times a second, and can still be seen.
+import math { tau }
+import test_tabs { BrowserTab, css, wait }
+import ./pixels { Circle, filling, luminance, on_the_floor }
+import ./playing { clock_out, start_shift }
+
+with test_tabs
+
+// The luminance of some points, in each of a run of frames.
+type Film = List<List<F64>>
+
+// Films `points` on each circle, for a little longer than the slowest fast spoke takes to go by.
+fn film(tab: BrowserTab, circles: [Circle], points: Size, frame_rate: Size) -> Film {
+  List.filled_by(frame_rate * 2 / 5, _ => {
+    wait(1s / frame_rate)
+    circles.flat_map(circle => circle.colors(tab, points).map(luminance))
+  })
+}
+
+fn spread(levels: [F64]) -> F64 {
+  var low = levels[0], high = levels[0]
+  for level in levels {
+    low = min(low, level)
+    high = max(high, level)
+  }
+
+  high - low
+}
+
+// The most that any one point changes.
+fn widest_swing(frames: Film) -> F64 {
+  var widest = 0.0
+  for point in 0..frames[0].size { widest = max(widest, spread(frames.map(it => it[point]))) }
+  widest
+}
+
+// How strongly so many spokes show round a circle, and how far they are through a gap.
+data Pattern { strength: F64, phase: F64 }
+
+// This goes by what changed in one frame, which leaves out the stand and the lamp's beam.
+fn moving_pattern(frames: Film, frame: Int, spokes: Int) -> Pattern {
+  var x = 0.0, y = 0.0
+  for point, level in frames[frame] {
+    angle = tau * F64(point * spokes) / F64(frames[frame].size)
+    x += (level - frames[frame - 1][point]) * angle.cos()
+    y += (level - frames[frame - 1][point]) * angle.sin()
+  }
+
+  Pattern { strength: x.hypot(y), phase: y.atan2(x) / tau }
+}
+
+fn spokes_shown(frames: Film) -> Int? {
+  counts = List.filled_by(24, index => index + 1)
+  counts.max_by(spokes => (1000.0 * moving_pattern(frames, 1, spokes).strength).to_int_clamped())
+}
+
+fn rpm_shown(frames: Film, spokes: Int, frame_rate: Int) -> F64 {
+  var gaps = 0.0
+  for frame in 2..frames.size {
+    (was, now) = (moving_pattern(frames, frame - 1, spokes), moving_pattern(frames, frame, spokes))
+    gaps += (now.phase - was.phase + 0.5).floor_mod(1.0) - 0.5
+  }
+
+  gaps / F64(frames.size - 2) * F64(60 * frame_rate) / F64(spokes)
+}
+
+fn expect_faint(tab: BrowserTab, wheel: Circle, spokes: Int, rpm: F64, frame_rate: Size = 25) {
+  hub_to_rim = [15.0, 20.0, 28.0, 42.0, 50.0, 58.0].map(units => wheel.at(units))
+  expect widest_swing(film(tab, hub_to_rim, 17, frame_rate)) < 0.1
+
+  halfway = film(tab, [wheel.at(35.0)], 61, frame_rate)
+  expect 0.04 <= widest_swing(halfway) < 0.1
+  expect halfway.all(frame => spread(frame) >= 0.04)
+  expect spokes_shown(halfway) == spokes
+  expect rpm_shown(halfway, spokes, frame_rate).is_near(rpm, 0.02 * rpm.abs())
+}
+
+// The apprentice's shift, just under half a second after the lamp was set.
+fn watching(wheel: Int, rate: Int, frame_rate: Size = 25) -> BrowserTab {
+  tab = start_shift("The apprentice")
+  tab.set_frame_rate(frame_rate)
+  tab.click("Wheel {wheel}")
+  tab.type("Lamp rate", "{rate}")
+  wait(480ms)
+  tab
+}
+
+fn floor_or_close_up(tab: BrowserTab, wheel: Int) -> Circle {
+  if each(true, false) { on_the_floor(tab, wheel) } else { filling(tab, "#close-up") }
+}
+
+test "five spokes a second are faint, on the floor, in the close-up and in the replay" {
+  set_time_limit(3m)
+  tab = watching(3, 900)
+  expect_faint(tab, floor_or_close_up(tab, 3), 12, -25.0)
+  clock_out(tab)
+  wait(480ms)
+  expect_faint(tab, filling(tab, ".seen canvas"), 12, -25.0)
+}
+
+test "just over three spokes a second are faint" {
+  set_time_limit(3m)
+  tab = watching(3, 761)
+  expect_faint(tab, floor_or_close_up(tab, 3), 12, 15.8)
+}
+
+test "four spokes that race backward are faint, at any frame rate" {
+  set_time_limit(3m)
+  frame_rate = each(25, 60)
+  tab = watching(1, 836, frame_rate: frame_rate)
+  expect_faint(tab, floor_or_close_up(tab, 1), 4, -104.0, frame_rate: frame_rate)
+}
+
+test "two spokes a second or fewer are bright and sharp, even just after fast ones" {
+  set_time_limit(3m)
+
+  // The last figure is the average light. A smear takes a little of it from spokes that creep.
+  (mark, contrast, light) = each((600, 0.787, 0.179), (720, 0.685, 0.153))
+  tab = watching(3, 900)
+  tab.click("Chalk mark {mark}")
+  wait(480ms)
+  for wheel in [on_the_floor(tab, 3), filling(tab, "#close-up")] {
+    levels = wheel.at(35.0).colors(tab, 199).map(luminance)
+    expect spread(levels).is_near(contrast, 0.01) and (levels.sum() / 199.0).is_near(light, 0.005)
+    expect levels.count(level => level > 0.45) >= 45 and levels.count(level => level < 0.03) >= 105
+  }
+
+  clock_out(tab)
+  expect tab.has_text(css("tr", showing: "650"), "Too fast")
+}
