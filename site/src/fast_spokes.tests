@@ -1,8 +1,10 @@
 // Passing spokes never make a point flash more than three times a second, and can still be seen.
 import math { tau }
-import test_tabs { BrowserTab, css, wait }
+import test_tabs { BrowserTab, css, open_tab, wait }
 import ./pixels { Circle, filling, luminance, on_the_floor }
-import ./playing { clock_out, start_shift }
+import ./playing { Dealt, clock_out, peek_at_deal, start_shift }
+import ./rules/chalk
+import ./rules/shifts { Shift }
 
 with test_tabs
 
@@ -127,4 +129,59 @@ test "two spokes a second or fewer are bright and sharp, even just after fast on
 
   clock_out(tab)
   expect tab.has_text(css("tr", showing: "650"), "Too fast")
+}
+
+// How many spokes seem to go by in a minute. Backward is negative.
+fn spokes_a_minute(dealt: Dealt, rate: Int) -> Int {
+  ahead = dealt.rpm * dealt.spokes % rate
+  if 2 * ahead <= rate { ahead } else { ahead - rate }
+}
+
+fn rpm_due(dealt: Dealt, rate: Int) -> F64 { F64(spokes_a_minute(dealt, rate)) / F64(dealt.spokes) }
+
+test "any number of fast spokes are faint, wherever they're drawn, on a desk or on a phone" {
+  set_time_limit(10m)
+  tab = start_shift("Night shift")
+  tab.set_reduced_motion(true)  // A shaking wheel's jiggle doesn't count.
+
+  // The paces go from just over three spokes a second to ten, which is the most that there can be.
+  (width, paces) = each((1280, [190, -600, 400, -190, 600]), (360, [-600, 190, -190, 600, -400]))
+  tab.resize(width, 800)
+  for stand, dealt in peek_at_deal(tab) {
+    rates = List.filled_by(901, index => 300 + index)
+    fast = rates.filter(rate => spokes_a_minute(dealt, rate).abs() > 180)
+    rate = fast.min_by(it => (spokes_a_minute(dealt, it) - paces[stand % 5]).abs())
+      else panic("some rate suits")
+    tab.click("Wheel {stand + 1}")
+    tab.type("Lamp rate", "{rate}")
+    wait(480ms)
+    expect_faint(tab, on_the_floor(tab, stand + 1), dealt.spokes, rpm_due(dealt, rate))
+    expect_faint(tab, filling(tab, "#close-up"), dealt.spokes, rpm_due(dealt, rate))
+    clock_out(tab)
+    wait(480ms)
+    expect_faint(tab, filling(tab, ".seen canvas"), dealt.spokes, rpm_due(dealt, rate))
+    tab.click("Same wheels again")
+  }
+}
+
+test "fast spokes are faint on the first screen" {
+  set_time_limit(3m)
+  tab = open_tab("/")
+  tab.set_frame_rate(25)
+
+  // It shows this deal, and tunes the lamp to each wheel's highest mark.
+  shown = Shift.dozen.deal(7)
+  var fast_wheels = 0
+  for stand, wheel in shown.wheels {
+    dealt = Dealt { rpm: wheel.speed / 1000, spokes: wheel.spokes }
+    rate =
+      chalk.marks(wheel.posted_rpm, wheel.spokes, shown.top_rate).max() else panic("it has marks")
+    if spokes_a_minute(dealt, rate).abs() <= 180 { continue }
+    fast_wheels += 1
+    tab.click("Wheel {stand + 1}")
+    wait(480ms)
+    expect_faint(tab, on_the_floor(tab, stand + 1), dealt.spokes, rpm_due(dealt, rate))
+  }
+
+  expect fast_wheels > 0
 }

@@ -2,7 +2,7 @@
 import math { tau }
 import test_tabs { BrowserTab, css, wait }
 import ./pixels { Circle, brightness, filling, on_the_floor }
-import ./playing { clock_out, fooled_by_wheel_3, start_shift, text_of }
+import ./playing { clock_out, fooled_by_wheel_3, peek_at_deal, start_shift, text_of }
 
 with test_tabs
 
@@ -36,27 +36,6 @@ test "the spokes are drawn with the apparent motion, on the floor and in the clo
   expect_motion(tab, on_the_floor(tab, wheel), spokes, degrees)
   expect_motion(tab, filling(tab, "#close-up"), spokes, degrees)
   expect spoke_angles(tab, on_the_floor(tab, 2)).is_empty()
-}
-
-data Dealt { rpm: Int, spokes: Int }
-
-fn numbers_in(text: Str) -> List<Int> { text.split(' ').list().filter_map(word => word.to_int()) }
-
-// Learns each wheel's true starting speed from the report, and then begins the same shift again.
-fn peek_at_deal(tab: BrowserTab) -> List<Dealt> {
-  plates = tab.texts(css(".plate"))
-  clock_out(tab)
-  dealt = plates.map(plate => {
-    [wheel, posted, spokes] = numbers_in(plate) else panic("a plate has three numbers")
-    tab.click("Chart wheel {wheel}")
-    tab.type("Moment", "0")
-    truth = text_of(tab, ".truth b")
-    error = if truth == "dead on" { 0 } else { numbers_in(truth)[0] }
-    Dealt { rpm: if truth.ends_with("slow") { posted - error } else { posted + error }, spokes }
-  })
-
-  tab.click("Same wheels again")
-  dealt
 }
 
 // How far the spokes are through a gap. It weighs every pixel, so it's finer than `spoke_angles`.

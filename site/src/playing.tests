@@ -41,3 +41,24 @@ pub fn fooled_by_wheel_3() -> BrowserTab {
   clock_out(tab)
   tab
 }
+
+pub data Dealt { rpm: Int, spokes: Int }
+
+fn numbers_in(text: Str) -> List<Int> { text.split(' ').list().filter_map(word => word.to_int()) }
+
+// Learns each wheel's true starting speed from the report, and then begins the same shift again.
+pub fn peek_at_deal(tab: BrowserTab) -> List<Dealt> {
+  plates = tab.texts(css(".plate"))
+  clock_out(tab)
+  dealt = plates.map(plate => {
+    [wheel, posted, spokes] = numbers_in(plate) else panic("a plate has three numbers")
+    tab.click("Chart wheel {wheel}")
+    tab.type("Moment", "0")
+    truth = text_of(tab, ".truth b")
+    error = if truth == "dead on" { 0 } else { numbers_in(truth)[0] }
+    Dealt { rpm: if truth.ends_with("slow") { posted - error } else { posted + error }, spokes }
+  })
+
+  tab.click("Same wheels again")
+  dealt
+}
