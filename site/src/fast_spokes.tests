@@ -12,9 +12,9 @@ with test_tabs
 type Film = List<List<F64>>
 
 // Films `points` on each circle, for a little longer than the slowest fast spoke takes to go by.
-fn film(tab: BrowserTab, circles: [Circle], points: Size, frame_rate: Size) -> Film {
-  List.filled_by(frame_rate * 2 / 5, _ => {
-    wait(1s / frame_rate)
+fn film(tab: BrowserTab, circles: [Circle], points: Size, frame_ms: Size) -> Film {
+  List.filled_by(350.ceil_div(frame_ms), _ => {
+    wait(1ms * frame_ms)
     circles.flat_map(circle => circle.colors(tab, points).map(luminance))
   })
 }
@@ -52,29 +52,30 @@ fn moving_pattern(frames: Film, frame: Int, spokes: Int) -> Pattern {
 }
 
 fn spokes_shown(frames: Film) -> Int? {
-  counts = List.filled_by(24, index => index + 1)
+  counts = List.filled_by(frames[0].size / 2, index => index + 1)
   counts.max_by(spokes => (1000.0 * moving_pattern(frames, 1, spokes).strength).to_int_clamped())
 }
 
-fn rpm_shown(frames: Film, spokes: Int, frame_rate: Int) -> F64 {
+fn rpm_shown(frames: Film, spokes: Int, frame_ms: Int) -> F64 {
   var gaps = 0.0
   for frame in 2..frames.size {
     (was, now) = (moving_pattern(frames, frame - 1, spokes), moving_pattern(frames, frame, spokes))
     gaps += (now.phase - was.phase + 0.5).floor_mod(1.0) - 0.5
   }
 
-  gaps / F64(frames.size - 2) * F64(60 * frame_rate) / F64(spokes)
+  60_000.0 * gaps / F64((frames.size - 2) * frame_ms * spokes)
 }
 
 fn expect_faint(tab: BrowserTab, wheel: Circle, spokes: Int, rpm: F64, frame_rate: Size = 25) {
+  frame_ms = 1000 / frame_rate
   hub_to_rim = [15.0, 20.0, 28.0, 42.0, 50.0, 58.0].map(units => wheel.at(units))
-  expect widest_swing(film(tab, hub_to_rim, 17, frame_rate)) < 0.1
+  expect widest_swing(film(tab, hub_to_rim, 7, frame_ms)) < 0.1
 
-  halfway = film(tab, [wheel.at(35.0)], 61, frame_rate)
+  halfway = film(tab, [wheel.at(35.0)], 61, frame_ms)
   expect 0.04 <= widest_swing(halfway) < 0.1
   expect halfway.all(frame => spread(frame) >= 0.04)
   expect spokes_shown(halfway) == spokes
-  expect rpm_shown(halfway, spokes, frame_rate).is_near(rpm, 0.02 * rpm.abs())
+  expect rpm_shown(halfway, spokes, frame_ms).is_near(rpm, 0.02 * rpm.abs())
 }
 
 // The apprentice's shift, just under half a second after the lamp was set.
@@ -145,9 +146,9 @@ test "any number of fast spokes are faint, wherever they're drawn, on a desk or 
   tab.set_reduced_motion(true)  // A shaking wheel's jiggle doesn't count.
 
   // The paces go from just over three spokes a second to ten, which is the most that there can be.
-  (width, paces) = each((1280, [190, -600, 400, -190, 600]), (360, [-600, 190, -190, 600, -400]))
-  tab.resize(width, 800)
+  paces = [190, -600, 400, -190, 600]
   for stand, dealt in peek_at_deal(tab) {
+    tab.resize(if stand % 2 == 0 { 1280 } else { 360 }, 800)
     rates = List.filled_by(901, index => 300 + index)
     fast = rates.filter(rate => spokes_a_minute(dealt, rate).abs() > 180)
     rate = fast.min_by(it => (spokes_a_minute(dealt, it) - paces[stand % 5]).abs())

@@ -83,23 +83,24 @@ fn brightest_step(levels: [F64]) -> Int {
 test "a spoke's smear lies where it has just been, and not where it's going" {
   set_time_limit(2m)
 
-  // At these rates, wheel 1 seems to make 52 turns a minute, forward and then backward.
-  (rate, way) = each((680, 1), (784, -1))
+  // Wheel 1's spokes are sharp when it seems to make 30 turns a minute, and soft at 52.
+  (rpm, time, contrast, taper) = each((30, 80ms, 15.0, 10.0), (52, 40ms, 8.0, 5.0))
+  way = each(1, -1)
   tab = start_shift("The apprentice")
-  tab.type("Lamp rate", "{rate}")
+  tab.type("Lamp rate", "{732 - way * rpm}")
   wait(600ms)
   for circle in [on_the_floor(tab, 1), filling(tab, "#close-up")] {
     was = brightest_step(profile(tab, circle))
-    wait(40ms)
+    wait(time)
     levels = profile(tab, circle)
     spoke = brightest_step(levels)
 
-    // That's twelve degrees in a frame, or four steps, give or take the spoke's width.
+    // That's about twelve degrees, or four steps, give or take the spoke's width.
     expect 2 <= (way * (spoke - was)).floor_mod(30) <= 6
     ahead = levels[(spoke + 4 * way).floor_mod(120)]
     behind = levels[(spoke - 4 * way).floor_mod(120)]
     far_behind = levels[(spoke - 10 * way).floor_mod(120)]
-    expect behind > ahead + 25.0 and behind > far_behind + 10.0
+    expect behind > ahead + contrast and behind > far_behind + taper
   }
 }
 
@@ -115,12 +116,12 @@ test "the faster the spokes go by, the dimmer they are, though they can still be
   tab = start_shift("The apprentice")
   wait(600ms)
   for circle in [on_the_floor(tab, 1), filling(tab, "#close-up")] {
-    // Three and a half spokes go by each second at 680, and seven at 836 and 837, in opposite ways.
+    // Two and a half spokes go by each second at 694, and seven at 836 and 837, in opposite ways.
     still = spoke_brightness(tab, circle, 732)
-    middling = spoke_brightness(tab, circle, 680)
+    middling = spoke_brightness(tab, circle, 694)
     for rate in [836, 837] {
       fast = spoke_brightness(tab, circle, rate)
-      expect fast < middling < still and 0.5 * still < fast < 0.8 * still
+      expect fast < middling < still and 0.4 * still < fast < 0.55 * still
     }
   }
 }

@@ -9,6 +9,7 @@ import ./pen { Pen, disc, glow, line, place, ring, shape }
 
 pub const radius = 70.0
 const spoke_length = 61.0
+const ripple_cover = 0.21
 
 pub fn draw(pen: Pen, spokes: Spokes, look: Look, ms: Int) {
   draw_body(pen, look.brightness(), ms, () => draw_spokes(pen, spokes, look, look.brightness()))
@@ -53,10 +54,7 @@ fn draw_blur(pen: Pen, opacity: F64, ms: Int) {
   haze = pen.create_radial_gradient(0, 0, 10, 0, 0, spoke_length)
   haze.add_color_stop(0, "rgb(150 142 120 / {0.8 * opacity})")
   haze.add_color_stop(1, "rgb(110 116 116 / {0.3 * opacity})")
-  pen.fill_style = haze
-  pen.begin_path()
-  pen.arc(0, 0, spoke_length, 0, tau)
-  pen.fill()
+  fill_to_rim(pen, haze)
   for streak in 0..6 {
     from = F64(ms) * (0.011 + 0.0013 * F64(streak)) + 2.4 * F64(streak)
     color = "rgb(220 215 195 / {0.09 * opacity})"
@@ -65,12 +63,55 @@ fn draw_blur(pen: Pen, opacity: F64, ms: Int) {
 }
 
 pub fn draw_spokes(pen: Pen, spokes: Spokes, look: Look, opacity: F64) {
+  // These curves keep the wheel's average light level while one picture fades into another.
+  softness = F64(look.softness) / F64(fade_ms)
+  draw_soft_spokes(pen, spokes, look, softness * look.brightness().pow(0.85))
+  draw_sharp_spokes(pen, spokes, look, opacity * (1.0 - softness * softness))
+}
+
+// Fast spokes are ripples on a haze. A ripple has to be under 0.1 brighter in luminance, or it's a
+// flash, and at least 0.04, or it's lost. They're all one gradient, so none overlap at the hub.
+fn draw_soft_spokes(pen: Pen, spokes: Spokes, look: Look, opacity: F64) {
+  if opacity <= 0.0 { return }
+
+  // The haze has the light that sharp spokes would give, which is more where they're closer.
+  haze = pen.create_radial_gradient(0, 0, 0, 0, 0, spoke_length)
+  for distance in [14.0, 20.0, 30.0, 42.0, spoke_length] {
+    cover = F64(spokes) / (F64(spokes) + 0.7 * distance - 5.0)
+    haze.add_color_stop(distance / spoke_length, brass(cover))
+  }
+
+  // Each ripple peaks at its spoke, with a long tail behind it and a steep front.
+  ripples = pen.create_conic_gradient(0, 0, 0)
+  for spoke in 0..spokes {
+    for (behind, cover) in [(0.0, ripple_cover), (0.7, 0.0), (0.88, 0.0), (1.0, ripple_cover)] {
+      turns = (F64(spoke) + behind) / F64(spokes)
+      ripples.add_color_stop(if look.is_backward { turns } else { 1.0 - turns }, brass(cover))
+    }
+  }
+
+  place(pen, (0.0, 0.0), angle: tau * F64(look.phase) / F64(whole_gap * spokes), () => {
+    pen.global_alpha = opacity
+    fill_to_rim(pen, haze)
+    fill_to_rim(pen, ripples)
+  })
+}
+
+fn brass(opacity: F64) -> Text { "rgb(242 200 121 / {opacity})" }
+
+fn fill_to_rim(pen: Pen, gradient: CanvasGradient) {
+  pen.fill_style = gradient
+  pen.begin_path()
+  pen.arc(0, 0, spoke_length, 0, tau)
+  pen.fill()
+}
+
+fn draw_sharp_spokes(pen: Pen, spokes: Spokes, look: Look, opacity: F64) {
   if opacity <= 0.0 { return }
   gap = tau / F64(spokes)
   turned = F64(look.phase) / F64(whole_gap)
 
-  // Each spoke trails a smear over where it has just been. That shows which way it's going, and
-  // softens the flicker of spokes that go by quickly.
+  // Each spoke trails a smear over where it has just been. That shows which way it's going.
   smear = F64(look.smear) / F64(fade_ms)
   for spoke in 0..spokes {
     place(pen, (0.0, 0.0), angle: gap * (F64(spoke) + turned), () => {
@@ -83,7 +124,7 @@ pub fn draw_spokes(pen: Pen, spokes: Spokes, look: Look, opacity: F64) {
 }
 
 fn draw_smear(pen: Pen, angle: F64) {
-  pen.fill_style = "rgb(242 200 121 / 0.1)"
+  pen.fill_style = brass(0.1)
   for layer in 1..=4 {
     pen.begin_path()
     pen.move_to(0, 0)

@@ -24,12 +24,16 @@ pub type Light = Int where 0 <= it <= fade_ms
 // A spoke's smear covers where it has been in this time. At its fullest, that's a whole gap.
 const smear_ms = 110
 
+// Spokes are sharp if no more than this many go by in a second, and fully soft at one more.
+const most_sharp_spokes = 2
+
 // How one stand looks. Spokes are all alike, so `phase` only says how far they are through a gap.
 pub data Look {
   phase: Int where 0 <= it < whole_gap = 0,
   light: Light = 0,
-  // Spokes that go by quickly are smeared and dimmed, to soften their flicker.
   smear: Light = 0,
+  // Spokes that go by quickly melt into a haze, or each one would be a flash.
+  softness: Light = 0,
   is_backward: Bool = false,
   ms_since_loose: Size = 0,
 }
@@ -47,6 +51,13 @@ spec fn faded(light: Int, is_rising: Bool, ms: Int) -> Int {
 // Whether a light that changes at this pace takes at least 0.4 seconds between dark and full.
 spec fn is_gentle(from: Int, to: Int, ms: Int) -> Bool { (to - from).abs() * 400 <= fade_ms * ms }
 
+// Whether the spokes are on their way to fully soft if three or more go by in a second, and to
+// fully sharp if two or fewer do.
+spec fn softens_in_time(from: Int, to: Int, seen: Sighting, ms: Int) -> Bool {
+  if seen.spoke_drift().abs() >= 3 * 60 * 1000 { return to == faded(from, true, ms) }
+  seen.spoke_drift().abs() > 2 * 60 * 1000 or to == faded(from, false, ms)
+}
+
 pub fn Look.advance(edit self, sighting: Sighting, is_lit: Bool, ms: FrameMs) {
   // The shortest way from the last picture to this one is just the sampled motion, so the screen's
   // own frames add no second illusion.
@@ -57,15 +68,27 @@ pub fn Look.advance(edit self, sighting: Sighting, is_lit: Bool, ms: FrameMs) {
   claim is_gentle(old @light, @light, ms)
 
   // Nor does the spokes' dimming, however the rate or the speed jumps. Their smear is behind them.
-  claim is_gentle(old @smear, @smear, ms)
+  claim is_gentle(old @smear, @smear, ms) and is_gentle(old @softness, @softness, ms)
   claim if not sighting.stands_still() { @is_backward == (sighting.spoke_drift() < 0) }
+  claim softens_in_time(old @softness, @softness, sighting, ms)
 
   drift = sighting.spoke_drift()
   @phase = (@phase + drift * ms).floor_mod(whole_gap)
   @light = fade(@light, is_lit, ms)
   due_smear = min(drift.abs() * smear_ms * fade_ms / whole_gap, fade_ms)
   @smear += (due_smear - @smear).clamp(-ms, ms)
+  due_softness = drift.abs() * 1000 * fade_ms / whole_gap - most_sharp_spokes * fade_ms
+  @softness += (due_softness.clamp(0, fade_ms) - @softness).clamp(-ms, ms)
   if drift != 0 { @is_backward = drift < 0 }
+}
+
+// However half a second is cut into frames, a fade is over by the end of it.
+pub proof fn a_fade_catches_up(light: Light, is_rising: Bool, so_far: Size, ms: FrameMs) {
+  claim faded(faded(light, is_rising, so_far), is_rising, ms)
+    == faded(light, is_rising, so_far + ms)
+  claim if so_far >= 500 {
+    faded(light, is_rising, so_far) == if is_rising { fade_ms } else { 0 }
+  }
 }
 
 fn fade(light: Light, is_rising: Bool, ms: FrameMs) -> Light {
@@ -90,10 +113,11 @@ pub fn Scene.advance(edit self, mill: Mill, ms: FrameMs) {
   require @looks.size == mill.wheels.size
   claim @looks.size == old @looks.size
 
-  // Every stand's spokes move as its own wheel's would under the lamp.
+  // Every stand's spokes move and soften as its own wheel's would under the lamp.
   claim every stand, wheel in mill.wheels {
     seen = Sighting { speed: wheel.speed, spokes: wheel.spokes, rate: mill.lamp.rate }
     shortest_way((old @looks)[stand].phase, @looks[stand].phase) == seen.spoke_drift() * ms
+      and softens_in_time((old @looks)[stand].softness, @looks[stand].softness, seen, ms)
   }
 
   // The light comes up where the lamp is, and goes down everywhere else.
@@ -110,6 +134,7 @@ pub fn Scene.advance(edit self, mill: Mill, ms: FrameMs) {
   claim every stand, was in old @looks {
     is_gentle(was.light, @looks[stand].light, ms)
       and is_gentle(was.smear, @looks[stand].smear, ms)
+      and is_gentle(was.softness, @looks[stand].softness, ms)
       and is_gentle(was.wheel_light(), @looks[stand].wheel_light(), ms)
   }
 
