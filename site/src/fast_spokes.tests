@@ -2,7 +2,7 @@
 import math { tau }
 import test_tabs { BrowserTab, css, open_tab, wait }
 import ./pixels { Circle, filling, luminance, on_the_floor }
-import ./playing { Dealt, clock_out, peek_at_deal, start_shift }
+import ./playing { Dealt, about_to_collapse, clock_out, peek_at_deal, start_shift }
 import ./rules/chalk
 import ./rules/shifts { Shift }
 
@@ -185,4 +185,38 @@ test "fast spokes are faint on the first screen" {
   }
 
   expect fast_wheels > 0
+}
+
+// How many times a level swings by 0.1 and back.
+fn flashes(levels: [F64]) -> Int {
+  var swings = 0, way = 0, low = levels[0], high = levels[0]
+  for level in levels {
+    low = min(low, level)
+    high = max(high, level)
+    has_risen = way <= 0 and level - low >= 0.1
+    if has_risen or (way >= 0 and high - level >= 0.1) {
+      swings += 1
+      way = if has_risen { 1 } else { -1 }
+      low = level
+      high = level
+    }
+  }
+
+  swings / 2
+}
+
+expect flashes([0.0, 0.2, 0.6, 0.3, 0.35, 0.0, 0.15, 0.1, 0.0, 0.5]) == 2
+
+test "a falling wheel's spokes don't flash as they sweep by" {
+  set_time_limit(5m)
+  tab = about_to_collapse()
+  while tab.count(css(".lost")) < 3 { wait(40ms) }
+  falling =
+    List.filled_by(12, stand => stand).filter(it => tab.count(css("#stand-{it} .lost")) == 1)
+  circles =
+    falling.flat_map(stand => [25.0, 32.0, 39.0].map(it => on_the_floor(tab, stand + 1).at(it)))
+
+  // For two thirds of a second, only spokes cross the points on either side of the axle.
+  frames = film(tab, circles, 2, 40) + film(tab, circles, 2, 40)[..7]
+  for point in 0..frames[0].size { expect flashes(frames.map(it => it[point])) < 2 }
 }

@@ -62,3 +62,17 @@ pub fn peek_at_deal(tab: BrowserTab) -> List<Dealt> {
   tab.click("Same wheels again")
   dealt
 }
+
+// The full dozen with every brake hard on, about a second before most of them come loose together.
+pub fn about_to_collapse() -> BrowserTab {
+  tab = start_long_shift("The full dozen")
+  for wheel in 1..=12 {
+    tab.click("Wheel {wheel}")
+    tab.type("Brake notches", "240")
+  }
+
+  wait(100s)
+  while tab.count(css(".shake[aria-label='Shake 99%']")) == 0 { wait(40ms) }
+  tab.resize(1280, 800)
+  tab
+}
