@@ -201,7 +201,7 @@ test "a loose wheel's light comes up gently, and its close-up fades both down an
   wait(40ms)
   falling = on_the_floor(tab, 1)
   expect falling.colors(tab, 120).all(color => brightness(color) < 140.0)
-  wait(1s)
+  wait(1300ms)  // They sharpen once it has landed.
   fallen = Circle { ..falling, y: falling.y + falling.radius * 1.6, radius: falling.radius / 4.0 }
   expect fallen.colors(tab, 120).any(color => brightness(color) > 180.0)
 

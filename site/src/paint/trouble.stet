@@ -1,14 +1,12 @@
 // What goes wrong on a stand. The origin is at the wheel's axle.
 import browser
 import math { pi }
-import ../rules/scene { Look }
+import ../rules/scene { Look, fall_ms }
 import ../rules/strobe { Spokes }
 import ../rules/wheel { Wheel, breaking_shake }
 import ./flywheel
 import ./pen { Pen, Point, disc }
 import ./stand { axle_height }
-
-const fall_ms = 900.0
 
 // How far a shaking wheel is from its axle's proper place.
 pub fn wobble(wheel: Wheel, ms: Int) -> Point {
@@ -27,11 +25,12 @@ pub fn draw_dust(pen: Pen, from: Point, ms: Int) {
 
 // A loose wheel hops off its axle, and topples flat on the bench.
 pub fn draw_fallen(pen: Pen, spokes: Spokes, look: Look) {
-  fallen = min(F64(look.ms_since_loose) / fall_ms, 1.0)
+  fallen = min(F64(look.ms_since_loose) / F64(fall_ms), 1.0)
   pen.save()
   pen.translate(-6.0 * fallen, (axle_height - 19.0) * fallen * fallen - 26.0 * (pi * fallen).sin())
   pen.rotate(0.5 * (pi * fallen).sin() - 0.1 * fallen)
   pen.scale(1, 1.0 - 0.74 * fallen * fallen)
-  flywheel.draw(pen, spokes, Look { ..look, light: look.wheel_light() }, 0)
+  falling = Look { ..look, light: look.wheel_light(), softness: look.wheel_softness() }
+  flywheel.draw(pen, spokes, falling, 0)
   pen.restore()
 }

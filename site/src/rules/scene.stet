@@ -27,6 +27,9 @@ const smear_ms = 110
 // Spokes are sharp if no more than this many go by in a second, and fully soft at one more.
 const most_sharp_spokes = 2
 
+// A loose wheel takes this long to fall to the bench.
+pub const fall_ms = 900
+
 // How one stand looks. Spokes are all alike, so `phase` only says how far they are through a gap.
 pub data Look {
   phase: Int where 0 <= it < whole_gap = 0,
@@ -101,6 +104,13 @@ pub fn Look.brightness(self) -> F64 { F64(@light) / F64(fade_ms) }
 // A loose wheel has stopped, so it needs no lamp to show its spokes. They fade in as it falls.
 pub fn Look.wheel_light(self) -> Light { max(@light, min(@ms_since_loose, fade_ms)) }
 
+// A falling wheel's spokes sweep past each point, so they're soft until it has landed.
+pub fn Look.wheel_softness(self) -> Light {
+  claim if fade_ms <= @ms_since_loose <= fall_ms { result == fade_ms }
+
+  min(@softness + @ms_since_loose, fall_ms + fade_ms - @ms_since_loose).clamp(0, fade_ms)
+}
+
 pub type Scene {
   pub readonly looks: List<Look>,
   pub readonly close_up_light: Light = fade_ms,
@@ -136,6 +146,7 @@ pub fn Scene.advance(edit self, mill: Mill, ms: FrameMs) {
       and is_gentle(was.smear, @looks[stand].smear, ms)
       and is_gentle(was.softness, @looks[stand].softness, ms)
       and is_gentle(was.wheel_light(), @looks[stand].wheel_light(), ms)
+      and is_gentle(was.wheel_softness(), @looks[stand].wheel_softness(), ms)
   }
 
   @ms += ms
