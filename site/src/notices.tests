@@ -26,3 +26,34 @@ test "when three wheels fall together, no notice hides the work, or then the sco
     wait(500ms)
   }
 }
+
+test "however many wheels fall, each is announced, nothing's covered, and no notice outlasts the shift" {
+  set_time_limit(5m)
+  tab = about_to_collapse()
+  var announced = Set<Int>()
+  for _ in 0..60 {
+    wait(40ms)
+    for wheel in 1..=12 {
+      if tab.has_text(css("[aria-live]"), "Wheel {wheel} has shaken loose.") {
+        announced.add(wheel)
+      }
+
+      expect announced.has(wheel) == (tab.count(css("#stand-{wheel - 1} .lost")) == 1)
+    }
+  }
+
+  expect announced.size >= 8 and tab.is_visible(css(notice))
+  for height in [390, 540, 800] {
+    for width in [320, 620, 859, 860, 1000, 1280, 1920] {
+      tab.resize(width, height)
+      expect not covers_the_work(tab) and not tab.overflows_horizontally(css("html"))
+    }
+  }
+
+  tab.click("Pause & help")
+  tab.click("Abandon shift")
+  expect not tab.has_text(css("body"), "shaken loose")
+  tab.click("The full dozen")
+  wait(1s)
+  expect not tab.has_text(css("body"), "shaken loose")
+}
