@@ -47,17 +47,11 @@ button { touch-action: manipulation }
 .stage { display: flex; flex-direction: column; gap: 10px }
 .panel { padding: 14px; border-radius: 10px; background: var(--panel); box-shadow: 0 0 0 1px var(--edge) }
 
-/* In their usual corner, toasts would cover the brake. */
-.toasts { --toasts-inset: 6px auto auto 12px }
-
 @media (width < 860px) or (height < 540px) {
   main { gap: 6px; padding: 4px 8px 12px }
   .masthead { gap: 6px }
   .workshop { display: flex; flex-direction: column; gap: 8px; height: auto }
   .panel { padding: 8px 10px }
-
-  /* Here a toast would cover the clock or a wheel, so it's left to screen readers. */
-  .toasts, .toast { opacity: 0; pointer-events: none }
 }
 
 @media (width < 620px) {

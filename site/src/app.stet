@@ -1,6 +1,5 @@
 import icons { Icon }
 import widgets/dialog
-import widgets/toasts
 import ./controls { Controls }
 import ./floor { Floor }
 import ./foreman { Foreman }
@@ -9,6 +8,7 @@ import ./handbook { Handbook }
 import ./keys
 import ./lobby { Lobby }
 import ./noises
+import ./notices { Notices }
 import ./report { Report }
 import ./words
 
@@ -22,7 +22,6 @@ view Page() {
     }
     if game.phase == :paused { <Handbook/> }
     <dialog.ConfirmDialog/>
-    <toasts.ToastList/>
   </main>
 }
 
@@ -43,6 +42,7 @@ view Masthead() {
   <header id="masthead" class="masthead" class.busy={@is_on_shift}>
     <h1>"The Strobe Lamp Mill"</h1>
     if @is_on_shift {
+      <Notices/>
       <span class="wide-only muted">{game.shift.title}</span>
       <span
         role="timer"

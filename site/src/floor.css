@@ -80,7 +80,8 @@ canvas { position: absolute; inset: 0; width: 100%; height: 100% }
   animation: appear 0.5s;
 }
 
-.noise.lost { bottom: 62%; background: #a3301e; color: #fff }
+/* This waits until the falling wheel is out from under it. */
+.noise.lost { bottom: 62%; background: #a3301e; color: #fff; animation: appear 0.5s 0.8s backwards }
 
 @keyframes appear { from { opacity: 0 } }
 

@@ -31,6 +31,8 @@ test "in a neglected shop, faults make a noise and then a wheel shakes loose" {
   expect tab.is_visible("{wheel} has shaken loose.")
   tab.press_in(wheel, "enter")
   expect text_of(tab, ".seems") == "Shaken loose" and tab.is_disabled("Tighten 1")
+  wait(5100ms)
+  expect not tab.is_visible("{wheel} has shaken loose.")
 }
 
 test "at any width from 320 pixels, each shake bar stays on its plate" {

@@ -1,6 +1,5 @@
 // The state of the game, and the frames that move it on.
 import widgets/dialog
-import widgets/toasts
 import ./noises
 import ./records
 import ./rules/chalk
@@ -136,14 +135,13 @@ fn advance(ms: FrameMs) {
   if @mill.is_over() { finish() }
 }
 
-// Moves the mill on, and tells the player of any new trouble.
+// Moves the mill on, and makes the noise of any new trouble.
 fn tick() {
   were_loose = @mill.wheels.map(wheel => wheel.is_loose())
   were_quiet = List.filled_by(@mill.wheels.size, stand => @mill.noise_at(stand) is none)
   @mill.tick()
   for stand, wheel in @mill.wheels {
     if wheel.is_loose() and not were_loose[stand] {
-      toasts.show("Wheel {stand + 1} has shaken loose.")
       noises.play(:clang)
     } else if were_quiet[stand] and @mill.noise_at(stand) is some(cause) {
       noises.play(if cause.is_belt { :squeal } else { :groan })

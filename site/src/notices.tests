@@ -3,7 +3,7 @@ import ./playing { about_to_collapse, clock_out }
 
 with test_tabs
 
-const notice = ".toast"
+const notice = ".notice"
 
 // Whether any notice lies over a stand, which holds a wheel and its plate, the clock or a control.
 fn covers_the_work(tab: BrowserTab) -> Bool {

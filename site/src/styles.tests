@@ -24,7 +24,7 @@ expect light_selectors(`b { color: red } .loose canvas { opacity: 0.2 }`) == [".
 
 // Before adding to this list, be sure that the rule covers only a small area, and can't repeat.
 // To dim a picture, give the Scene a level of light for it, and draw that on the canvas.
-test "only plates, labels and toasts are dimmed or animated by a style" {
+test "only plates and labels are dimmed or animated by a style" {
   var selectors = light_selectors(page_styles.utf8_lossy())
   for (name, bytes) in sources {
     if name.ends_with(".css") { selectors.append(light_selectors(bytes.utf8_lossy())) }
@@ -34,7 +34,7 @@ test "only plates, labels and toasts are dimmed or animated by a style" {
   }
 
   expect selectors
-    == [".toasts, .toast", ".plate", ".lost + .plate", ".noise", `@keyframes appear { from`]
+    == [".plate", ".lost + .plate", ".noise", ".noise.lost", `@keyframes appear { from`]
 }
 
 test "no style's animation repeats forever" {
