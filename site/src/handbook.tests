@@ -1,5 +1,6 @@
-import test_tabs { wait }
+import test_tabs { css, wait }
 import ./playing { clock_out, start_shift, text_of }
+import ./rules/shifts { Shift }
 
 with test_tabs
 
@@ -20,4 +21,22 @@ test "at night, the replay says what was wrong with a rate" {
   expect text_of(tab, ".replay p").starts_with(
     "The rate didn't divide posted speed × spokes, so even a true wheel would drift. At 437 "
   )
+}
+
+test "a shift's screens speak of marks just if it has some" {
+  set_time_limit(3m)
+  tab = start_shift(Shift.all[each(0..Shift.all.size)].title)
+  has_marks = tab.count(css(".chalk button")) > 0
+  wait(1s)
+  tab.click("Pause & help")
+  tab.click("Keys")
+  for words in ["mark", "Set a chalk mark.", "Try the other marks.", "Chalk mark 4"] {
+    expect text_of(tab, "body").contains(words) == has_marks
+  }
+
+  tab.click("Back to work")
+  clock_out(tab)
+  for words in ["mark", "The lamp was off its marks"] {
+    expect text_of(tab, "body").contains(words) == has_marks
+  }
 }
