@@ -17,15 +17,27 @@ pub view Handbook() {
         <b>"Carry the lamp "</b>
         "to a wheel whose shake bar is growing. If that fills, the wheel is lost."
       </li>
-      <li><b>"Set a chalk mark. "</b>"At any other rate, even a true wheel may seem to drift."</li>
+      <li>
+        if game.shift.has_chalk() {
+          <b>"Set a chalk mark. "</b>
+        } else {
+          <b>"Type a rate that divides posted speed × spokes. "</b>
+        }
+        "At any other rate, even a true wheel may seem to drift."
+      </li>
       <li>
         <b>"Brake until it stands. "</b>
         "Tighten if it goes forward (clockwise), and ease if it goes backward."
       </li>
       <li>
-        <b>"Try the other marks. "</b>
+        if game.shift.has_chalk() {
+          <b>"Try the other marks. "</b>
+        } else {
+          <b>"Check the standstill at other such rates. "</b>
+        }
+        step = if game.shift.has_chalk() { "mark" } else { "such rate" }
         "If it moves at any of them, the standstill was false. The next one is rate ÷ spokes "
-        "notches away. A wheel that goes forward at the next mark down is usually too fast."
+        "notches away. A wheel that goes forward at the next {step} down is usually too fast."
       </li>
     </ol>
     <p>

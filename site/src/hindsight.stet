@@ -84,7 +84,7 @@ pub view Hindsight(stand: Int) {
       />
     </div>
     <Legend/>
-    <Replay reading={@trace.readings[@cursor]}/>
+    <Replay reading={@trace.readings[@cursor]} has_chalk={game.shift.has_chalk()}/>
   </section>
 }
 

@@ -11,7 +11,7 @@ const pause_command = Command { id: Move.pause, label: "Pause", keys: "p" }
 var listener = shortcuts.Listener()
 
 fn commands() -> List<Command<Move>> {
-  marks = List.filled_by(most_marks, index => {
+  marks = List.filled_by(if game.shift.has_chalk() { most_marks } else { 0 }, index => {
     Command { id: Move.mark(index), label: "Chalk mark {index + 1}", keys: "{index + 1}" }
   })
 

@@ -9,7 +9,7 @@ import ./rules/scene { FrameMs, Look, frame_ms }
 import ./rules/strobe { Sighting, lowest_rate, one_rpm }
 import ./words
 
-pub view Replay(reading: Reading) {
+pub view Replay(reading: Reading, has_chalk: Bool) {
   var look = Look {}
   var ms = 0
   var true_angle = 0.0
@@ -55,7 +55,9 @@ pub view Replay(reading: Reading) {
       <canvas role="img" aria-label="Its true drift" on.mount={await paint_true(element)}></canvas>
       <figcaption><small>"It was "</small><b>{what_was_true(reading)}</b></figcaption>
     </figure>
-    <p class.fooled={reading.story() == :false_standstill}>{explanation(reading, @sighting)}</p>
+    <p class.fooled={reading.story() == :false_standstill}>
+      {explanation(reading, @sighting, has_chalk)}
+    </p>
   </div>
 }
 
@@ -83,7 +85,7 @@ fn gaps_a_flash(sighting: Sighting) -> Text {
   (F64(sighting.speed * sighting.spokes) / F64(sighting.rate * one_rpm)).to_fixed(2)
 }
 
-fn explanation(reading: Reading, sighting: Sighting) -> Text {
+fn explanation(reading: Reading, sighting: Sighting, has_chalk: Bool) -> Text {
   proper = gaps_a_flash(Sighting { ..sighting, speed: reading.posted_rpm * one_rpm })
   sums =
     "At {sighting.rate} flashes a minute, {gaps_a_flash(sighting)} spokes went by between flashes. "
@@ -93,7 +95,9 @@ fn explanation(reading: Reading, sighting: Sighting) -> Text {
     :loose => "The wheel had shaken loose."
     :unlit => "The lamp wasn't on this wheel. Point at the chart to see another moment."
     :false_standstill => "A false standstill. {sums} Any whole number looks still."
-    :mistuned => "The lamp was off its marks, so even a true wheel would drift. {sums}"
+    :mistuned if has_chalk => "The lamp was off its marks, so even a true wheel would drift. {sums}"
+    :mistuned =>
+      "The rate didn't divide posted speed × spokes, so even a true wheel would drift. {sums}"
     :truthful => "The lamp told the truth. {sums}"
     :miscounted => "Your eye followed the wrong spoke. {sums}"
   }
