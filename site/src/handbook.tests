@@ -40,3 +40,21 @@ test "a shift's screens speak of marks just if it has some" {
     expect text_of(tab, "body").contains(words) == has_marks
   }
 }
+
+test "abandoning a shift asks first, and the shift waits for the answer" {
+  tab = start_shift("The apprentice")
+  tab.type("Brake notches", "132")
+  tab.click("Pause & help")
+  tab.click("Abandon shift")
+  expect tab.is_visible("Abandon this shift?")
+  wait(5s)
+  if each(true, false) { tab.click("Keep the shift") } else { tab.press("escape") }
+  wait(1s)
+  expect tab.is_visible("Tea break") and not tab.is_visible("Abandon this shift?")
+  expect text_of(tab, "[role=timer]") == "4:00" and text_of(tab, ".notches") == "132"
+
+  tab.click("Abandon shift")
+  tab.click("Abandon it")
+  expect tab.count(css(".shift")) == 5 and tab.count(css(".best, dialog")) == 0
+  expect tab.stored(:local, "records") is none
+}
