@@ -58,3 +58,30 @@ test "abandoning a shift asks first, and the shift waits for the answer" {
   expect tab.count(css(".shift")) == 5 and tab.count(css(".best, dialog")) == 0
   expect tab.stored(:local, "records") is none
 }
+
+test "no button ends a shift by one press, a double click or a second Enter" {
+  set_time_limit(5m)
+  tab = start_shift("The apprentice")
+  (width, height) = each((1280, 800), (360, 660), (844, 390))
+  tab.resize(width, height)
+  for place in [".masthead", ".handbook"] {
+    if place == ".handbook" { tab.press("p") }
+    dialogs = tab.count(css("dialog"))
+    for label in tab.texts(css("{place} button:not(.icon)")) {
+      for slip in 0..3 {
+        match slip {
+          0 => tab.click(label)
+          1 => tab.double_click(label)
+          else => {
+            tab.press_in(label, "enter")
+            tab.press("enter")
+          }
+        }
+
+        expect tab.count(css("[role=timer]")) == 1
+        while tab.count(css("dialog")) > dialogs { tab.press("escape") }
+        if tab.count(css("dialog")) < dialogs { tab.click("Pause & help") }
+      }
+    }
+  }
+}
