@@ -85,6 +85,21 @@ pub action clock_out() {
   if is_sure { finish() } else { @phase = :working }
 }
 
+// The pause screen stays open under the question.
+pub action abandon() {
+  skip if running
+
+  is_sure = await dialog.confirm(
+    "Abandon this shift?",
+    detail: "Your work so far will be lost, and no result will be recorded.",
+    accept: "Abandon it",
+    decline: "Keep the shift",
+    is_destructive: true,
+  )
+
+  if is_sure { leave() }
+}
+
 fn finish() {
   @mill.clock_out()
   @traces = List.filled_by(@mill.wheels.size, stand => trace_of(@mill, stand))

@@ -45,7 +45,7 @@ pub view Handbook() {
     </p>
     <details><summary>"Keys"</summary><KeyList/></details>
     <footer>
-      <button class="ghost" on.click={game.leave()}>"Abandon shift"</button>
+      <button class="ghost" on.click={game.abandon()}>"Abandon shift"</button>
       <button class="primary" autofocus on.click={game.resume()}>"Back to work"</button>
     </footer>
   </dialog.Dialog>

@@ -47,6 +47,7 @@ test "abandoning a shift asks first, and the shift waits for the answer" {
   tab.click("Pause & help")
   tab.click("Abandon shift")
   expect tab.is_visible("Abandon this shift?")
+  for key in ["p", "d"] { tab.press(key) }
   wait(5s)
   if each(true, false) { tab.click("Keep the shift") } else { tab.press("escape") }
   wait(1s)

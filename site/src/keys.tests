@@ -44,6 +44,7 @@ test "a pause stops the clock and the keys, and the shift can be resumed or aban
   expect tab.texts(role(:timer)) == ["3:59"] and text_of(tab, ".notches") == "120"
   tab.click("Pause & help")
   tab.click("Abandon shift")
+  tab.click("Abandon it")
   expect tab.count(css(".shift")) == 5
 }
 

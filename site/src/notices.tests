@@ -52,6 +52,7 @@ test "however many wheels fall, each is announced, nothing's covered, and no not
 
   tab.click("Pause & help")
   tab.click("Abandon shift")
+  tab.click("Abandon it")
   expect not tab.has_text(css("body"), "shaken loose")
   tab.click("The full dozen")
   wait(1s)
