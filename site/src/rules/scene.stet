@@ -135,6 +135,12 @@ pub fn Scene.advance(edit self, mill: Mill, ms: FrameMs) {
     look.light == faded((old @looks)[stand].light, stand == mill.lamp.stand, ms)
   }
 
+  // A fall is timed from when its wheel came loose.
+  claim every stand, wheel in mill.wheels {
+    gone = @looks[stand].ms_since_loose - (old @looks)[stand].ms_since_loose
+    gone == if wheel.is_loose() { ms } else { 0 }
+  }
+
   // The close-up dims while the lamp is on a loose wheel, and otherwise comes back up.
   claim @close_up_light
     == faded(old @close_up_light, not mill.wheels[mill.lamp.stand].is_loose(), ms)
