@@ -31,7 +31,7 @@ fn paint(canvas: HTMLCanvasElement) {
   await paint_each_frame(canvas, (pen, width, height) => {
     // When the lamp moves, the close-up stays lit, and one wheel's spokes fade into the next one's.
     flywheel.draw_close_up(pen, width, 1.0, game.scene.ms, () => {
-      for stand, wheel in game.mill.wheels {
+      for stand, wheel in game.mill.wheels() {
         // Half the opacity gives far less than half the light, so a straight fade would dip.
         look = game.scene.looks[stand]
         flywheel.draw_spokes(pen, wheel.spokes, look, look.brightness().pow(0.6))

@@ -173,7 +173,7 @@ test "fast spokes are faint on the first screen" {
   // It shows this deal, and tunes the lamp to each wheel's highest mark.
   shown = Shift.dozen.deal(7)
   var fast_wheels = 0
-  for stand, wheel in shown.wheels {
+  for stand, wheel in shown.wheels() {
     dealt = Dealt { rpm: wheel.speed / 1000, spokes: wheel.spokes }
     rate =
       chalk.marks(wheel.posted_rpm, wheel.spokes, shown.top_rate).max() else panic("it has marks")

@@ -8,14 +8,14 @@ import ./rules/wheel { Cause, Wheel }
 
 fn paint(canvas: HTMLCanvasElement) {
   await paint_each_frame(canvas, (pen, width, height) => {
-    room = Room { width, height, stands: game.mill.wheels.size }
+    room = Room { width, height, stands: game.mill.stands.size }
     is_calm = Window.matches_media("(prefers-reduced-motion: reduce)")
     shop.draw(pen, room, game.mill, game.scene, is_calm)
   })
 }
 
 pub view Floor() {
-  live count = game.mill.wheels.size
+  live count = game.mill.stands.size
 
   <div class="floor across-{columns_for(@count)} stands-{@count}">
     <canvas
@@ -24,7 +24,7 @@ pub view Floor() {
       aria-label="The wheels on their stands"
       on.mount={await paint(element)}
     ></canvas>
-    for stand, wheel in game.mill.wheels key stand { <Stand stand={stand} wheel={wheel}/> }
+    for stand, wheel in game.mill.wheels() key stand { <Stand stand={stand} wheel={wheel}/> }
   </div>
 }
 

@@ -102,7 +102,7 @@ pub action abandon() {
 
 fn finish() {
   @mill.clock_out()
-  @traces = List.filled_by(@mill.wheels.size, stand => trace_of(@mill, stand))
+  @traces = List.filled_by(@mill.stands.size, stand => trace_of(@mill, stand))
   @phase = :report
   noises.play(:whistle)
   records.note(@shift, @mill.passed())
@@ -152,10 +152,10 @@ fn advance(ms: FrameMs) {
 
 // Moves the mill on, and makes the noise of any new trouble.
 fn tick() {
-  were_loose = @mill.wheels.map(wheel => wheel.is_loose())
-  were_quiet = List.filled_by(@mill.wheels.size, stand => @mill.noise_at(stand) is none)
+  were_loose = @mill.wheels().map(wheel => wheel.is_loose())
+  were_quiet = List.filled_by(@mill.stands.size, stand => @mill.noise_at(stand) is none)
   @mill.tick()
-  for stand, wheel in @mill.wheels {
+  for stand, wheel in @mill.wheels() {
     if wheel.is_loose() and not were_loose[stand] {
       noises.play(:clang)
     } else if were_quiet[stand] and @mill.noise_at(stand) is some(cause) {

@@ -29,5 +29,6 @@ canvas {
 .legend li::before { content: ""; width: 16px; height: 12px }
 .legend .truth::before { height: 4px; background: var(--truth) }
 .legend .seen::before { width: 7px; height: 7px; border-radius: 50%; background: var(--brass) }
+.legend .visit::before { background: rgb(242 200 121 / 0.16) }
 .legend .fooled::before { background: rgb(255 92 66 / 0.45) }
 .legend .passing::before { background: rgb(130 210 130 / 0.25) }

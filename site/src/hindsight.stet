@@ -105,6 +105,7 @@ view Legend() {
   <ul class="legend">
     <li class="truth">"True speed, above or below posted"</li>
     <li class="seen">"Motion you saw"</li>
+    <li class="visit">"Visit: the lamp was on it"</li>
     <li class="fooled">"False standstill"</li>
     <li class="passing">"Passing range"</li>
   </ul>

@@ -28,6 +28,7 @@ test "the chart plots the true drift and the seen one, and marks the false stand
 
   (fooled, lit) = (plotted(tab, 1.0, -45.0), plotted(tab, 6.0, -45.0))
   expect fooled.r - fooled.g > 100 and 0 < lit.r - lit.g < 60
+  expect text_of(tab, ".legend .visit") == "Visit: the lamp was on it"
 }
 
 test "the cursor follows the pointer, and stays on the chart" {

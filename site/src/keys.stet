@@ -52,7 +52,7 @@ pub fn press_while_paused(event: KeyEvent) {
 
 // The lamp stops at the walls.
 fn walk(across: Int, down: Int) {
-  columns = columns_for(game.mill.wheels.size)
+  columns = columns_for(game.mill.stands.size)
   stand = game.mill.lamp.stand
   if 0 <= stand % columns + across < columns { game.carry_lamp(stand + across + down * columns) }
   focus_lit_stand()

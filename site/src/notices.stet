@@ -16,8 +16,8 @@ expect news([6]) == "Wheel 7 has shaken loose."
 expect news([0, 6, 11]) == "Wheels 1, 7 and 12 have shaken loose."
 
 pub view Notices() {
-  live just_fallen = List.filled_by(game.mill.wheels.size, stand => stand).filter(stand => {
-    game.mill.wheels[stand].is_loose() and game.scene.looks[stand].ms_since_loose < notice_ms
+  live just_fallen = List.filled_by(game.mill.stands.size, stand => stand).filter(stand => {
+    game.mill.wheel(stand).is_loose() and game.scene.looks[stand].ms_since_loose < notice_ms
   })
 
   if not @just_fallen.is_empty() {

@@ -9,7 +9,7 @@ import ./words
 // A false standstill that cost a wheel comes first, then any other, and then time spent watching.
 fn interest(trace: Trace) -> (Bool, Int, Int) {
   fooled = trace.seconds_fooled()
-  (fooled > 0 and not trace.wheel.passes(), fooled, trace.seconds_watched())
+  (fooled > 0 and not trace.stay.wheel.passes(), fooled, trace.seconds_watched())
 }
 
 fn most_telling_stand() -> Int {
@@ -43,7 +43,7 @@ view Summary() {
   <header>
     <hgroup>
       <h2 tabindex="-1" autofocus>
-        "{game.mill.passed()} of {game.mill.wheels.size} wheels passed"
+        "{game.mill.passed()} of {game.mill.stands.size} wheels passed"
       </h2>
       <p>
         "{game.shift.title}. You watched for {@watched} s, and "
@@ -92,7 +92,11 @@ view Findings(charted: Int, on.choose: Int) {
           "{row.wheel}"
         </button>
         "posted" => "{row.posted}"
-        "speed" => "{words.rpm(row.speed)}"
+        "speed" => if row.fell is some(second) {
+          "Fell at {words.clock(second)}"
+        } else {
+          "{words.rpm(row.speed)}"
+        }
         "fooled" => <span class.muted={row.fooled == 0}>"{row.fooled} s"</span>
         else => <span
           class="badge"

@@ -1,5 +1,5 @@
 import test_tabs { css, role, wait }
-import ./playing { clock_out, shake_of, start_long_shift, start_shift, text_of }
+import ./playing { clock_out, peek_at_deal, shake_of, start_long_shift, start_shift, text_of }
 
 with test_tabs
 
@@ -90,4 +90,19 @@ test "a second that's shared between three wheels counts as one" {
   clock_out(tab)
   expect text_of(tab, "hgroup p")
     == "The apprentice. You watched for 1 s, and saw a false standstill for 1 s."
+}
+
+test "a loose wheel's row says when it fell, and still fits a phone" {
+  tab = start_shift("Morning shift")
+  dealt = peek_at_deal(tab)
+  posted = text_of(tab, "#plate-0 .posted").cut(' ').0.to_int() else panic("it's a number")
+
+  // 100 rpm or more from its posted speed, a wheel lasts a little over 104 seconds.
+  tab.type("Brake notches", if dealt[0].rpm > posted { "0" } else { "240" })
+  clock_out(tab)
+  expect tab.texts(css("tbody tr:has(.badge)"))[0] == "1 {posted} Fell at 1:44 0 s Loose"
+  for width in [1280, 360] {
+    tab.resize(width, 800)
+    expect not tab.overflows_horizontally(css("html, .findings"))
+  }
 }

@@ -18,7 +18,7 @@ pub fn draw(pen: Pen, room: Room, mill: Mill, scene: Scene, is_calm: Bool) {
     }
   }
 
-  for stand in 0..mill.wheels.size {
+  for stand in 0..mill.stands.size {
     place(pen, room.axle(stand), scale: room.scale(), () => {
       draw_stand(pen, room, mill, scene, stand, is_calm)
     })
@@ -30,7 +30,7 @@ pub fn draw(pen: Pen, room: Room, mill: Mill, scene: Scene, is_calm: Bool) {
 }
 
 fn draw_stand(pen: Pen, room: Room, mill: Mill, scene: Scene, stand: Size, is_calm: Bool) {
-  (wheel, look) = (mill.wheels[stand], scene.looks[stand])
+  (wheel, look) = (mill.wheel(stand), scene.looks[stand])
 
   // Each stand has its own clock, or all the belts would flap in step.
   ms = scene.ms + 370 * stand

@@ -2,7 +2,7 @@
 import fields
 import ./review { Trace }
 import ./strobe { one_rpm }
-import ./wheel { Wheel }
+import ./wheel { Wheel, ticks_a_second }
 
 pub table Verdict | label: Str {
   passed          | "Passed"
@@ -11,8 +11,8 @@ pub table Verdict | label: Str {
   loose           | "Loose"
 }
 
-// One row of the sheet. `wheel` is the number on its plate, and `fooled` is in seconds.
-pub data Finding { wheel: Int, posted: Int, speed: Int, fooled: Int, verdict: Verdict }
+// One row of the sheet. `wheel` is the number on its plate, and its times are in seconds.
+pub data Finding { wheel: Int, posted: Int, speed: Int, fell: Int?, fooled: Int, verdict: Verdict }
 pub Finding is fields.Fields
 
 // The verdict that's due, which can't depend on anything but these two speeds.
@@ -27,7 +27,7 @@ pub fn sheet(traces: [Trace]) -> List<Finding> {
 
   // Each row is about its own wheel, and judges it on its true speed alone.
   claim every stand, row in result {
-    wheel = traces[stand].wheel
+    wheel = traces[stand].stay.wheel
     row.wheel == stand + 1
       and row.posted == wheel.posted_rpm
       and row.verdict == deserved(wheel.posted_rpm, wheel.speed)
@@ -36,8 +36,14 @@ pub fn sheet(traces: [Trace]) -> List<Finding> {
   // The speed that's shown is true to a tenth of an rpm, and deserves the verdict beside it.
   claim every stand, row in result {
     row.speed % 100 == 0
-      and (row.speed - traces[stand].wheel.speed).abs() < 100
+      and (row.speed - traces[stand].stay.wheel.speed).abs() < 100
       and row.verdict == deserved(row.posted, row.speed)
+  }
+
+  // It gives the time of a fall just if the wheel is loose.
+  claim every stand, row in result {
+    (row.fell is not none) == (row.verdict == :loose)
+      and row.fell == traces[stand].stay.fell.map(tick => tick / 20)
   }
 
   List.filled_by(traces.size, stand => finding(stand, traces[stand]))
@@ -46,10 +52,11 @@ pub fn sheet(traces: [Trace]) -> List<Finding> {
 fn finding(stand: Int, trace: Trace) -> Finding {
   Finding {
     wheel: stand + 1,
-    posted: trace.wheel.posted_rpm,
-    speed: rounded_speed(trace.wheel),
+    posted: trace.stay.wheel.posted_rpm,
+    speed: rounded_speed(trace.stay.wheel),
+    fell: trace.stay.fell.map(tick => tick / ticks_a_second),
     fooled: trace.seconds_fooled(),
-    verdict: verdict_on(trace.wheel),
+    verdict: verdict_on(trace.stay.wheel),
   }
 }
 

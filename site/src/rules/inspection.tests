@@ -19,3 +19,11 @@ test "a wheel that fails by a hair isn't shown at a passing speed" {
 test "a wheel that passes by a hair isn't shown at a failing speed" {
   expect caught_settling(0, 117) == "723 Passed" and caught_settling(0, 123) == "717 Passed"
 }
+
+test "a loose wheel's row has the second in which it fell, though the log catches it in the next" {
+  // The first falls at 1:59.05, and the last at 1:59.95.
+  var mill = Mill([Wheel(720, 6, 80, 3), Wheel(720, 6, 0, 3), Wheel(720, 6, 79, 3)], [], 900, 180)
+  mill.clock_out()
+  expect sheet([0, 1, 2].map(stand => trace_of(mill, stand))).map(row => row.fell)
+    == [119, none, 119]
+}

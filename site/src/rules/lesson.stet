@@ -16,7 +16,7 @@ pub fn advice_for(mill: Mill) -> Advice {
   wheel = mill.lit_wheel()
   if wheel.passes() or wheel.is_loose() {
     next =
-      mill.wheels.find_where(it => not it.passes() and not it.is_loose()) else return :clock_out
+      mill.wheels().find_where(it => not it.passes() and not it.is_loose()) else return :clock_out
     return :move_on(next)
   }
 

@@ -1,4 +1,5 @@
 // A shift in progress: the wheels, the one lamp, the clock, and a log of all three.
+import ./stand { Stand }
 import ./strobe { Rate, Sighting, Speed, lowest_rate }
 import ./wheel { Cause, FaultRpm, Wheel, breaking_shake, notch_reached, ticks_a_second }
 
@@ -14,7 +15,7 @@ pub data Fault { second: Size, stand: Size, cause: Cause, rpm: FaultRpm }
 pub data Entry { speeds: List<Speed>, lamp: Lamp? }
 
 pub type Mill {
-  pub readonly wheels: List<Wheel>,
+  pub readonly stands: List<Stand>,
   pub readonly faults: List<Fault>,
   pub readonly lamp: Lamp,
   pub readonly top_rate: Rate,
@@ -22,40 +23,50 @@ pub type Mill {
   pub readonly ticks: Size = 0,
   pub readonly log: List<Entry>,
 }
-  claim @lamp.stand < @wheels.size and @lamp.rate <= @top_rate
+  claim @lamp.stand < @stands.size and @lamp.rate <= @top_rate
   claim @ticks <= @seconds * ticks_a_second
   // The log has the start and every quarter of a second since, with a speed for each wheel.
   claim @log.size == 1 + @ticks * 4 / ticks_a_second
-  claim every entry in @log { entry.speeds.size == @wheels.size }
+  claim every entry in @log { entry.speeds.size == @stands.size }
 
 pub fn Mill.new(
-  take wheels: List<Wheel>,
+  wheels: List<Wheel>,
   take faults: List<Fault>,
   top_rate: Rate,
   seconds: u16,
 ) -> Mill {
-  require not wheels.is_empty()
+  require not wheels.is_empty() and wheels.all(wheel => not wheel.is_loose())
   claim result.ticks == 0 and result.has_just_logged(result.lamp)
 
   // The last shift left the dial somewhere unhelpful.
   lamp = Lamp { stand: 0, rate: min(437, top_rate) }
-  log: List<Entry> = [entry_for(wheels, lamp)]
-  Mill { wheels, faults, lamp, top_rate, seconds, log }
+  stands = wheels.map(wheel => Stand(wheel))
+  log: List<Entry> = [entry_for(stands, lamp)]
+  Mill { stands, faults, lamp, top_rate, seconds, log }
 }
 
 // Whether the latest entry has this lamp, and each wheel's true speed.
 spec fn Mill.has_just_logged(self, lamp: Lamp?) -> Bool {
   entry = @log[@log.size - 1]
-  entry.lamp == lamp and every stand, wheel in @wheels { entry.speeds[stand] == wheel.speed }
+  entry.lamp == lamp
+    and every index, stand in @stands { entry.speeds[index] == stand.wheel().speed }
 }
 
-pub fn Mill.lit_wheel(self) -> read Wheel { @wheels[@lamp.stand] }
+pub fn Mill.wheel(self, stand: Size) -> read Wheel {
+  require stand < @stands.size
+
+  @stands[stand].wheel()
+}
+
+pub fn Mill.wheels(self) -> List<Wheel> { @stands.map(stand => stand.wheel()) }
+
+pub fn Mill.lit_wheel(self) -> read Wheel { @wheel(@lamp.stand) }
 
 // What the lamp shows of a wheel, at the rate that it's set to now.
 pub fn Mill.sighting(self, stand: Size) -> Sighting {
-  require stand < @wheels.size
+  require stand < @stands.size
 
-  Sighting { speed: @wheels[stand].speed, spokes: @wheels[stand].spokes, rate: @lamp.rate }
+  Sighting { speed: @wheel(stand).speed, spokes: @wheel(stand).spokes, rate: @lamp.rate }
 }
 
 pub fn Mill.seconds_gone(self) -> Int { @ticks / ticks_a_second }
@@ -65,16 +76,16 @@ pub fn Mill.seconds_left(self) -> Int { @seconds - @seconds_gone() }
 pub fn Mill.is_over(self) -> Bool { @seconds_left() <= 0 }
 
 pub fn Mill.passed(self) -> Size {
-  claim result == @wheels.count(wheel => (wheel.speed - wheel.posted_rpm * 1000).abs() <= 3000)
+  claim result == @wheels().count(wheel => (wheel.speed - wheel.posted_rpm * 1000).abs() <= 3000)
 
-  @wheels.count(wheel => wheel.passes())
+  @wheels().count(wheel => wheel.passes())
 }
 
 // The fault that's making a noise at a stand, if any.
 pub fn Mill.noise_at(self, stand: Size) -> Cause? {
-  require stand < @wheels.size
+  require stand < @stands.size
 
-  if @wheels[stand].is_loose() { return none }
+  if @wheel(stand).is_loose() { return none }
   now = @seconds_gone()
   @faults.first_where(
     fault => fault.stand == stand and 0 <= now - fault.second < noise_seconds
@@ -83,9 +94,9 @@ pub fn Mill.noise_at(self, stand: Size) -> Cause? {
 
 pub fn Mill.carry_lamp(edit self, stand: Int) {
   claim identical(self, Mill { ..old self, lamp: @lamp }) and @lamp.rate == old @lamp.rate
-  claim @lamp.stand == if 0 <= stand < @wheels.size { stand } else { old @lamp.stand }
+  claim @lamp.stand == if 0 <= stand < @stands.size { stand } else { old @lamp.stand }
 
-  if 0 <= stand < @wheels.size { @lamp.stand = stand }
+  if 0 <= stand < @stands.size { @lamp.stand = stand }
 }
 
 // The dial stops at either end.
@@ -98,17 +109,17 @@ pub fn Mill.set_rate(edit self, rate: Int) {
 
 // The player can reach only the brake that's beside the lamp.
 pub fn Mill.set_brake(edit self, notches: Int) {
-  claim @wheels[@lamp.stand].brake == notch_reached(old @wheels[@lamp.stand], notches)
+  claim @lit_wheel().brake == notch_reached(old @lit_wheel(), notches)
 
   // Nothing else changes, so a brake takes time to act.
-  claim identical(self, Mill { ..old self, wheels: @wheels }) and @wheels.size == old @wheels.size
-  claim @wheels[@lamp.stand].speed == old @wheels[@lamp.stand].speed
-  claim @wheels[@lamp.stand].shake == old @wheels[@lamp.stand].shake
-  claim every stand in 0..@wheels.size {
-    stand == @lamp.stand or identical(@wheels[stand], old @wheels[stand])
+  claim identical(self, Mill { ..old self, stands: @stands }) and @stands.size == old @stands.size
+  claim @lit_wheel().speed == old @lit_wheel().speed
+  claim @lit_wheel().shake == old @lit_wheel().shake
+  claim every stand in 0..@stands.size {
+    stand == @lamp.stand or identical(@stands[stand], old @stands[stand])
   }
 
-  @wheels[@lamp.stand].set_brake(notches)
+  @stands[@lamp.stand].set_brake(notches)
 }
 
 pub fn Mill.tick(edit self) {
@@ -116,9 +127,9 @@ pub fn Mill.tick(edit self) {
   claim if old @is_over() { identical(self, old self) }
 
   // The wheels go their way wherever the lamp is, and whatever its rate.
-  claim if not old @is_over() { @wheels == after_tick(old @wheels, @faults, old @ticks) }
+  claim if not old @is_over() { @stands == after_tick(old @stands, @faults, old @ticks) }
   claim if not old @is_over() { @ticks == old @ticks + 1 }
-  claim identical(self, Mill { ..old self, wheels: @wheels, ticks: @ticks, log: @log })
+  claim identical(self, Mill { ..old self, stands: @stands, ticks: @ticks, log: @log })
 
   // The log is never rewritten, and a new entry tells the truth.
   claim @log.size >= old @log.size and @log[..old @log.size] == old @log
@@ -132,8 +143,8 @@ pub fn Mill.clock_out(edit self) {
   claim @is_over() and @ticks == @seconds * ticks_a_second
 
   // The wheels end up just as they would if the player had stayed, and touched no brake.
-  claim @wheels == after_ticks(old @wheels, @faults, old @ticks, @ticks)
-  claim identical(self, Mill { ..old self, wheels: @wheels, ticks: @ticks, log: @log })
+  claim @stands == after_ticks(old @stands, @faults, old @ticks, @ticks)
+  claim identical(self, Mill { ..old self, stands: @stands, ticks: @ticks, log: @log })
 
   // The log keeps what it had, and says that nobody saw the rest.
   claim @log.size >= old @log.size and @log[..old @log.size] == old @log
@@ -143,53 +154,54 @@ pub fn Mill.clock_out(edit self) {
   while not @is_over() { @advance(none) }
 }
 
-spec fn after_ticks(wheels: List<Wheel>, faults: [Fault], from: Size, to: Size) -> List<Wheel> {
-  require wheels.size <= Size.max_items()
-  claim result.size == wheels.size
+spec fn after_ticks(stands: List<Stand>, faults: [Fault], from: Size, to: Size) -> List<Stand> {
+  require stands.size <= Size.max_items()
+  claim result.size == stands.size
 
-  if to <= from { return wheels }
-  after_tick(after_ticks(wheels, faults, from, to - 1), faults, to - 1)
+  if to <= from { return stands }
+  after_tick(after_ticks(stands, faults, from, to - 1), faults, to - 1)
 }
 
 fn Mill.advance(edit self, lamp: Lamp?) {
   proved require not @is_over()
   claim if @log.size > old @log.size { @has_just_logged(lamp) }
 
-  @wheels = after_tick(@wheels, @faults, @ticks)
+  @stands = after_tick(@stands, @faults, @ticks)
   @ticks += 1
-  if @ticks % ticks_an_entry == 0 { @log.push(entry_for(@wheels, lamp)) }
+  if @ticks % ticks_an_entry == 0 { @log.push(entry_for(@stands, lamp)) }
 }
 
-fn after_tick(take wheels: List<Wheel>, faults: [Fault], ticks: Size) -> List<Wheel> {
-  claim result.size == wheels.size
+fn after_tick(take stands: List<Stand>, faults: [Fault], ticks: Size) -> List<Stand> {
+  claim result.size == stands.size
 
   // Time and faults move no brake, change no plate, and bring back no loose wheel.
-  claim every stand, was in wheels {
-    now = result[stand]
+  claim every index, stand in stands {
+    (was, now) = (stand.wheel(), result[index].wheel())
     (now.brake, now.posted_rpm, now.spokes) == (was.brake, was.posted_rpm, was.spokes)
       and (now.is_loose() or not was.is_loose())
   }
 
   // Each wheel's shake follows its own speed, and a calm one lasts a minute whatever strikes it.
-  claim every stand, was in wheels {
-    growth = result[stand].shake - was.shake
+  claim every index, stand in stands {
+    was = stand.wheel()
+    growth = result[index].wheel().shake - was.shake
     (growth > 0) == (not was.passes() and not was.is_loose())
       and growth * 60 * ticks_a_second <= breaking_shake
   }
 
-  for stand, edit wheel in wheels {
+  for index, edit stand in stands {
     for fault in faults {
-      if fault.stand == stand and fault.second * ticks_a_second == ticks {
-        wheel.suffer(fault.cause, fault.rpm)
+      if fault.stand == index and fault.second * ticks_a_second == ticks {
+        stand.suffer(fault.cause, fault.rpm)
       }
     }
 
-    wheel.tick()
+    stand.tick(ticks + 1)
   }
 
-  wheels
+  stands
 }
 
-fn entry_for(wheels: [Wheel], lamp: Lamp?) -> Entry {
-  Entry { speeds: wheels.map(wheel => wheel.speed), lamp }
+fn entry_for(stands: [Stand], lamp: Lamp?) -> Entry {
+  Entry { speeds: stands.map(stand => stand.wheel().speed), lamp }
 }

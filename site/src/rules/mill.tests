@@ -8,7 +8,7 @@ pub fn run_for(edit mill: Mill, seconds: Int) {
   for _ in 0..seconds * ticks_a_second { mill.tick() }
 }
 
-fn speeds(mill: Mill) -> List<Int> { mill.wheels.map(wheel => Int(wheel.speed)) }
+fn speeds(mill: Mill) -> List<Int> { mill.wheels().map(wheel => Int(wheel.speed)) }
 
 test "a fault strikes its own wheel, once, at its own time" {
   var mill = small_mill()
@@ -24,8 +24,8 @@ test "a wheel at a false standstill fails, and a right one passes however it loo
   mill.carry_lamp(1)
   mill.set_rate(600)
   run_for(edit mill, 20)
-  expect mill.sighting(1).stands_still() and not mill.wheels[1].passes()
-  expect mill.sighting(0).apparent_speed() == -30_000 and mill.wheels[0].passes()
+  expect mill.sighting(1).stands_still() and not mill.wheel(1).passes()
+  expect mill.sighting(0).apparent_speed() == -30_000 and mill.wheel(0).passes()
   expect mill.passed() == 1
 }
 
@@ -57,7 +57,7 @@ test "waving the lamp about changes no verdict" (moves: List<(Bool, Rate)>) {
 
   watched.clock_out()
   ignored.clock_out()
-  expect watched.wheels == ignored.wheels
+  expect watched.wheels() == ignored.wheels()
 }
 
 test "a fault makes a noise at its own stand for six seconds" {

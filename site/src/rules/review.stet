@@ -1,8 +1,9 @@
 // A finished shift, read back from its log: what the player saw, beside what was happening.
 import ./mill { Fault, Lamp, Mill, entries_a_second }
 import ./motion { looks_right }
+import ./stand { Stay }
 import ./strobe { Rate, Sighting, Speed, Spokes, one_rpm }
-import ./wheel { PostedRpm, Wheel, tolerance }
+import ./wheel { PostedRpm, tolerance }
 
 // One wheel at one moment. It has a rate only if the lamp was on it.
 pub data Reading { posted_rpm: PostedRpm, spokes: Spokes, speed: Speed, rate: Rate? }
@@ -63,24 +64,26 @@ pub fn Reading.story(self) -> Story {
 // A run of readings, with both ends included.
 pub data Span { first: Int, last: Int }
 
-// One wheel's whole shift. `wheel` is as the inspector found it.
-pub data Trace { wheel: Wheel, readings: List<Reading>, faults: List<Fault> }
+// One wheel's whole shift. Its `stay` has the wheel as the inspector found it.
+pub data Trace { stay: Stay, readings: List<Reading>, faults: List<Fault> }
 
 pub fn trace_of(mill: Mill, stand: Size) -> Trace {
-  require stand < mill.wheels.size
-  claim identical(result.wheel, mill.wheels[stand]) and result.readings.size == mill.log.size
+  require stand < mill.stands.size
+  claim identical(result.stay, mill.stands[stand].latest())
+    and result.readings.size == mill.log.size
 
   // Each reading is of this wheel, and has the lamp's rate just when the lamp was at this stand.
   claim every index, entry in mill.log {
     reading = result.readings[index]
     reading.speed == entry.speeds[stand]
-      and (reading.posted_rpm, reading.spokes) == (result.wheel.posted_rpm, result.wheel.spokes)
+      and (reading.posted_rpm, reading.spokes)
+        == (result.stay.wheel.posted_rpm, result.stay.wheel.spokes)
       and every rate: Rate {
         (reading.rate == rate) == (entry.lamp == Lamp { stand, rate })
       }
   }
 
-  wheel = mill.wheels[stand]
+  wheel = mill.wheel(stand)
   readings = mill.log.map(entry => Reading {
     posted_rpm: wheel.posted_rpm,
     spokes: wheel.spokes,
@@ -90,7 +93,7 @@ pub fn trace_of(mill: Mill, stand: Size) -> Trace {
 
   turning = readings.count(reading => not reading.is_loose())
   faults = mill.faults.filter(it => it.stand == stand and it.second * entries_a_second < turning)
-  Trace { wheel, readings, faults }
+  Trace { stay: mill.stands[stand].latest(), readings, faults }
 }
 
 // Each reading stands for the time since the one before, so the first doesn't count.

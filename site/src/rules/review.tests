@@ -1,4 +1,4 @@
-import ./wheel { ticks_a_second }
+import ./wheel { Wheel, ticks_a_second }
 
 fn story_at(rpm: Int, rate: Rate?) -> Story {
   Reading { posted_rpm: 600, spokes: 12, speed: rpm * one_rpm, rate }.story()

@@ -117,14 +117,14 @@ pub type Scene {
   pub readonly ms: Size = 0,
 }
 
-pub fn Scene.new(mill: Mill) -> Scene { Scene { looks: List.filled(mill.wheels.size, Look {}) } }
+pub fn Scene.new(mill: Mill) -> Scene { Scene { looks: List.filled(mill.stands.size, Look {}) } }
 
 pub fn Scene.advance(edit self, mill: Mill, ms: FrameMs) {
-  require @looks.size == mill.wheels.size
+  require @looks.size == mill.stands.size
   claim @looks.size == old @looks.size
 
   // Every stand's spokes move and soften as its own wheel's would under the lamp.
-  claim every stand, wheel in mill.wheels {
+  claim every stand, wheel in mill.wheels() {
     seen = Sighting { speed: wheel.speed, spokes: wheel.spokes, rate: mill.lamp.rate }
     shortest_way((old @looks)[stand].phase, @looks[stand].phase) == seen.spoke_drift() * ms
       and softens_in_time((old @looks)[stand].softness, @looks[stand].softness, seen, ms)
@@ -136,14 +136,14 @@ pub fn Scene.advance(edit self, mill: Mill, ms: FrameMs) {
   }
 
   // A fall is timed from when its wheel came loose.
-  claim every stand, wheel in mill.wheels {
+  claim every stand, wheel in mill.wheels() {
     gone = @looks[stand].ms_since_loose - (old @looks)[stand].ms_since_loose
     gone == if wheel.is_loose() { ms } else { 0 }
   }
 
   // The close-up dims while the lamp is on a loose wheel, and otherwise comes back up.
   claim @close_up_light
-    == faded(old @close_up_light, not mill.wheels[mill.lamp.stand].is_loose(), ms)
+    == faded(old @close_up_light, not mill.wheel(mill.lamp.stand).is_loose(), ms)
 
   // Whatever has happened in the mill, no light goes between dark and full in under 0.4 seconds.
   claim is_gentle(old @close_up_light, @close_up_light, ms)
@@ -159,6 +159,6 @@ pub fn Scene.advance(edit self, mill: Mill, ms: FrameMs) {
   @close_up_light = fade(@close_up_light, not mill.lit_wheel().is_loose(), ms)
   for stand, edit look in @looks {
     look.advance(mill.sighting(stand), stand == mill.lamp.stand, ms)
-    if mill.wheels[stand].is_loose() { look.ms_since_loose += ms }
+    if mill.wheel(stand).is_loose() { look.ms_since_loose += ms }
   }
 }

@@ -37,18 +37,18 @@ test "at the nearest false standstill, the next mark down shows which way to bra
 test "a third of a shift's wheels start sound, and at least a third at a false standstill" {
   shift = each(Shift.morning, Shift.dozen, Shift.old_lamp, Shift.night)
   mill = shift.deal(each(0..20))
-  traps = mill.wheels.count(wheel => {
+  traps = mill.wheels().count(wheel => {
     marks = chalk.marks(wheel.posted_rpm, wheel.spokes, mill.top_rate)
     not wheel.passes() and marks.any(rate => seen(wheel.speed / one_rpm, wheel.spokes, rate) == 0)
   })
 
-  expect mill.wheels.size == shift.wheels
+  expect mill.stands.size == shift.wheels
   expect 3 * mill.passed() == shift.wheels and 3 * traps >= shift.wheels
 }
 
 test "a wheel's spokes don't give away whether it starts sound" {
   spokes = each(spoke_counts)
-  dealt = List.filled_by(40, seed => seed).flat_map(seed => Shift.dozen.deal(seed).wheels)
+  dealt = List.filled_by(40, seed => seed).flat_map(seed => Shift.dozen.deal(seed).wheels())
   alike = dealt.filter(wheel => wheel.spokes == spokes)
   expect alike.any(wheel => wheel.passes()) and alike.any(wheel => not wheel.passes())
 }
@@ -76,11 +76,11 @@ test "a player who goes by the shake and the lamp, at ten seconds a wheel, saves
   shift = each(Shift.all)
   var mill = shift.deal(each(0..12))
   while not mill.is_over() {
-    before = mill.wheels.map(wheel => wheel.shake)
+    before = mill.wheels().map(wheel => wheel.shake)
     spend(edit mill, 1)
     stands = List.filled_by(shift.wheels, stand => stand)
-    worsening = stands.filter(stand => mill.wheels[stand].shake > before[stand])
-    worst = worsening.max_by(stand => mill.wheels[stand].shake) else continue
+    worsening = stands.filter(stand => mill.wheel(stand).shake > before[stand])
+    worst = worsening.max_by(stand => mill.wheel(stand).shake) else continue
     mill.carry_lamp(worst)
     spend(edit mill, 8)
     error = judge_error(edit mill)
