@@ -1,5 +1,5 @@
 // A shift in progress: the wheels, the one lamp, the clock, and a log of all three.
-import ./stand { Stand }
+import ./stand { Signing, Stand, empty_seconds }
 import ./strobe { Rate, Sighting, Speed, lowest_rate }
 import ./wheel { Cause, FaultRpm, Wheel, breaking_shake, notch_reached, ticks_a_second }
 
@@ -11,7 +11,10 @@ const noise_seconds = 6
 pub data Lamp { stand: Size, rate: Rate }
 pub data Fault { second: Size, stand: Size, cause: Cause, rpm: FaultRpm }
 
-// One moment of the log. It has no lamp if the player had already gone home.
+pub fn Fault.tick(self) -> Int { @second * ticks_a_second }
+
+// One moment of the log. It has no lamp if the player had already gone home. An empty stand's speed
+// is that of the wheel which has just left it.
 pub data Entry { speeds: List<Speed>, lamp: Lamp? }
 
 pub type Mill {
@@ -20,6 +23,7 @@ pub type Mill {
   pub readonly lamp: Lamp,
   pub readonly top_rate: Rate,
   pub readonly seconds: u16,
+  pub readonly is_piecework: Bool,
   pub readonly ticks: Size = 0,
   pub readonly log: List<Entry>,
 }
@@ -28,21 +32,54 @@ pub type Mill {
   // The log has the start and every quarter of a second since, with a speed for each wheel.
   claim @log.size == 1 + @ticks * 4 / ticks_a_second
   claim every entry in @log { entry.speeds.size == @stands.size }
+  claim every stand in @stands { keeps_time(stand, @ticks, @seconds * ticks_a_second) }
+  // Piecework has a wheel in each queue for every three seconds, and no other shift has a signing.
+  claim every stand in @stands {
+    if @is_piecework {
+      stand.queue.size * 3 >= @seconds
+    } else {
+      stand.stays.size == 1 and not stand.is_empty()
+    }
+  }
 
+// Nothing is dated later than `now`, and no wheel comes to an empty stand at or after the whistle.
+// Until then, none stays empty for more than three seconds.
+spec fn keeps_time(stand: Stand, now: Int, whistle: Int) -> Bool {
+  (every turn, stay in stand.stays {
+    stay.arrived <= now
+      and (turn == 0 or stay.arrived < whistle)
+      and if stay.signing is some(signing) { signing.tick <= now }
+  }) and if stand.latest().signing is some(signing) { min(now, whistle - 1) < signing.tick + 60 }
+}
+
+// Whenever a stand is waiting for a wheel, its queue has one.
+pub proof fn no_queue_runs_out(mill: Mill) {
+  claim every stand in mill.stands {
+    if stand.is_empty() and not mill.is_over() { stand.stays.size <= stand.queue.size }
+  }
+}
+
+// With a queue for each stand, the shift is Piecework.
 pub fn Mill.new(
   wheels: List<Wheel>,
   take faults: List<Fault>,
   top_rate: Rate,
   seconds: u16,
+  queues: List<List<Wheel>> = [],
 ) -> Mill {
-  require not wheels.is_empty() and wheels.all(wheel => not wheel.is_loose())
+  require not wheels.is_empty() and (queues.is_empty() or queues.size == wheels.size)
+  require queues.all(queue => queue.size * empty_seconds >= seconds)
   claim result.ticks == 0 and result.has_just_logged(result.lamp)
 
   // The last shift left the dial somewhere unhelpful.
   lamp = Lamp { stand: 0, rate: min(437, top_rate) }
-  stands = wheels.map(wheel => Stand(wheel))
+  is_piecework = not queues.is_empty()
+  stands = List.filled_by(wheels.size, stand => {
+    Stand(wheels[stand], if is_piecework { queues[stand] } else { List<Wheel>() })
+  })
+
   log: List<Entry> = [entry_for(stands, lamp)]
-  Mill { stands, faults, lamp, top_rate, seconds, log }
+  Mill { stands, faults, lamp, top_rate, seconds, is_piecework, log }
 }
 
 // Whether the latest entry has this lamp, and each wheel's true speed.
@@ -62,11 +99,16 @@ pub fn Mill.wheels(self) -> List<Wheel> { @stands.map(stand => stand.wheel()) }
 
 pub fn Mill.lit_wheel(self) -> read Wheel { @wheel(@lamp.stand) }
 
-// What the lamp shows of a wheel, at the rate that it's set to now.
+pub fn Mill.lit_stand(self) -> read Stand { @stands[@lamp.stand] }
+
+// What the lamp shows of a wheel, at the rate that it's set to now. A signed wheel fades out as it
+// was last seen, since another rate could show whether it passed.
 pub fn Mill.sighting(self, stand: Size) -> Sighting {
   require stand < @stands.size
 
-  Sighting { speed: @wheel(stand).speed, spokes: @wheel(stand).spokes, rate: @lamp.rate }
+  stay = @stands[stand].latest()
+  rate = stay.signing?.rate else @lamp.rate
+  Sighting { speed: stay.wheel.speed, spokes: stay.wheel.spokes, rate }
 }
 
 pub fn Mill.seconds_gone(self) -> Int { @ticks / ticks_a_second }
@@ -81,15 +123,17 @@ pub fn Mill.passed(self) -> Size {
   @wheels().count(wheel => wheel.passes())
 }
 
-// The fault that's making a noise at a stand, if any.
+// The fault that's making a noise at a stand, if any. It goes with the wheel that it struck.
 pub fn Mill.noise_at(self, stand: Size) -> Cause? {
   require stand < @stands.size
 
-  if @wheel(stand).is_loose() { return none }
-  now = @seconds_gone()
-  @faults.first_where(
-    fault => fault.stand == stand and 0 <= now - fault.second < noise_seconds
-  )?.cause
+  claim if @stands[stand].is_empty() { result is none }
+
+  if not @stands[stand].is_turning() { return none }
+  (now, arrived) = (@seconds_gone(), @stands[stand].latest().arrived)
+  @faults.first_where(fault => {
+    fault.stand == stand and fault.tick() >= arrived and 0 <= now - fault.second < noise_seconds
+  })?.cause
 }
 
 pub fn Mill.carry_lamp(edit self, stand: Int) {
@@ -109,12 +153,17 @@ pub fn Mill.set_rate(edit self, rate: Int) {
 
 // The player can reach only the brake that's beside the lamp.
 pub fn Mill.set_brake(edit self, notches: Int) {
-  claim @lit_wheel().brake == notch_reached(old @lit_wheel(), notches)
+  claim if old @lit_stand().is_empty() {
+    identical(self, old self)
+  } else {
+    @lit_wheel().brake == notch_reached(old @lit_wheel(), notches)
+  }
 
   // Nothing else changes, so a brake takes time to act.
   claim identical(self, Mill { ..old self, stands: @stands }) and @stands.size == old @stands.size
   claim @lit_wheel().speed == old @lit_wheel().speed
   claim @lit_wheel().shake == old @lit_wheel().shake
+  claim @lit_stand().keeps_record(old @lit_stand())
   claim every stand in 0..@stands.size {
     stand == @lamp.stand or identical(@stands[stand], old @stands[stand])
   }
@@ -122,14 +171,52 @@ pub fn Mill.set_brake(edit self, notches: Int) {
   @stands[@lamp.stand].set_brake(notches)
 }
 
+pub fn Mill.can_sign(self) -> Bool {
+  claim result
+    == (@is_piecework
+      and @ticks < @seconds * ticks_a_second
+      and @lit_stand().latest().signing is none
+      and @lit_wheel().speed > 0)
+
+  @is_piecework and not @is_over() and @lit_stand().is_turning()
+}
+
+// Sends the lit wheel to the inspector.
+pub fn Mill.sign_off(edit self) {
+  claim if not old @can_sign() { identical(self, old self) }
+
+  // The wheel is put on record as it is at this instant, and nothing else changes.
+  claim if old @can_sign() {
+    identical(@lit_wheel(), old @lit_wheel())
+      and @lit_stand().latest().signing == Signing { tick: @ticks, rate: @lamp.rate }
+  }
+
+  claim @lit_stand().keeps_record(old @lit_stand())
+  claim @lit_stand().stays.size == old @lit_stand().stays.size
+  claim identical(self, Mill { ..old self, stands: @stands }) and @stands.size == old @stands.size
+  claim every stand in 0..@stands.size {
+    stand == @lamp.stand or identical(@stands[stand], old @stands[stand])
+  }
+
+  if @can_sign() {
+    @stands[@lamp.stand].sign_off(Signing { tick: @ticks, rate: @lamp.rate })
+  }
+}
+
 pub fn Mill.tick(edit self) {
   // Nothing changes after the whistle.
   claim if old @is_over() { identical(self, old self) }
 
   // The wheels go their way wherever the lamp is, and whatever its rate.
-  claim if not old @is_over() { @stands == after_tick(old @stands, @faults, old @ticks) }
+  claim if not old @is_over() {
+    @stands == after_tick(old @stands, @faults, old @ticks, @seconds)
+  }
+
   claim if not old @is_over() { @ticks == old @ticks + 1 }
   claim identical(self, Mill { ..old self, stands: @stands, ticks: @ticks, log: @log })
+
+  // Nothing that happens later changes a signed wheel.
+  claim every index, was in old @stands { @stands[index].keeps_record(was) }
 
   // The log is never rewritten, and a new entry tells the truth.
   claim @log.size >= old @log.size and @log[..old @log.size] == old @log
@@ -143,8 +230,9 @@ pub fn Mill.clock_out(edit self) {
   claim @is_over() and @ticks == @seconds * ticks_a_second
 
   // The wheels end up just as they would if the player had stayed, and touched no brake.
-  claim @stands == after_ticks(old @stands, @faults, old @ticks, @ticks)
+  claim @stands == after_ticks(old @stands, @faults, old @ticks, @ticks, @seconds)
   claim identical(self, Mill { ..old self, stands: @stands, ticks: @ticks, log: @log })
+  claim every index, was in old @stands { @stands[index].keeps_record(was) }
 
   // The log keeps what it had, and says that nobody saw the rest.
   claim @log.size >= old @log.size and @log[..old @log.size] == old @log
@@ -154,49 +242,73 @@ pub fn Mill.clock_out(edit self) {
   while not @is_over() { @advance(none) }
 }
 
-spec fn after_ticks(stands: List<Stand>, faults: [Fault], from: Size, to: Size) -> List<Stand> {
+spec fn after_ticks(
+  stands: List<Stand>,
+  faults: [Fault],
+  from: Size,
+  to: Size,
+  seconds: u16,
+) -> List<Stand> {
   require stands.size <= Size.max_items()
   claim result.size == stands.size
 
   if to <= from { return stands }
-  after_tick(after_ticks(stands, faults, from, to - 1), faults, to - 1)
+  after_tick(after_ticks(stands, faults, from, to - 1, seconds), faults, to - 1, seconds)
 }
 
 fn Mill.advance(edit self, lamp: Lamp?) {
   proved require not @is_over()
   claim if @log.size > old @log.size { @has_just_logged(lamp) }
 
-  @stands = after_tick(@stands, @faults, @ticks)
+  @stands = after_tick(@stands, @faults, @ticks, @seconds)
   @ticks += 1
   if @ticks % ticks_an_entry == 0 { @log.push(entry_for(@stands, lamp)) }
 }
 
-fn after_tick(take stands: List<Stand>, faults: [Fault], ticks: Size) -> List<Stand> {
+fn after_tick(take stands: List<Stand>, faults: [Fault], ticks: Size, seconds: u16) -> List<Stand> {
   claim result.size == stands.size
 
   // Time and faults move no brake, change no plate, and bring back no loose wheel.
   claim every index, stand in stands {
     (was, now) = (stand.wheel(), result[index].wheel())
-    (now.brake, now.posted_rpm, now.spokes) == (was.brake, was.posted_rpm, was.spokes)
-      and (now.is_loose() or not was.is_loose())
+    if not stand.is_empty() {
+      (now.brake, now.posted_rpm, now.spokes) == (was.brake, was.posted_rpm, was.spokes)
+        and (now.is_loose() or not was.is_loose())
+        and result[index].stays.size == stand.stays.size
+        and not result[index].is_empty()
+    }
   }
 
   // Each wheel's shake follows its own speed, and a calm one lasts a minute whatever strikes it.
   claim every index, stand in stands {
     was = stand.wheel()
     growth = result[index].wheel().shake - was.shake
-    (growth > 0) == (not was.passes() and not was.is_loose())
-      and growth * 60 * ticks_a_second <= breaking_shake
+    if not stand.is_empty() {
+      (growth > 0) == (not was.passes() and not was.is_loose())
+        and growth * 60 * ticks_a_second <= breaking_shake
+    }
+  }
+
+  // No fault touches an empty stand. When its time is up, it gets its queue's next wheel as dealt.
+  claim every index, stand in stands {
+    if stand.latest().signing is some(signing) {
+      if ticks + 1 == signing.tick + 60 and ticks + 1 < seconds * 20 {
+        result[index].stays.size == stand.stays.size + 1
+          and not result[index].is_empty()
+          and identical(result[index].wheel(), stand.queue[stand.stays.size - 1])
+      } else {
+        identical(result[index], stand)
+      }
+    }
   }
 
   for index, edit stand in stands {
     for fault in faults {
-      if fault.stand == index and fault.second * ticks_a_second == ticks {
-        stand.suffer(fault.cause, fault.rpm)
-      }
+      if fault.stand == index and fault.tick() == ticks { stand.suffer(fault.cause, fault.rpm) }
     }
 
     stand.tick(ticks + 1)
+    if ticks + 1 < seconds * ticks_a_second { stand.fill(ticks + 1) }
   }
 
   stands
