@@ -4,7 +4,7 @@ import ./game
 import ./paint/pen { paint_each_frame }
 import ./paint/room { Room, columns_for }
 import ./paint/shop
-import ./rules/wheel { Cause, Wheel }
+import ./rules/wheel { Cause, Wheel, shake_percent }
 
 fn paint(canvas: HTMLCanvasElement) {
   await paint_each_frame(canvas, (pen, width, height) => {
@@ -51,7 +51,7 @@ view Stand(stand: Size, wheel: Wheel) {
 }
 
 view Plate(stand: Size, wheel: Wheel) {
-  live percent = wheel.shake_percent()
+  live percent = shake_percent(game.mill.shake_shown(stand))
 
   <span class="plate" id="plate-{stand}" class.alarming={@percent >= 60}>
     <b>"{stand + 1} "</b>

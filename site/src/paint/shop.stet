@@ -42,7 +42,7 @@ fn draw_stand(pen: Pen, room: Room, mill: Mill, scene: Scene, stand: Size, is_ca
     return
   }
 
-  offset = if is_calm { (0.0, 0.0) } else { trouble.wobble(wheel, ms) }
+  offset = if is_calm { (0.0, 0.0) } else { trouble.wobble(mill.shake_shown(stand), ms) }
   place(pen, offset, () => flywheel.draw(pen, wheel.spokes, look, ms))
   if mill.noise_at(stand) is some(cause) {
     trouble.draw_dust(pen, if cause.is_belt { (16.0, -62.0) } else { (0.0, 0.0) }, ms)

@@ -3,14 +3,14 @@ import browser
 import math { pi }
 import ../rules/scene { Look, fall_ms }
 import ../rules/strobe { Spokes }
-import ../rules/wheel { Wheel, breaking_shake }
+import ../rules/wheel { Shake, breaking_shake }
 import ./flywheel
 import ./pen { Pen, Point, disc }
 import ./stand { axle_height }
 
 // How far a shaking wheel is from its axle's proper place.
-pub fn wobble(wheel: Wheel, ms: Int) -> Point {
-  reach = 4.5 * F64(wheel.shake) / F64(breaking_shake)
+pub fn wobble(shake: Shake, ms: Int) -> Point {
+  reach = 4.5 * F64(shake) / F64(breaking_shake)
   (reach * (F64(ms) / 31.0).sin(), 0.7 * reach * (F64(ms) / 23.0).cos())
 }
 

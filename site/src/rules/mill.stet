@@ -1,7 +1,7 @@
 // A shift in progress: the wheels, the one lamp, the clock, and a log of all three.
 import ./stand { Signing, Stand, empty_seconds }
 import ./strobe { Rate, Sighting, Speed, lowest_rate }
-import ./wheel { Cause, FaultRpm, Wheel, breaking_shake, notch_reached, ticks_a_second }
+import ./wheel { Cause, FaultRpm, Shake, Wheel, breaking_shake, notch_reached, ticks_a_second }
 
 pub const entries_a_second = 4
 const ticks_an_entry = ticks_a_second / entries_a_second
@@ -121,6 +121,21 @@ pub fn Mill.passed(self) -> Size {
   claim result == @wheels().count(wheel => (wheel.speed - wheel.posted_rpm * 1000).abs() <= 3000)
 
   @wheels().count(wheel => wheel.passes())
+}
+
+// The shake that a stand's bar and its wheel's jiggle show.
+pub fn Mill.shake_shown(self, stand: Size) -> Shake {
+  require stand < @stands.size
+  claim if not @is_piecework or @wheel(stand).is_loose() { result == @wheel(stand).shake }
+  claim if @is_piecework and @stands[stand].is_turning() {
+    result == @stands[stand].latest().shake_read
+  }
+
+  claim if @stands[stand].is_empty() { result == 0 }
+
+  stay = @stands[stand].latest()
+  if stay.is_signed() { return 0 }
+  if @is_piecework and not stay.wheel.is_loose() { stay.shake_read } else { stay.wheel.shake }
 }
 
 // The fault that's making a noise at a stand, if any. It goes with the wheel that it struck.
@@ -289,12 +304,21 @@ fn after_tick(take stands: List<Stand>, faults: [Fault], ticks: Size, seconds: u
     }
   }
 
+  // A turning wheel's shake is read every twenty seconds, and the reading stands until the next.
+  claim every index, stand in stands {
+    (was, now) = (stand.latest(), result[index].latest())
+    if not stand.is_empty() {
+      now.shake_read == if (ticks + 1) % 400 == 0 { now.wheel.shake } else { was.shake_read }
+    }
+  }
+
   // No fault touches an empty stand. When its time is up, it gets its queue's next wheel as dealt.
   claim every index, stand in stands {
     if stand.latest().signing is some(signing) {
       if ticks + 1 == signing.tick + 60 and ticks + 1 < seconds * 20 {
         result[index].stays.size == stand.stays.size + 1
           and not result[index].is_empty()
+          and result[index].latest().shake_read == 0
           and identical(result[index].wheel(), stand.queue[stand.stays.size - 1])
       } else {
         identical(result[index], stand)

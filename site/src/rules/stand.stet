@@ -1,10 +1,13 @@
 // One test stand, and each wheel that has been on it. Times are in ticks from the shift's start.
 import ./strobe { Rate }
-import ./wheel { Cause, FaultRpm, Wheel, neutral_brake, ticks_a_second }
+import ./wheel { Cause, FaultRpm, Shake, Wheel, neutral_brake, ticks_a_second }
 
 // How long a stand is empty after a signing.
 pub const empty_seconds = 3
 const empty_ticks = empty_seconds * ticks_a_second
+
+// How often the shake is read in Piecework.
+pub const reading_seconds = 20
 
 // When a wheel was signed for, and the lamp's rate just then.
 pub data Signing { tick: Size, rate: Rate }
@@ -15,6 +18,7 @@ pub type Stay {
   pub readonly arrived: Size,
   pub readonly fell: Size? = none,
   pub readonly signing: Signing? = none,
+  pub readonly shake_read: Shake = 0,
 }
   claim (@fell is not none) == @wheel.is_loose()
   claim if @signing is some(signing) { signing.tick >= @arrived and not @wheel.is_loose() }
@@ -91,6 +95,7 @@ fn Stay.tick(edit self, now: Size) {
   claim @fell == if @wheel.is_loose() and not old @wheel.is_loose() { now } else { old @fell }
 
   @wheel.tick()
+  if now % (reading_seconds * ticks_a_second) == 0 { @shake_read = @wheel.shake }
   if @wheel.is_loose() and @fell is none { @fell = now }
 }
 

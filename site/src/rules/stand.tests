@@ -1,5 +1,6 @@
 import ./mill { Fault, Mill }
 import ./strobe { Sighting }
+import ./wheel { shake_percent }
 
 pub fn sound() -> Wheel { Wheel(900, 10, 0, 3) }
 
@@ -96,4 +97,32 @@ test "another mark can't expose a false standstill once it's signed" {
   expect mill.sighting(0).stands_still() and mill.lamp.rate == 864
   run_until(edit mill, 3)
   expect mill.sighting(0) == Sighting { speed: 900_000, spokes: 10, rate: 864 }
+}
+
+fn bar_at(edit mill: Mill, second: Int) -> Int {
+  run_until(edit mill, second)
+  shake_percent(mill.shake_shown(0))
+}
+
+test "in Piecework the shake is read every twenty seconds, and in other shifts all the time" {
+  fast = Wheel(720, 12, 80, 3)
+  var late = piecework([fast]), prompt = Mill([fast], [], 1200, 180)
+  for (second, read_late, read_promptly) in [
+    (19, 0, 15), (20, 16, 16), (21, 16, 17), (39, 16, 32), (41, 33, 34), (118, 84, 99),
+  ] {
+    expect (bar_at(edit late, second), bar_at(edit prompt, second)) == (read_late, read_promptly)
+  }
+
+  // The fall doesn't wait for the reading at 2:00.
+  run_until(edit late, 119, ticks: 1)
+  expect shake_percent(late.shake_shown(0)) == 100 and late.lit_wheel().is_loose()
+}
+
+test "no reading shows at an empty stand, and a new wheel shows none until the next" {
+  var mill = piecework([Wheel(720, 12, 80, 3)])
+  expect bar_at(edit mill, 38) == 16
+  mill.sign_off()
+  expect bar_at(edit mill, 38) == 0 and bar_at(edit mill, 41) == 0
+  mill.set_brake(40)
+  expect bar_at(edit mill, 59) == 0 and bar_at(edit mill, 60) == 15
 }

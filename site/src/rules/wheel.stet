@@ -18,6 +18,8 @@ pub type Brake = Int where 0 <= it <= tightest_brake
 pub const breaking_shake = 1_000_000
 pub type Shake = Int where 0 <= it <= breaking_shake
 
+pub fn shake_percent(shake: Shake) -> Int { shake * 100 / breaking_shake }
+
 // How quickly a stand's bolts work loose.
 pub type Wear = Int where 1 <= it <= 5
 
@@ -64,8 +66,6 @@ pub fn Wheel.new(posted_rpm: PostedRpm, spokes: Spokes, off_by_rpm: DriftRpm, we
 pub fn Wheel.error(self) -> Int { @speed - @posted_rpm * one_rpm }
 
 pub fn Wheel.is_loose(self) -> Bool { @shake == breaking_shake }
-
-pub fn Wheel.shake_percent(self) -> Int { @shake * 100 / breaking_shake }
 
 pub fn Wheel.passes(self) -> Bool {
   // Only the true speed counts, and it has to be within 3 rpm of the posted one.

@@ -40,7 +40,7 @@ test "a belt slips at once, and a bearing drags little by little" {
 test "a wheel that's left off speed shakes loose, and no brake brings it back" {
   var wheel = running(40)
   wheel.run(99)
-  expect wheel.shake_percent() == 99 and not wheel.is_loose()
+  expect shake_percent(wheel.shake) == 99 and not wheel.is_loose()
   wheel.run(1)
   expect wheel.is_loose()
   wheel.set_brake(160)
