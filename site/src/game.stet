@@ -4,7 +4,7 @@ import ./noises
 import ./records
 import ./rules/chalk
 import ./rules/mill { Mill }
-import ./rules/review { Trace, trace_of }
+import ./rules/review { Trace, traces_of }
 import ./rules/scene { FrameMs, Scene, frame_ms }
 import ./rules/shifts { Shift }
 import ./rules/strobe { Rate }
@@ -102,7 +102,7 @@ pub action abandon() {
 
 fn finish() {
   @mill.clock_out()
-  @traces = List.filled_by(@mill.stands.size, stand => trace_of(@mill, stand))
+  @traces = traces_of(@mill)
   @phase = :report
   noises.play(:whistle)
   records.note(@shift, @mill.passed())

@@ -11,8 +11,20 @@ pub table Verdict | label: Str {
   loose           | "Loose"
 }
 
-// One row of the sheet. `wheel` is the number on its plate, and its times are in seconds.
-pub data Finding { wheel: Int, posted: Int, speed: Int, fell: Int?, fooled: Int, verdict: Verdict }
+// One row of the sheet. `wheel` is its place there, from 1, and its times are in seconds. Only
+// Piecework shows `signed` and `pay`.
+pub data Finding {
+  wheel: Int,
+  name: Text,
+  posted: Int,
+  speed: Int,
+  fell: Int?,
+  fooled: Int,
+  verdict: Verdict,
+  signed: Int?,
+  pay: Int,
+}
+
 pub Finding is fields.Fields
 
 // The verdict that's due, which can't depend on anything but these two speeds.
@@ -26,37 +38,68 @@ pub fn sheet(traces: [Trace]) -> List<Finding> {
   claim result.size == traces.size
 
   // Each row is about its own wheel, and judges it on its true speed alone.
-  claim every stand, row in result {
-    wheel = traces[stand].stay.wheel
-    row.wheel == stand + 1
+  claim every index, row in result {
+    wheel = traces[index].stay.wheel
+    row.wheel == index + 1
+      and row.name == traces[index].name
       and row.posted == wheel.posted_rpm
       and row.verdict == deserved(wheel.posted_rpm, wheel.speed)
   }
 
   // The speed that's shown is true to a tenth of an rpm, and deserves the verdict beside it.
-  claim every stand, row in result {
+  claim every index, row in result {
     row.speed % 100 == 0
-      and (row.speed - traces[stand].stay.wheel.speed).abs() < 100
+      and (row.speed - traces[index].stay.wheel.speed).abs() < 100
       and row.verdict == deserved(row.posted, row.speed)
   }
 
   // It gives the time of a fall just if the wheel is loose.
-  claim every stand, row in result {
+  claim every index, row in result {
     (row.fell is not none) == (row.verdict == :loose)
-      and row.fell == traces[stand].stay.fell.map(tick => tick / 20)
+      and row.fell == traces[index].stay.fell.map(tick => tick / 20)
   }
 
-  List.filled_by(traces.size, stand => finding(stand, traces[stand]))
+  // A signed wheel earns a shilling if it passes, and costs two if it fails. So does a loose one.
+  claim every index, row in result {
+    row.signed == traces[index].stay.signing.map(signing => signing.tick / 20)
+      and (row.pay == 1) == (row.signed is not none and row.verdict == :passed)
+      and (row.pay == 0) == (row.signed is none and row.verdict != :loose)
+      and row.pay is 1 | 0 | -2
+  }
+
+  List.filled_by(traces.size, index => finding(index, traces[index]))
 }
 
-fn finding(stand: Int, trace: Trace) -> Finding {
+// What a sheet of Piecework comes to. `passed` counts only signed wheels.
+pub data Tally { pay: Int, signed: Size, passed: Size }
+
+pub fn tally(rows: [Finding]) -> Tally {
+  Tally {
+    pay: rows.sum(row => row.pay),
+    signed: rows.count(row => row.signed is not none),
+    passed: rows.count(row => row.signed is not none and row.verdict == :passed),
+  }
+}
+
+// The rows add up to the pay, which is just what the signings and the falls come to.
+pub proof fn the_rows_add_up(traces: [Trace]) {
+  spec total = tally(sheet(traces))
+  spec fallen = sheet(traces).count(row => row.verdict == :loose)
+  claim total.pay == sheet(traces).sum(row => row.pay)
+  claim total.pay == total.passed - 2 * (total.signed - total.passed + fallen)
+}
+
+fn finding(index: Int, trace: Trace) -> Finding {
   Finding {
-    wheel: stand + 1,
+    wheel: index + 1,
+    name: trace.name,
     posted: trace.stay.wheel.posted_rpm,
     speed: rounded_speed(trace.stay.wheel),
     fell: trace.stay.fell.map(tick => tick / ticks_a_second),
     fooled: trace.seconds_fooled(),
     verdict: verdict_on(trace.stay.wheel),
+    signed: trace.stay.signing.map(signing => signing.tick / ticks_a_second),
+    pay: trace.stay.pay(),
   }
 }
 

@@ -4,7 +4,7 @@ import ./strobe { Rate, Sighting, Speed, lowest_rate }
 import ./wheel { Cause, FaultRpm, Shake, Wheel, breaking_shake, notch_reached, ticks_a_second }
 
 pub const entries_a_second = 4
-const ticks_an_entry = ticks_a_second / entries_a_second
+pub const ticks_an_entry = ticks_a_second / entries_a_second
 const noise_seconds = 6
 
 // `stand` is a wheel's place in the mill, counted from 0.
@@ -98,6 +98,11 @@ pub fn Mill.wheel(self, stand: Size) -> read Wheel {
 pub fn Mill.wheels(self) -> List<Wheel> { @stands.map(stand => stand.wheel()) }
 
 pub fn Mill.lit_wheel(self) -> read Wheel { @wheel(@lamp.stand) }
+
+// The name on the plate of a stand's wheel. `turn` is how many came there before it.
+pub fn Mill.name_of(self, stand: Size, turn: Size) -> Text {
+  if @is_piecework { "{stand + 1}-{turn + 1}" } else { "{stand + 1}" }
+}
 
 pub fn Mill.lit_stand(self) -> read Stand { @stands[@lamp.stand] }
 

@@ -1,9 +1,9 @@
 // A finished shift, read back from its log: what the player saw, beside what was happening.
-import ./mill { Fault, Lamp, Mill, entries_a_second }
+import ./mill { Fault, Lamp, Mill, entries_a_second, ticks_an_entry }
 import ./motion { looks_right }
 import ./stand { Stay }
 import ./strobe { Rate, Sighting, Speed, Spokes, one_rpm }
-import ./wheel { PostedRpm, tolerance }
+import ./wheel { PostedRpm, Wheel, tolerance }
 
 // One wheel at one moment. It has a rate only if the lamp was on it.
 pub data Reading { posted_rpm: PostedRpm, spokes: Spokes, speed: Speed, rate: Rate? }
@@ -64,17 +64,64 @@ pub fn Reading.story(self) -> Story {
 // A run of readings, with both ends included.
 pub data Span { first: Int, last: Int }
 
-// One wheel's whole shift. Its `stay` has the wheel as the inspector found it.
-pub data Trace { stay: Stay, readings: List<Reading>, faults: List<Fault> }
+// One wheel's whole time on its stand. Its `stay` has the wheel as the inspector found it. There's
+// a reading for each entry that was logged in that time, and then one for the instant of a signing.
+pub data Trace {
+  stand: Size,
+  turn: Size,
+  name: Text,
+  stay: Stay,
+  readings: List<Reading>,
+  faults: List<Fault>,
+}
 
-pub fn trace_of(mill: Mill, stand: Size) -> Trace {
-  require stand < mill.stands.size
-  claim identical(result.stay, mill.stands[stand].latest())
-    and result.readings.size == mill.log.size
+pub fn traces_of(mill: Mill) -> List<Trace> {
+  // Every wheel that reached a stand is here just once, by stand and then by turn.
+  claim every trace in result {
+    trace.stand < mill.stands.size
+      and trace.turn < mill.stands[trace.stand].stays.size
+      and identical(trace.stay, mill.stands[trace.stand].stays[trace.turn])
+  }
+
+  claim every stand in 0..mill.stands.size {
+    every turn in 0..mill.stands[stand].stays.size {
+      any trace in result { trace.stand == stand and trace.turn == turn }
+    }
+  }
+
+  claim every later in 0..result.size {
+    every earlier in 0..later {
+      comes_before(result[earlier], result[later].stand, result[later].turn)
+    }
+  }
+
+  var traces = List<Trace>()
+  for stand in 0..mill.stands.size {
+    for turn in 0..mill.stands[stand].stays.size { traces.push(trace_of(mill, stand, turn: turn)) }
+  }
+
+  traces
+}
+
+spec fn comes_before(trace: Trace, stand: Int, turn: Int) -> Bool {
+  trace.stand < stand or (trace.stand == stand and trace.turn < turn)
+}
+
+fn first_entry(stay: Stay) -> Size { stay.arrived.ceil_div(ticks_an_entry) }
+
+pub fn trace_of(mill: Mill, stand: Size, turn: Size = 0) -> Trace {
+  require stand < mill.stands.size and turn < mill.stands[stand].stays.size
+  claim (result.stand, result.turn) == (stand, turn)
+  claim identical(result.stay, mill.stands[stand].stays[turn])
+
+  // The readings cover just the entries from the wheel's arrival until it's signed.
+  spec from = (result.stay.arrived + 4) / 5
+  spec to = if result.stay.signing is some(signing) { signing.tick / 5 + 1 } else { mill.log.size }
+  claim result.readings.size == to - from + if result.stay.is_signed() { 1 } else { 0 }
 
   // Each reading is of this wheel, and has the lamp's rate just when the lamp was at this stand.
-  claim every index, entry in mill.log {
-    reading = result.readings[index]
+  claim every index in from..to {
+    (entry, reading) = (mill.log[index], result.readings[index - from])
     reading.speed == entry.speeds[stand]
       and (reading.posted_rpm, reading.spokes)
         == (result.stay.wheel.posted_rpm, result.stay.wheel.spokes)
@@ -83,24 +130,54 @@ pub fn trace_of(mill: Mill, stand: Size) -> Trace {
       }
   }
 
-  wheel = mill.wheel(stand)
-  readings = mill.log.map(entry => Reading {
-    posted_rpm: wheel.posted_rpm,
-    spokes: wheel.spokes,
-    speed: entry.speeds[stand],
-    rate: if entry.lamp is some(lamp) and lamp.stand == stand { lamp.rate } else { none },
+  // A signed wheel's last reading has the speed that it was judged on, and the rate just then.
+  claim if result.stay.signing is some(signing) {
+    judged = result.stay.wheel
+    result.readings[to - from] == Reading {
+      posted_rpm: judged.posted_rpm,
+      spokes: judged.spokes,
+      speed: judged.speed,
+      rate: signing.rate,
+    }
+  }
+
+  stay = mill.stands[stand].stays[turn]
+  last_tick = stay.signing?.tick else mill.ticks
+  var readings = mill.log[first_entry(stay)..last_tick / ticks_an_entry + 1].map(entry => {
+    rate: Rate? = if entry.lamp is some(lamp) and lamp.stand == stand { lamp.rate } else { none }
+    reading_of(stay.wheel, entry.speeds[stand], rate)
   })
 
-  turning = readings.count(reading => not reading.is_loose())
-  faults = mill.faults.filter(it => it.stand == stand and it.second * entries_a_second < turning)
-  Trace { stay: mill.stands[stand].latest(), readings, faults }
+  if stay.signing is some(signing) {
+    readings.push(reading_of(stay.wheel, stay.wheel.speed, signing.rate))
+  }
+
+  last_turning = if stay.fell is some(tick) { tick - 1 } else { last_tick }
+  faults = mill.faults.filter(it => it.stand == stand and stay.arrived <= it.tick() <= last_turning)
+  Trace { stand, turn, name: mill.name_of(stand, turn), stay, readings, faults }
 }
 
-// Each reading stands for the time since the one before, so the first doesn't count.
-fn Trace.readings_watched(self) -> Int { @readings[1..].count(it => it.sighting() is not none) }
+fn reading_of(wheel: Wheel, speed: Speed, rate: Rate?) -> Reading {
+  Reading { posted_rpm: wheel.posted_rpm, spokes: wheel.spokes, speed, rate }
+}
+
+// When a reading was taken.
+pub fn Trace.tick_of(self, index: Int) -> Int {
+  logged = (first_entry(@stay) + index) * ticks_an_entry
+  min(logged, @stay.signing?.tick else logged)
+}
+
+// Each entry stands for the time since the one before. So one that was logged just as the wheel
+// arrived doesn't count, and nor does a signing, which takes no time.
+fn Trace.timed_readings(self) -> [Reading] {
+  first = if @stay.arrived % ticks_an_entry == 0 { 1 } else { 0 }
+  @readings[first..@readings.size - if @stay.is_signed() { 1 } else { 0 }]
+}
+
+fn Trace.readings_watched(self) -> Int { @timed_readings().count(it => it.sighting() is not none) }
 
 fn Trace.readings_fooled(self) -> Int {
-  @readings[1..].count(it => it.story() == :false_standstill)
+  @timed_readings().count(it => it.story() == :false_standstill)
 }
 
 // A part of a second is rounded up, so add up the readings first.
@@ -139,8 +216,10 @@ pub fn Trace.false_standstills(self) -> List<Span> {
   @spans_when(it => it.story() == :false_standstill)
 }
 
-// The middle of the longest false standstill, or else of the longest visit, or else the whistle.
+// The signing, or else the middle of the longest false standstill or of the longest visit, or else
+// the whistle.
 pub fn Trace.most_telling(self) -> Int {
+  if @stay.is_signed() { return @readings.size - 1 }
   spans = if @false_standstills().is_empty() { @visits() } else { @false_standstills() }
   longest = spans.max_by(span => span.last - span.first) else return @readings.size - 1
   (longest.first + longest.last) / 2

@@ -1,4 +1,5 @@
-import ./wheel { Wheel, ticks_a_second }
+import ./stand { piecework, run_until, sign }
+import ./wheel { ticks_a_second }
 
 fn story_at(rpm: Int, rate: Rate?) -> Story {
   Reading { posted_rpm: 600, spokes: 12, speed: rpm * one_rpm, rate }.story()
@@ -62,4 +63,49 @@ test "the totals go by the clock, however the time is shared out" (visits: List<
   traces = [0, 1, 2].map(stand => trace_of(mill, stand))
   expect total_seconds_watched(traces) == seconds_played
   expect total_seconds_fooled(traces) == quarters_fooled.ceil_div(4)
+}
+
+test "a trace covers just its own wheel's time, and no time at an empty stand is watched" {
+  var mill = piecework([Wheel(720, 12, 80, 3)])
+  mill.set_rate(960)
+  run_until(edit mill, 2, ticks: 2)
+  mill.sign_off()
+  run_until(edit mill, 5, ticks: 2)
+  mill.sign_off()
+  run_until(edit mill, 9)
+  mill.clock_out()
+
+  // Each has its first and last ticks, its number of readings, and the seconds watched and fooled.
+  spans = traces_of(mill)[..3].map(it => {
+    size = it.readings.size
+    [it.tick_of(0), it.tick_of(size - 1), size, it.seconds_watched(), it.seconds_fooled()]
+  })
+
+  expect spans == [[0, 42, 10, 2, 2], [102, 102, 1, 0, 0], [165, 6000, 1168, 1, 0]]
+  expect total_seconds_watched(traces_of(mill)) == 3
+}
+
+test "however wheels are signed, each has a chart of its own speeds" (moves: List<(u8, u8)>) {
+  // Nothing brakes these, so a wheel's speed tells which one it is.
+  queue = List.filled_by(10, turn => Wheel(600 + 100 * turn, 6, 0, 3))
+  first = Wheel(2000, 8, 0, 3)
+  var mill = Mill([first, first], [], 1000, 30, queues: [queue, queue]), quarters = 0
+  for (stand, ticks) in moves {
+    sign(edit mill, stand % 2)
+    for _ in 0..ticks % 70 {
+      if mill.is_over() { break }
+      mill.tick()
+      if mill.ticks % 5 == 0 and mill.lit_stand().is_turning() {
+        if mill.lit_stand().latest().arrived < mill.ticks { quarters += 1 }
+      }
+    }
+  }
+
+  mill.clock_out()
+  expect total_seconds_watched(traces_of(mill)) == quarters.ceil_div(4)
+  for trace in traces_of(mill) {
+    expect trace.readings.all(it => it.speed == 1000 * it.posted_rpm)
+    expect 0 <= trace.tick_of(0) - trace.stay.arrived < 5
+    expect trace.tick_of(trace.readings.size - 1) == (trace.stay.signing?.tick else 600)
+  }
 }
