@@ -56,7 +56,7 @@ test "abandoning a shift asks first, and the shift waits for the answer" {
 
   tab.click("Abandon shift")
   tab.click("Abandon it")
-  expect tab.count(css(".shift")) == 5 and tab.count(css(".best, dialog")) == 0
+  expect tab.count(css(".shift")) == 6 and tab.count(css(".best, dialog")) == 0
   expect tab.stored(:local, "records") is none
 }
 

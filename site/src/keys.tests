@@ -45,7 +45,7 @@ test "a pause stops the clock and the keys, and the shift can be resumed or aban
   tab.click("Pause & help")
   tab.click("Abandon shift")
   tab.click("Abandon it")
-  expect tab.count(css(".shift")) == 5
+  expect tab.count(css(".shift")) == 6
 }
 
 test "the keys do nothing once the shift is over" {

@@ -10,6 +10,7 @@ table summary(shift: Shift) -> Str {
   :dozen      => "The whole shop is yours."
   :old_lamp   => "A slow lamp is easily fooled."
   :night      => "No chalk marks. Work out your own rates."
+  :piecework  => "Sign for each wheel, and stake your pay on it."
 }
 
 pub view Lobby() {
@@ -42,7 +43,9 @@ view ShiftButton(shift: Shift) {
         "Best: {best} of {shift.wheels}"
       </span>
     } else {
-      <span>"{shift.wheels} wheels · {words.clock(shift.seconds)}"</span>
+      <span>
+        "{shift.wheels} {if shift == :piecework { "stands" } else { "wheels" }} · {words.clock(shift.seconds)}"
+      </span>
     }
     <span class="about" id="about-{shift.name}">{summary(shift)}</span>
   </button>

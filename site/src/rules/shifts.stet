@@ -2,6 +2,7 @@
 import random { Rng }
 import ./chalk
 import ./mill { Fault, Mill }
+import ./stand { empty_seconds }
 import ./strobe { Rate, Spokes }
 import ./wheel { Cause, PostedRpm, Wear, Wheel, most_drift_rpm }
 
@@ -12,6 +13,7 @@ pub table Shift | title: Str | wheels: Size | seconds: u16 | top_rate: Rate | fa
   dozen      | "The full dozen" | 12 | 240 | 1000 | 9  | 3
   old_lamp   | "The old lamp"   | 12 | 270 | 700  | 9  | 3
   night      | "Night shift"    | 12 | 300 | 1200 | 10 | 3
+  piecework  | "Piecework"      | 6  | 300 | 1000 | 5  | 3
 }
 
 pub fn Shift.has_chalk(self) -> Bool { self != :night }
@@ -29,6 +31,7 @@ const quiet_end = 45
 // The same seed always deals the same shift.
 pub fn Shift.deal(self, seed: Int) -> Mill {
   var rng = random.new(seed)
+  if self == :piecework { return @deal_piecework(edit rng) }
   wheels = if self == :apprentice { lesson_wheels(@wear) } else { @deal_wheels(edit rng) }
   Mill(wheels, @deal_faults(edit rng), @top_rate, @seconds)
 }
@@ -56,6 +59,45 @@ fn Shift.deal_wheels(self, edit rng: Rng) -> List<Wheel> {
 
   rng.shuffle(edit wheels)
   wheels
+}
+
+// Every queue is dealt before the shift begins, so nothing that the player does can change it. Each
+// is as good as endless, since it has a wheel for every time that its stand could be filled.
+fn Shift.deal_piecework(self, edit rng: Rng) -> Mill {
+  patterns = trap_patterns(@top_rate)
+  var wheels = List<Wheel>(), queues = List<List<Wheel>>()
+  for _ in 0..@wheels {
+    wheels.push(deal_piece(edit rng, patterns, @wear))
+    queues.push(
+      List.filled_by(
+        Int(@seconds).ceil_div(empty_seconds),
+        _ => deal_piece(edit rng, patterns, @wear),
+      )
+    )
+  }
+
+  Mill(wheels, @deal_faults(edit rng), @top_rate, @seconds, queues: queues)
+}
+
+// A kind of wheel, which stands falsely still when it's `trap_rpm` from its posted speed.
+data Pattern { posted_rpm: PostedRpm, spokes: Spokes, trap_rpm: Int }
+
+fn trap_patterns(top_rate: Rate) -> List<Pattern> {
+  posted_speeds.flat_map(posted_rpm => spoke_counts.filter_map(spokes => {
+    Pattern { posted_rpm, spokes, trap_rpm: try false_standstill_rpm(posted_rpm, spokes, top_rate) }
+  }))
+}
+
+// Any pattern is as likely to be sound, a little off or a trap, so a plate gives nothing away.
+fn deal_piece(edit rng: Rng, patterns: [Pattern], wear: Wear) -> Wheel {
+  pattern = patterns[rng.below(patterns.size)]
+  size = match rng.below(3) {
+    0 => 0
+    1 => rng.between(8, 30)
+    else => pattern.trap_rpm
+  }
+
+  Wheel(pattern.posted_rpm, pattern.spokes, if rng.chance(0.5) { size } else { -size }, wear)
 }
 
 // An error that stands perfectly still at a chalk mark, if a wheel can drift that far. Players

@@ -90,3 +90,71 @@ test "a player who goes by the shake and the lamp, at ten seconds a wheel, saves
 
   expect mill.passed() == shift.wheels
 }
+
+test "in Piecework, a third arrive sound, a little off or at a false standstill, in no order" {
+  mill = Shift.piecework.deal(each(0..5))
+  kinds = mill.stands.flat_map(stand => stand.queue).map(wheel => {
+    marks = chalk.marks(wheel.posted_rpm, wheel.spokes, 1000)
+    if wheel.error() == 0 { return 0 }
+    if 8 * one_rpm <= wheel.error().abs() <= 30 * one_rpm { return 1 }
+    expect marks.any(rate => seen(wheel.speed / one_rpm, wheel.spokes, rate) == 0)
+    2
+  })
+
+  // Each kind follows each about as often.
+  pairs = List.filled_by(599, at => (kinds[at], kinds[at + 1]))
+  for kind in 0..3 {
+    expect 160 <= kinds.count(it => it == kind) <= 240
+    for next in 0..3 { expect 40 <= pairs.count(pair => pair == (kind, next)) <= 95 }
+  }
+
+  expect mill.faults.size == 5 and Set.of(mill.faults.map(fault => fault.stand)).size == 5
+  expect (mill.stands.size, mill.seconds, mill.top_rate) == (6, 300, 1000)
+}
+
+test "in Piecework, no plate gives away how its wheel is running" {
+  dealt = List
+    .filled_by(10, seed => Shift.piecework.deal(seed).stands)
+    .flat_map(stands => { stands.flat_map(stand => stand.queue) })
+
+  for plate in Set.of(dealt.map(wheel => (wheel.posted_rpm, wheel.spokes))) {
+    alike = dealt.filter(wheel => (wheel.posted_rpm, wheel.spokes) == plate)
+    expect alike.any(it => it.passes()) and alike.any(it => it.error().abs() > 30 * one_rpm)
+  }
+}
+
+// Signs at these stands in turn, and gives each stand's wheels as they arrived.
+fn arrivals(take mill: Mill, stands: [Int]) -> List<List<Wheel>> {
+  var arrived = mill.wheels().map(wheel => List.filled(1, wheel))
+  for stand in stands {
+    mill.carry_lamp(stand)
+    mill.sign_off()
+    spend(edit mill, 3)
+    arrived[stand].push(mill.lit_wheel())
+  }
+
+  arrived
+}
+
+test "a seed gives each stand the same queue, however it's played" (seed: u16) {
+  var late = Shift.piecework.deal(seed)
+  spend(edit late, 10)
+  (first, second) =
+    (arrivals(Shift.piecework.deal(seed), [0, 0, 0, 1, 1]), arrivals(late, [1, 1, 0, 0, 0]))
+
+  // The first wheels have been shaking for longer, so this compares only plates and speeds.
+  for stand in 0..2 {
+    expect first[stand].map(it => (it.posted_rpm, it.spokes, it.speed))
+      == second[stand].map(it => (it.posted_rpm, it.spokes, it.speed))
+  }
+}
+
+test "the five older shifts are dealt as they were before Piecework" {
+  sums = Shift.all[..5].map(shift => {
+    mill = shift.deal(11)
+    mill.wheels().sum(it => it.speed / one_rpm * it.spokes + it.posted_rpm)
+      + mill.faults.sum(it => it.second * (it.stand + 1) + it.rpm * (Int(it.cause) + 1))
+  })
+
+  expect sums == [18210, 70755, 183183, 183762, 187043]
+}
