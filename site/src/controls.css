@@ -1,7 +1,7 @@
 .controls { display: flex; flex-direction: column; gap: 12px; overflow-y: auto }
 
 .close-up { display: grid; flex: 1; gap: 8px; place-items: center; align-content: space-evenly; text-align: center }
-.close-up canvas { width: clamp(70px, 100dvh - 575px, 280px); aspect-ratio: 1; contain: size }
+.close-up canvas { width: clamp(70px, 100dvh - 575px - var(--signing, 0px), 280px); aspect-ratio: 1; contain: size }
 .close-up h2 { font-size: 1.5rem }
 hgroup p, small, .reading span { color: var(--faint); font-size: 0.8rem }
 .seems { color: var(--brass); font: italic 1.25rem var(--font-heading); white-space: nowrap }
@@ -30,11 +30,15 @@ input[type="range"] { width: 100%; min-width: 0; margin: 0 }
 .chalk button { border: 1px dashed #8b9391; background: #1b2523; font: italic bold 1.2rem var(--font-heading) }
 .chalk button[aria-pressed="true"] { border-color: transparent; background: var(--brass); color: #1d1508 }
 
+/* The close-up gives up the room that this button takes. */
+.controls:has(.sign-off) { --signing: 52px }
+.sign-off { flex: none; min-height: 40px; color: var(--brass); font-weight: bold }
+
 .keys { text-align: center }
 
 @media (width < 860px) or (height < 720px) or (pointer: coarse) {
   .keys { display: none }
-  .close-up canvas { width: clamp(60px, 100dvh - 525px, 280px) }
+  .close-up canvas { width: clamp(60px, 100dvh - 525px - var(--signing, 0px), 280px) }
 }
 
 @media (width < 860px) or (height < 540px) {
@@ -44,6 +48,8 @@ input[type="range"] { width: 100%; min-width: 0; margin: 0 }
   .close-up h2, .seems { font-size: 1.05rem }
   fieldset { grid-template-columns: 116px minmax(0, 1fr); gap: 5px 10px; align-items: center; padding-top: 6px }
   fieldset .buttons, fieldset small { grid-column: 1 / -1 }
+  .controls:has(.sign-off) canvas { width: clamp(56px, 100dvh - 312px, 84px) }
+  .sign-off { margin-top: 4px }
   .reading { gap: 4px }
   .reading input { width: 3.9rem; padding-inline: 6px }
   .reading span, .chalk + small { display: none }

@@ -13,12 +13,15 @@ const steps = [-10, -1, 1, 10]
 
 live stand = game.mill.lamp.stand
 live lit_wheel = game.mill.lit_wheel()
+live name = game.mill.name_at(@stand)
+live is_empty = game.mill.lit_stand().is_empty()
 
 pub view Controls() {
   <aside class="panel controls">
     <CloseUp/>
     <LampDial/>
     <Brake/>
+    if game.mill.is_piecework { <SignOff/> }
     <small class="keys">
       <kbd>"←"</kbd><kbd>"→"</kbd>" wheel "
       if game.shift.has_chalk() { <kbd>"1–4"</kbd>" mark " } else { <kbd>"R"</kbd>" rate " }
@@ -45,7 +48,7 @@ fn paint(canvas: HTMLCanvasElement) {
 view CloseUp() {
   <div class="close-up" class.loose={@lit_wheel.is_loose()}>
     <hgroup>
-      <h2>"Wheel {@stand + 1}"</h2>
+      <h2>"Wheel {@name}"</h2>
       <p>"Posted {@lit_wheel.posted_rpm} ± {tolerance_rpm} rpm · {@lit_wheel.spokes} spokes"</p>
     </hgroup>
     <canvas
@@ -57,6 +60,8 @@ view CloseUp() {
     <p class="seems">
       if @lit_wheel.is_loose() {
         "Shaken loose"
+      } else if @is_empty {
+        "Gone to the inspector"
       } else {
         "Seems to {motion_of(game.mill.sighting(@stand)).phrase()}"
       }
@@ -130,16 +135,16 @@ view LampDial() {
 view Brake() {
   live notches: Int = @lit_wheel.brake
 
-  <fieldset aria-label="Brake" disabled={@lit_wheel.is_loose()}>
+  <fieldset aria-label="Brake" disabled={not game.mill.lit_stand().is_turning()}>
     <div class="reading">
       <h3>"Brake"</h3>
       <b class="notches">"{@notches}"</b>
       <span>"notches, 1 rpm each"</span>
     </div>
-    // The key ends a drag when the lamp moves, so that it can't yank the next wheel's brake.
+    // The key ends a drag when the wheel changes, so that it can't yank the next one's brake.
     <input
       type="range"
-      key={@stand}
+      key={@name}
       aria-label="Brake notches"
       min="0"
       max={tightest_brake}
@@ -155,4 +160,18 @@ view Brake() {
       }
     </div>
   </fieldset>
+}
+
+// It's never `disabled`, which would take the focus from it at every signing.
+view SignOff() {
+  <button
+    class="sign-off"
+    aria-label="Sign off"
+    aria-keyshortcuts="G"
+    aria-disabled={not game.mill.can_sign()}
+    on.click={game.sign_off()}
+    on.keydown={keys.click_once(event)}
+  >
+    "Sign off " <kbd class="keys">"G"</kbd>
+  </button>
 }

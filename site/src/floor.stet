@@ -17,7 +17,10 @@ fn paint(canvas: HTMLCanvasElement) {
 pub view Floor() {
   live count = game.mill.stands.size
 
-  <div class="floor across-{columns_for(@count)} stands-{@count}">
+  <div
+    class="floor across-{columns_for(@count)} stands-{@count}"
+    class.piecework={game.mill.is_piecework}
+  >
     <canvas
       id="shop"
       role="img"
@@ -33,10 +36,13 @@ fn complaint(cause: Cause) -> Str {
 }
 
 view Stand(stand: Size, wheel: Wheel) {
+  live name = game.mill.name_at(stand)
+  live is_empty = game.mill.stands[stand].is_empty()
+
   <button
     class="plain stand"
     id="stand-{stand}"
-    aria-label="Wheel {stand + 1}"
+    aria-label={if @is_empty { "Empty stand {stand + 1}" } else { "Wheel {@name}" }}
     aria-describedby="plate-{stand}"
     aria-pressed={game.mill.lamp.stand == stand}
     on.click={game.carry_lamp(stand)}
@@ -46,17 +52,21 @@ view Stand(stand: Size, wheel: Wheel) {
     } else if game.mill.noise_at(stand) is some(cause) {
       <span class="noise">{complaint(cause)}</span>
     }
-    <Plate stand={stand} wheel={wheel}/>
+    <Plate stand={stand} wheel={wheel} name={@name} is_empty={@is_empty}/>
   </button>
 }
 
-view Plate(stand: Size, wheel: Wheel) {
+view Plate(stand: Size, wheel: Wheel, name: Str, is_empty: Bool) {
   live percent = shake_percent(game.mill.shake_shown(stand))
 
   <span class="plate" id="plate-{stand}" class.alarming={@percent >= 60}>
-    <b>"{stand + 1} "</b>
-    <span class="posted">"{wheel.posted_rpm} rpm "</span>
-    <span class="spokes">"{wheel.spokes} spokes"</span>
+    <b>"{name} "</b>
+    if is_empty {
+      <span>"signed off"</span>
+    } else {
+      <span class="posted">"{wheel.posted_rpm} rpm "</span>
+      <span class="spokes">"{wheel.spokes} spokes"</span>
+    }
     <span class="shake" role="img" aria-label="Shake {@percent}%">
       <span style.width="{@percent}%"></span>
     </span>

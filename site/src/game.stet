@@ -27,7 +27,7 @@ pub var traces = List<Trace>()
 // Time that has been shown, but doesn't yet add up to a tick.
 var spare_ms = 0
 
-// These two change only when the lamp moves, so the marks aren't searched for on every tick.
+// These two change only with the lit wheel, so the marks aren't searched for on every tick.
 live lit_posted_rpm = @mill.lit_wheel().posted_rpm
 live lit_spokes = @mill.lit_wheel().spokes
 
@@ -120,12 +120,18 @@ pub fn set_rate(rate: Int) {
 pub fn turn_dial(change: Int) { set_rate(@mill.lamp.rate + change) }
 
 pub fn set_brake(notches: Int) {
-  if @phase != :working { return }
+  if @phase != :working or @mill.lit_stand().is_empty() { return }
   @mill.set_brake(notches)
   noises.play(:ratchet)
 }
 
 pub fn turn_brake(change: Int) { set_brake(@mill.lit_wheel().brake + change) }
+
+pub fn sign_off() {
+  if @phase != :working or not @mill.can_sign() { return }
+  @mill.sign_off()
+  noises.play(:stamp)
+}
 
 task run_frames {
   run while @phase != :report

@@ -4,8 +4,16 @@ import ./game
 import ./paint/room { columns_for }
 import ./rules/chalk { most_marks }
 
-type Move = walk(across: Int, down: Int) | dial(Int) | mark(Size) | brake(Int) | type_rate | pause
+type Move =
+  | walk(across: Int, down: Int)
+  | dial(Int)
+  | mark(Size)
+  | brake(Int)
+  | type_rate
+  | sign
+  | pause
 
+const sign_command = Command { id: Move.sign, label: "Sign off", keys: "g" }
 const pause_command = Command { id: Move.pause, label: "Pause", keys: "p" }
 
 var listener = shortcuts.Listener()
@@ -15,7 +23,8 @@ fn commands() -> List<Command<Move>> {
     Command { id: Move.mark(index), label: "Chalk mark {index + 1}", keys: "{index + 1}" }
   })
 
-  marks + [
+  signing = List.filled(if game.mill.is_piecework { 1 } else { 0 }, sign_command)
+  marks + signing + [
     Command { id: Move.walk(-1, 0), label: "Carry the lamp left", keys: "left" },
     Command { id: Move.walk(1, 0), label: "Carry the lamp right", keys: "right" },
     Command { id: Move.walk(0, -1), label: "Carry the lamp up", keys: "up" },
@@ -42,6 +51,7 @@ pub fn press(event: KeyEvent) {
     :mark(index) => if game.chalk_marks.get(index) is some(rate) { game.set_rate(rate) }
     :brake(change) => game.turn_brake(change)
     :type_rate => Window.focus("rate")
+    :sign => if not event.repeat { game.sign_off() }
     :pause => if not event.repeat { game.pause() }
   }
 }
@@ -63,6 +73,11 @@ pub fn focus_lit_stand() { Window.focus("stand-{game.mill.lamp.stand}") }
 // A slider that has the focus keeps the arrow keys for itself.
 pub fn keep_arrows(event: KeyEvent) {
   if event.key.starts_with("Arrow") { event.stop_propagation() }
+}
+
+// A button clicks again each time that a held Enter repeats.
+pub fn click_once(event: KeyEvent) {
+  if event.key == "Enter" and event.repeat { event.prevent_default() }
 }
 
 pub view KeyList() {

@@ -5,6 +5,7 @@ import storage
 // Each noise is a chord, whose notes slide by the factor `bend` as it dies away.
 pub table Noise | wave: OscillatorType | notes: List<F64>             | bend: F64 | seconds: F64 | volume: F64 {
   ratchet       | :triangle            | [900.0]                      | 0.4       | 0.04         | 0.08
+  stamp         | :triangle            | [180.0, 270.0]               | 0.5       | 0.14         | 0.1
   squeal        | :sine                | [1500.0, 1530.0]             | 1.25      | 0.6          | 0.03
   groan         | :sawtooth            | [98.0, 103.0]                | 0.75      | 1.0          | 0.04
   clang         | :triangle            | [131.0, 317.0, 563.0, 941.0] | 0.97      | 1.4          | 0.07

@@ -104,6 +104,8 @@ pub fn Mill.name_of(self, stand: Size, turn: Size) -> Text {
   if @is_piecework { "{stand + 1}-{turn + 1}" } else { "{stand + 1}" }
 }
 
+pub fn Mill.name_at(self, stand: Size) -> Text { @name_of(stand, @stands[stand].stays.size - 1) }
+
 pub fn Mill.lit_stand(self) -> read Stand { @stands[@lamp.stand] }
 
 // What the lamp shows of a wheel, at the rate that it's set to now. A signed wheel fades out as it
