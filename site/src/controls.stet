@@ -5,7 +5,7 @@ import ./keys
 import ./paint/flywheel
 import ./paint/pen { dim, paint_each_frame }
 import ./rules/motion { motion_of }
-import ./rules/scene { fade_ms }
+import ./rules/scene { Look, fade_ms, solidity }
 import ./rules/strobe { lowest_rate }
 import ./rules/wheel { tightest_brake, tolerance_rpm }
 
@@ -33,15 +33,18 @@ pub view Controls() {
 fn paint(canvas: HTMLCanvasElement) {
   await paint_each_frame(canvas, (pen, width, height) => {
     // When the lamp moves, the close-up stays lit, and one wheel's spokes fade into the next one's.
-    flywheel.draw_close_up(pen, width, 1.0, game.scene.ms, () => {
-      for stand, wheel in game.mill.wheels() {
+    // A blur makes up for the spokes of a wheel that's coming or going.
+    missing = game.scene.looks.sum(look => look.light - game.scene.close_up_spoke_light(look))
+    flywheel.draw_close_up(pen, width, 1.0 - F64(missing) / F64(fade_ms), game.scene.ms, () => {
+      for stand, on_floor in game.scene.looks {
         // Half the opacity gives far less than half the light, so a straight fade would dip.
-        look = game.scene.looks[stand]
-        flywheel.draw_spokes(pen, wheel.spokes, look, look.brightness().pow(0.6))
+        look = Look { ..on_floor, light: game.scene.close_up_spoke_light(on_floor) }
+        flywheel.draw_spokes(pen, game.mill.wheel(stand).spokes, look, look.brightness().pow(0.6))
       }
     })
 
     dim(pen, width, height, 0.2 + 0.8 * F64(game.scene.close_up_light) / F64(fade_ms))
+    dim(pen, width, height, F64(solidity(game.scene.close_up_presence)) / F64(fade_ms))
   })
 }
 

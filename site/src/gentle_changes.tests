@@ -1,6 +1,6 @@
 // The screen never flashes, even while the player is busy. These act between every two frames.
 import random
-import test_tabs { BrowserTab, wait }
+import test_tabs { BrowserTab, css, wait }
 import ./pixels { Circle, filling, luminance, on_the_floor }
 import ./playing { fooled_by_wheel_3, start_shift }
 
@@ -84,4 +84,58 @@ test "no run of moments makes the replay flicker" {
   circles = [filling(tab, ".seen canvas")]
   lights = film(tab, circles, 15, _ => tab.type("Moment", "{rng.below(40)}"))
   expect 0.0 < steepest(lights) <= gentle_step
+}
+
+// A wheel's two fades can add up in one frame, but not for the four that half a flash takes.
+fn is_gentle(lights: [List<F64>]) -> Bool {
+  0.0 < steepest(lights) <= 2.0 * gentle_step and steepest(lights, apart: 4) <= 4.0 * gentle_step
+}
+
+// Nothing else in the shop is as green as a wheel's rim.
+fn has_rim(tab: BrowserTab, wheel: Circle) -> Bool {
+  wheel.at(62.0).colors(tab, 8).any(color => color.g > color.r + 20)
+}
+
+test "a signed wheel fades right out, and the next fades in, on the floor and in the close-up" {
+  set_time_limit(5m)
+  tab = start_shift("Piecework")
+  tab.click("Wheel 2-1")
+  wait(600ms)
+  circles = [on_the_floor(tab, 2), filling(tab, "#close-up")]
+  expect is_gentle(film(tab, circles, 21, frame => if frame == 0 { tab.press("g") }))
+  expect not circles.any(circle => has_rim(tab, circle))
+  wait(2s)
+  expect is_gentle(film(tab, circles, 26, _ => {}))
+  expect circles.all(circle => has_rim(tab, circle))
+}
+
+test "however fast wheels are signed, neither the floor nor the close-up flickers" {
+  set_time_limit(10m)
+  tab = start_shift("Piecework")
+  wait(600ms)
+  circles = [on_the_floor(tab, 2), filling(tab, "#close-up")]
+
+  // The lamp goes round the stands, signing at each. It does so again as the next wheels arrive.
+  frames_a_stand = each(1, 4)
+  for _ in 0..2 {
+    expect is_gentle(film(tab, circles, 24, frame => {
+      if frame % frames_a_stand == 0 {
+        tab.press("g")
+        tab.click(css("#stand-{(frame / frames_a_stand + 1) % 6}"))
+      }
+    }))
+
+    wait(2200ms)
+  }
+
+  expect tab.is_visible("Wheel 1-3")
+}
+
+test "hurrying the lamp between an empty stand and a wheel makes no flicker" {
+  set_time_limit(5m)
+  tab = start_shift("Piecework")
+  for key in ["g", "right"] { tab.press(key) }
+  wait(800ms)
+  circles = [on_the_floor(tab, 1), filling(tab, "#close-up")]
+  expect is_gentle(film(tab, circles, 24, frame => tab.click(css("#stand-{frame / 4 % 2}"))))
 }

@@ -1,7 +1,7 @@
 // The whole shop floor.
 import browser
 import ../rules/mill { Mill }
-import ../rules/scene { Scene }
+import ../rules/scene { Look, Scene, fade_ms, solidity }
 import ./flywheel
 import ./pen { Pen, Point, glow, place }
 import ./room { Room }
@@ -43,7 +43,11 @@ fn draw_stand(pen: Pen, room: Room, mill: Mill, scene: Scene, stand: Size, is_ca
   }
 
   offset = if is_calm { (0.0, 0.0) } else { trouble.wobble(mill.shake_shown(stand), ms) }
-  place(pen, offset, () => flywheel.draw(pen, wheel.spokes, look, ms))
+  place(pen, offset, () => {
+    pen.global_alpha = F64(solidity(look.presence)) / F64(fade_ms)
+    flywheel.draw(pen, wheel.spokes, Look { ..look, light: look.spoke_light() }, ms)
+  })
+
   if mill.noise_at(stand) is some(cause) {
     trouble.draw_dust(pen, if cause.is_belt { (16.0, -62.0) } else { (0.0, 0.0) }, ms)
   }

@@ -21,6 +21,11 @@ pub const whole_gap = one_rpm * 60_000
 pub const fade_ms = 400
 pub type Light = Int where 0 <= it <= fade_ms
 
+// A signed wheel melts into a blur, which then fades away, and the next comes the other way round.
+// Each half takes as long as any other fade, so that the two never add up to a faster one.
+const fully_present = 2 * fade_ms
+pub type Presence = Int where 0 <= it <= fully_present
+
 // A spoke's smear covers where it has been in this time. At its fullest, that's a whole gap.
 const smear_ms = 110
 
@@ -39,6 +44,7 @@ pub data Look {
   softness: Light = 0,
   is_backward: Bool = false,
   ms_since_loose: Size = 0,
+  presence: Presence = fully_present,
 }
 
 // How far the eye sees the spokes move between two pictures. Backward is negative.
@@ -101,6 +107,24 @@ fn fade(light: Light, is_rising: Bool, ms: FrameMs) -> Light {
 // How brightly the stand is lit, from 0 to 1.
 pub fn Look.brightness(self) -> F64 { F64(@light) / F64(fade_ms) }
 
+// How solid a wheel is, as it comes or goes.
+pub fn solidity(presence: Presence) -> Light { min(presence, fade_ms) }
+
+fn most_spoke_light(presence: Presence) -> Light { max(presence - fade_ms, 0) }
+
+// How much of the stand's light shows a turning wheel's spokes.
+pub fn Look.spoke_light(self) -> Light { min(@light, most_spoke_light(@presence)) }
+
+fn Look.come_or_go(edit self, is_there: Bool, ms: FrameMs) {
+  // A wheel that's signed in the dark is a blur already, and the lamp can't bring its spokes back.
+  @presence =
+    come_or_go(if is_there { @presence } else { min(@presence, fade_ms + @light) }, is_there, ms)
+}
+
+fn come_or_go(presence: Presence, is_there: Bool, ms: FrameMs) -> Presence {
+  (presence + if is_there { ms } else { -ms }).clamp(0, fully_present)
+}
+
 // A loose wheel has stopped, so it needs no lamp to show its spokes. They fade in as it falls.
 pub fn Look.wheel_light(self) -> Light { max(@light, min(@ms_since_loose, fade_ms)) }
 
@@ -114,18 +138,27 @@ pub fn Look.wheel_softness(self) -> Light {
 pub type Scene {
   pub readonly looks: List<Look>,
   pub readonly close_up_light: Light = fade_ms,
+  pub readonly close_up_presence: Presence = fully_present,
   pub readonly ms: Size = 0,
 }
 
 pub fn Scene.new(mill: Mill) -> Scene { Scene { looks: List.filled(mill.stands.size, Look {}) } }
 
+// How brightly a stand's spokes show in the close-up, which comes and goes as a wheel does.
+pub fn Scene.close_up_spoke_light(self, look: Look) -> Light {
+  min(look.spoke_light(), most_spoke_light(@close_up_presence))
+}
+
 pub fn Scene.advance(edit self, mill: Mill, ms: FrameMs) {
   require @looks.size == mill.stands.size
   claim @looks.size == old @looks.size
 
-  // Every stand's spokes move and soften as its own wheel's would under the lamp.
-  claim every stand, wheel in mill.wheels() {
-    seen = Sighting { speed: wheel.speed, spokes: wheel.spokes, rate: mill.lamp.rate }
+  // Every stand's spokes move and soften as its own wheel's would under the lamp. A signed wheel's
+  // keep to the rate that it was signed at.
+  claim every stand in 0..mill.stands.size {
+    stay = mill.stands[stand].latest()
+    rate = if stay.signing is some(signing) { signing.rate } else { mill.lamp.rate }
+    seen = Sighting { speed: stay.wheel.speed, spokes: stay.wheel.spokes, rate }
     shortest_way((old @looks)[stand].phase, @looks[stand].phase) == seen.spoke_drift() * ms
       and softens_in_time((old @looks)[stand].softness, @looks[stand].softness, seen, ms)
   }
@@ -135,10 +168,22 @@ pub fn Scene.advance(edit self, mill: Mill, ms: FrameMs) {
     look.light == faded((old @looks)[stand].light, stand == mill.lamp.stand, ms)
   }
 
+  // A signed wheel's spokes only ever fade, wherever the lamp goes. It's gone in 0.8 seconds, and
+  // the next takes as long to come.
+  claim every stand, was in old @looks {
+    now = @looks[stand]
+    if mill.stands[stand].is_empty() {
+      now.spoke_light() == faded(was.spoke_light(), false, ms)
+        and now.presence <= max(was.presence - ms, 0)
+    } else {
+      now.presence == min(was.presence + ms, 800)
+    }
+  }
+
   // A fall is timed from when its wheel came loose.
-  claim every stand, wheel in mill.wheels() {
+  claim every stand in 0..mill.stands.size {
     gone = @looks[stand].ms_since_loose - (old @looks)[stand].ms_since_loose
-    gone == if wheel.is_loose() { ms } else { 0 }
+    gone == if mill.wheel(stand).is_loose() { ms } else { 0 }
   }
 
   // The close-up dims while the lamp is on a loose wheel, and otherwise comes back up.
@@ -147,6 +192,13 @@ pub fn Scene.advance(edit self, mill: Mill, ms: FrameMs) {
 
   // Whatever has happened in the mill, no light goes between dark and full in under 0.4 seconds.
   claim is_gentle(old @close_up_light, @close_up_light, ms)
+  claim is_gentle(solidity(old @close_up_presence), solidity(@close_up_presence), ms)
+  claim every stand, was in old @looks {
+    is_gentle(solidity(was.presence), solidity(@looks[stand].presence), ms)
+      and is_gentle(was.spoke_light(), @looks[stand].spoke_light(), ms)
+      and is_gentle((old self).close_up_spoke_light(was), @close_up_spoke_light(@looks[stand]), ms)
+  }
+
   claim every stand, was in old @looks {
     is_gentle(was.light, @looks[stand].light, ms)
       and is_gentle(was.smear, @looks[stand].smear, ms)
@@ -157,7 +209,9 @@ pub fn Scene.advance(edit self, mill: Mill, ms: FrameMs) {
 
   @ms += ms
   @close_up_light = fade(@close_up_light, not mill.lit_wheel().is_loose(), ms)
+  @close_up_presence = come_or_go(@close_up_presence, not mill.lit_stand().is_empty(), ms)
   for stand, edit look in @looks {
+    look.come_or_go(not mill.stands[stand].is_empty(), ms)
     look.advance(mill.sighting(stand), stand == mill.lamp.stand, ms)
     if mill.wheel(stand).is_loose() { look.ms_since_loose += ms }
   }
