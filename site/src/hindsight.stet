@@ -6,16 +6,18 @@ import ./paint/pen { paint_each_frame }
 import ./replay { Replay }
 import ./rules/mill { entries_a_second }
 import ./rules/review { Span, Trace }
+import ./rules/wheel { ticks_a_second }
 import ./words
 
 // A close look at a visit shows this many readings on either side of it.
 const margin = 2 * entries_a_second
 
-fn time_of(index: Int) -> Text { words.clock(index / entries_a_second) }
+fn time_of(trace: Trace, index: Int) -> Text { words.clock(trace.tick_of(index) / ticks_a_second) }
 
 fn description(trace: Trace) -> Text {
   events = trace.faults.map(fault => " The {fault.cause.label} at {words.clock(fault.second)}.")
-  "A chart of apparent and true drift.{events.join("")}"
+  signed = trace.stay.signing.map(it => " Signed at {words.clock(it.tick / ticks_a_second)}.")
+  "A chart of apparent and true drift.{events.join("")}{signed else ""}"
 }
 
 // A visit of under a second was only the lamp passing by.
@@ -23,15 +25,16 @@ fn long_visits(trace: Trace) -> List<Span> {
   trace.visits().filter(visit => visit.last - visit.first >= entries_a_second)
 }
 
-// If the player was fooled, the chart opens on that visit, and otherwise on the whole shift.
+// If the player was fooled by a wheel that they didn't sign for, the chart opens on that visit.
+// Otherwise it opens on the wheel's whole time.
 fn opening_visit(trace: Trace) -> Span? {
-  if trace.seconds_fooled() == 0 { return none }
+  if trace.seconds_fooled() == 0 or trace.stay.is_signed() { return none }
   moment = trace.most_telling()
   long_visits(trace).first_where(visit => visit.first <= moment <= visit.last)
 }
 
-pub view Hindsight(stand: Int) {
-  live trace = game.traces[stand]
+pub view Hindsight(row: Int) {
+  live trace = game.traces[row]
   live last = @trace.readings.size - 1
 
   var cursor = @trace.most_telling()
@@ -50,7 +53,9 @@ pub view Hindsight(stand: Int) {
     }
   }
 
-  fn follow(event: PointerEvent) { @cursor = chart.index_at(event.x, event.width, @shown) }
+  fn follow(event: PointerEvent) {
+    @cursor = chart.index_at(event.x, event.width, @trace, @shown)
+  }
 
   fn paint(canvas: HTMLCanvasElement) {
     await paint_each_frame(canvas, (pen, width, height) => {
@@ -60,8 +65,8 @@ pub view Hindsight(stand: Int) {
 
   <section class="panel hindsight" id="hindsight">
     <header>
-      <h3>"Wheel {stand + 1}: what you saw, and what was true"</h3>
-      <Zooms visits={long_visits(@trace)} chosen={@visit} on.choose={zoom_to(value)}/>
+      <h3>"Wheel {@trace.name}: what you saw, and what was true"</h3>
+      <Zooms trace={@trace} chosen={@visit} on.choose={zoom_to(value)}/>
     </header>
     <canvas
       id="chart"
@@ -72,12 +77,12 @@ pub view Hindsight(stand: Int) {
       on.pointermove={follow(event)}
     ></canvas>
     <div class="scrubber">
-      <b>{time_of(@cursor)}</b>
+      <b>{time_of(@trace, @cursor)}</b>
       <input
         type="range"
         key={@shown}
         aria-label="Moment"
-        aria-valuetext={time_of(@cursor)}
+        aria-valuetext={time_of(@trace, @cursor)}
         min={@shown.first}
         max={@shown.last}
         value={edit @cursor}
@@ -88,14 +93,14 @@ pub view Hindsight(stand: Int) {
   </section>
 }
 
-view Zooms(visits: List<Span>, chosen: Span?, on.choose: Span?) {
+view Zooms(trace: Trace, chosen: Span?, on.choose: Span?) {
   <div class="zooms" role="group" aria-label="Zoom">
     <button class="small" aria-pressed={chosen is none} on.click={on.choose(none)}>
-      "Whole shift"
+      if game.mill.is_piecework { "Whole stay" } else { "Whole shift" }
     </button>
-    for visit in visits key visit.first {
+    for visit in long_visits(trace) key visit.first {
       <button class="small" aria-pressed={chosen == visit} on.click={on.choose(visit)}>
-        "Visit at {time_of(visit.first)}"
+        "Visit at {time_of(trace, visit.first)}"
       </button>
     }
   </div>

@@ -85,3 +85,63 @@ test "a fault is flagged on its wheel's chart at the time that it was heard" {
   expect tab.color_at(css("#chart"), x, 7.0).a > 0
   expect tab.color_at(css("#chart"), x - 3.0, 7.0).a == 0
 }
+
+test "a signed wheel's chart covers only its own time, marks the signing and opens there" {
+  set_time_limit(3m)
+  tab = start_long_shift("Piecework")
+  wait(1040ms)
+  tab.press("g")
+  wait(3s)
+  tab.type("Lamp rate", "777")
+  wait(2920ms)
+  tab.type("Lamp rate", "555")
+  tab.press("g")
+  clock_out(tab)
+  tab.resize(1280, 800)
+  tab.click("Chart wheel 1-2")
+  wait(100ms)
+  expect tab.is_visible("Wheel 1-2: what you saw, and what was true")
+  expect tab.name_of(css("#chart")) == "A chart of apparent and true drift. Signed at 0:06."
+  expect text_of(tab, ".scrubber b") == "0:06" and tab.has_text(css(".replay p"), "At 555 flashes")
+
+  // The ring at the signing reaches past the end of the plot.
+  box = tab.bounding_box(css("#chart"))
+  margin = List.filled_by(
+    80,
+    at => tab.color_at(css("#chart"), box.width - 11.0, box.height * F64(at) / 80.0),
+  )
+  expect margin.has(true_color)
+
+  tab.point_at(css("#chart"), 10.0, 100.0)
+  expect text_of(tab, ".scrubber b") == "0:04"
+  tab.point_at(css("#chart"), box.width / 2.0, 100.0)
+  expect text_of(tab, ".scrubber b") == "0:05" and tab.has_text(css(".replay p"), "At 777 flashes")
+  tab.point_at(css("#chart"), box.width - 5.0, 100.0)
+  expect tab.has_text(css(".replay p"), "At 555 flashes")
+
+  // The next wheel came after the player had gone home.
+  tab.click("Chart wheel 1-3")
+  expect text_of(tab, ".zooms button") == "Whole stay" and text_of(tab, ".scrubber b") == "5:00"
+  tab.type("Moment", "0")
+  expect text_of(tab, ".scrubber b") == "0:10" and text_of(tab, ".seen b") == "a blur"
+}
+
+test "a wheel that was signed the instant that it arrived has a chart too" {
+  set_time_limit(2m)
+  tab = start_shift("Piecework")
+  tab.press("g")
+  clock_out(tab)
+  tab.click("Chart wheel 1-1")
+  wait(100ms)
+  box = tab.bounding_box(css("#chart"))
+  beside_cursor = List.filled_by(80, at => {
+    tab.color_at(css("#chart"), 50.0 + (box.width - 66.0) / 2.0 + 5.0, box.height * F64(at) / 80.0)
+  })
+
+  expect beside_cursor.has(true_color)
+  for x in [10.0, box.width - 5.0] {
+    tab.point_at(css("#chart"), x, 100.0)
+    expect text_of(tab, ".scrubber b") == "0:00"
+      and tab.has_text(css(".replay p"), "At 437 flashes")
+  }
+}

@@ -12,22 +12,22 @@ fn interest(trace: Trace) -> (Bool, Int, Int) {
   (fooled > 0 and not trace.stay.wheel.passes(), fooled, trace.seconds_watched())
 }
 
-fn most_telling_stand() -> Int {
-  stands = List.filled_by(game.traces.size, stand => stand)
-  stands.max_by(stand => interest(game.traces[stand])) else panic("a shift has wheels")
+fn most_telling_row() -> Int {
+  rows = List.filled_by(game.traces.size, row => row)
+  rows.max_by(row => interest(game.traces[row])) else panic("a shift has wheels")
 }
 
 pub view Report() {
-  var charted = most_telling_stand()
+  var charted = most_telling_row()
 
-  fn show_chart(stand: Int) {
-    @charted = stand
+  fn show_chart(row: Int) {
+    @charted = row
     Window.scroll_into_view("hindsight")
   }
 
   <div class="report">
     <Summary/>
-    <Hindsight key={@charted} stand={@charted}/>
+    <Hindsight key={@charted} row={@charted}/>
     <section class="panel sheet">
       <h3>"Inspection sheet"</h3>
       <p>"Speeds are in rpm. Pick a wheel to see its chart."</p>
@@ -85,11 +85,11 @@ view Findings(charted: Int, on.choose: Int) {
       match field {
         "wheel" => <button
           class="plain row-link"
-          aria-label="Chart wheel {row.wheel}"
+          aria-label="Chart wheel {row.name}"
           aria-current={if row.wheel == charted + 1 { "true" } else { none }}
           on.click={on.choose(row.wheel - 1)}
         >
-          "{row.wheel}"
+          "{row.name}"
         </button>
         "posted" => "{row.posted}"
         "speed" => if row.fell is some(second) {

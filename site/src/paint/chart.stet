@@ -2,12 +2,12 @@
 // posted speed, and the seen one from standing still, so they meet whenever the lamp told the
 // truth.
 import browser
-import ../rules/mill { entries_a_second }
+import ../rules/mill { ticks_an_entry }
 import ../rules/review { Span, Trace }
 import ../rules/strobe { one_rpm }
-import ../rules/wheel { tolerance }
+import ../rules/wheel { ticks_a_second, tolerance }
 import ../words
-import ./pen { Pen, Point, block, disc, line }
+import ./pen { Pen, Point, block, disc, line, place, ring }
 
 const left = 50.0
 const right = 16.0
@@ -19,11 +19,17 @@ const seen_color = "#f2c879"
 const alarm_color = "#ff8a72"
 const label_color = "#a39c8d"
 
-// The plot shows the readings in `window`, and speeds of up to `reach_rpm` either way.
-type Plot { width: F64, height: F64, window: Span, reach_rpm: Int }
+// The plot shows the ticks from `start` to `end`, and speeds of up to `reach_rpm` either way.
+type Plot { width: F64, height: F64, start: Int, end: Int, reach_rpm: Int }
 
-fn Plot.x(self, index: Int) -> F64 {
-  left + (@width - left - right) * F64(index - @window.first) / F64(@window.last - @window.first)
+// A wheel that was signed as it arrived has only one instant, which goes in the middle.
+fn ticks_shown(trace: Trace, window: Span) -> (Int, Int) {
+  (start, end) = (trace.tick_of(window.first), trace.tick_of(window.last))
+  if start < end { (start, end) } else { (start - 1, end + 1) }
+}
+
+fn Plot.x(self, tick: Int) -> F64 {
+  left + (@width - left - right) * F64(tick - @start) / F64(@end - @start)
 }
 
 fn Plot.y(self, speed: Int) -> F64 {
@@ -31,9 +37,15 @@ fn Plot.y(self, speed: Int) -> F64 {
 }
 
 // The reading that's nearest to a point across the chart.
-pub fn index_at(x: F64, width: F64, window: Span) -> Int {
-  count = window.last - window.first
-  window.first + ((x - left) / (width - left - right) * F64(count)).round().to_int_clamped(0, count)
+pub fn index_at(x: F64, width: F64, trace: Trace, window: Span) -> Int {
+  (start, end) = ticks_shown(trace, window)
+  tick = F64(start) + (x - left) / (width - left - right) * F64(end - start)
+  var index = window.first
+  while index < window.last and F64(trace.tick_of(index) + trace.tick_of(index + 1)) <= 2.0 * tick {
+    index += 1
+  }
+
+  index
 }
 
 fn reach_rpm(trace: Trace, window: Span) -> Int {
@@ -47,7 +59,8 @@ fn reach_rpm(trace: Trace, window: Span) -> Int {
 }
 
 pub fn draw(pen: Pen, width: F64, height: F64, trace: Trace, window: Span, cursor: Int) {
-  plot = Plot { width, height, window, reach_rpm: reach_rpm(trace, window) }
+  (start, end) = ticks_shown(trace, window)
+  plot = Plot { width, height, start, end, reach_rpm: reach_rpm(trace, window) }
   pen.font = "12px system-ui, sans-serif"
   pen.text_baseline = :middle
   plot.draw_speed_axis(pen)
@@ -57,14 +70,16 @@ pub fn draw(pen: Pen, width: F64, height: F64, trace: Trace, window: Span, curso
   pen.begin_path()
   pen.rect(left, 0, width - left - right, height)
   pen.clip()
-  for span in trace.visits() { plot.shade(pen, span, "rgb(242 200 121 / 0.09)") }
-  for span in trace.false_standstills() { plot.shade(pen, span, "rgb(255 92 66 / 0.35)") }
+  for span in trace.visits() { plot.shade(pen, trace, span, "rgb(242 200 121 / 0.09)") }
+  for span in trace.false_standstills() { plot.shade(pen, trace, span, "rgb(255 92 66 / 0.35)") }
   plot.draw_events(pen, trace)
   plot.draw_truth(pen, trace)
   plot.draw_seen(pen, trace)
   pen.restore()
-  line(pen, [(plot.x(cursor), top), (plot.x(cursor), height - bottom)], 1.5, "#fff6dc")
-  disc(pen, (plot.x(cursor), height - bottom), 4.0, "#fff6dc")
+  x = plot.x(trace.tick_of(cursor))
+  line(pen, [(x, top), (x, height - bottom)], 1.5, "#fff6dc")
+  disc(pen, (x, height - bottom), 4.0, "#fff6dc")
+  plot.draw_signing(pen, trace)
 }
 
 fn label(pen: Pen, text: Str, at: Point, align: CanvasTextAlign, color: Str = label_color) {
@@ -87,34 +102,43 @@ fn Plot.draw_speed_axis(self, pen: Pen) {
 }
 
 fn Plot.draw_time_axis(self, pen: Pen) {
-  pixels_a_second = @x(entries_a_second) - @x(0)
+  pixels_a_second = @x(ticks_a_second) - @x(0)
   step = [1, 2, 5, 10, 15, 30].first_where(it => F64(it) * pixels_a_second >= 64.0) else 60
-  for index in @window.first..=@window.last {
-    if index % (step * entries_a_second) == 0 {
-      label(pen, words.clock(index / entries_a_second), (@x(index), @height - 10.0), :center)
+  for second in @start.ceil_div(ticks_a_second)..=@end / ticks_a_second {
+    if second % step == 0 {
+      label(pen, words.clock(second), (@x(second * ticks_a_second), @height - 10.0), :center)
     }
   }
 }
 
-fn Plot.shade(self, pen: Pen, span: Span, color: Str) {
-  half_step = (@x(1) - @x(0)) / 2.0
-  across = @x(span.last + 1) - @x(span.first)
-  block(pen, (@x(span.first) - half_step, top), across, @height - top - bottom, color)
+fn Plot.shade(self, pen: Pen, trace: Trace, span: Span, color: Str) {
+  half_step = (@x(ticks_an_entry) - @x(0)) / 2.0
+  from = @x(trace.tick_of(span.first))
+  across = @x(trace.tick_of(span.last) + ticks_an_entry) - from
+  block(pen, (from - half_step, top), across, @height - top - bottom, color)
 }
 
 fn Plot.draw_events(self, pen: Pen, trace: Trace) {
   for fault in trace.faults {
-    @draw_flag(pen, fault.second * entries_a_second, 12.0, fault.cause.label, label_color)
+    @draw_flag(pen, fault.tick(), 12.0, fault.cause.label, label_color)
   }
 
   if trace.readings.find_where(reading => reading.is_loose()) is some(index) {
-    @draw_flag(pen, index, top + 14.0, "shakes loose", alarm_color)
+    @draw_flag(pen, trace.tick_of(index), top + 14.0, "shakes loose", alarm_color)
   }
 }
 
-fn Plot.draw_flag(self, pen: Pen, index: Int, y: F64, text: Str, color: Str) {
-  if not (@window.first <= index <= @window.last) { return }
-  x = @x(index)
+// The ring is round the speed that the wheel was judged on.
+fn Plot.draw_signing(self, pen: Pen, trace: Trace) {
+  tick = trace.stay.signing?.tick else return
+  if tick > @end { return }
+  @draw_flag(pen, tick, top + 14.0, "signed at {words.clock(tick / ticks_a_second)}", "#fff6dc")
+  place(pen, (@x(tick), @y(trace.stay.wheel.error())), () => ring(pen, 6.0, 3.0, true_color))
+}
+
+fn Plot.draw_flag(self, pen: Pen, tick: Int, y: F64, text: Str, color: Str) {
+  if not (@start <= tick <= @end) { return }
+  x = @x(tick)
   pen.set_line_dash([2, 4])
   line(pen, [(x, y - 6.0), (x, @height - bottom)], 1.0, color)
   pen.set_line_dash(List<F64>())
@@ -128,7 +152,7 @@ fn Plot.draw_flag(self, pen: Pen, index: Int, y: F64, text: Str, color: Str) {
 fn Plot.draw_truth(self, pen: Pen, trace: Trace) {
   var points = List<Point>()
   for index, reading in trace.readings {
-    if not reading.is_loose() { points.push((@x(index), @y(reading.error()))) }
+    if not reading.is_loose() { points.push((@x(trace.tick_of(index)), @y(reading.error()))) }
   }
 
   line(pen, points, 3.5, true_color)
@@ -138,7 +162,7 @@ fn Plot.draw_truth(self, pen: Pen, trace: Trace) {
 fn Plot.draw_seen(self, pen: Pen, trace: Trace) {
   var points = List<Point>()
   for index, reading in trace.readings {
-    if reading.sighting() is some(seen) { points.push((@x(index), @y(seen.apparent_speed()))) }
+    if reading.sighting() is some(seen) { points.push((@x(trace.tick_of(index)), @y(seen.apparent_speed()))) }
   }
 
   for point in points { disc(pen, point, 4.0, "#181c20") }
