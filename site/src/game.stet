@@ -3,6 +3,7 @@ import widgets/dialog
 import ./noises
 import ./records
 import ./rules/chalk
+import ./rules/inspection
 import ./rules/mill { Mill }
 import ./rules/review { Trace, traces_of }
 import ./rules/scene { FrameMs, Scene, frame_ms }
@@ -23,6 +24,8 @@ var seed = 0
 
 // Each wheel's story in the shift that finished last.
 pub var traces = List<Trace>()
+pub live findings = inspection.sheet(@traces)
+pub live tally = inspection.tally(@findings)
 
 // Time that has been shown, but doesn't yet add up to a tick.
 var spare_ms = 0

@@ -2,7 +2,6 @@
 import extra/data_table { column }
 import ./game
 import ./hindsight { Hindsight }
-import ./rules/inspection
 import ./rules/review { Trace, total_seconds_fooled, total_seconds_watched }
 import ./words
 
@@ -25,12 +24,16 @@ pub view Report() {
     Window.scroll_into_view("hindsight")
   }
 
-  <div class="report">
+  <div class="report" class.piecework={game.mill.is_piecework}>
     <Summary/>
     <Hindsight key={@charted} row={@charted}/>
     <section class="panel sheet">
       <h3>"Inspection sheet"</h3>
-      <p>"Speeds are in rpm. Pick a wheel to see its chart."</p>
+      <p>
+        "Speeds are in rpm"
+        if game.mill.is_piecework { ", pay in shillings" }
+        ". Pick a wheel to see its chart."
+      </p>
       <Findings charted={@charted} on.choose={show_chart(value)}/>
     </section>
   </div>
@@ -43,7 +46,13 @@ view Summary() {
   <header>
     <hgroup>
       <h2 tabindex="-1" autofocus>
-        "{game.mill.passed()} of {game.mill.stands.size} wheels passed"
+        if game.mill.is_piecework {
+          "Pay: {words.shillings(game.tally.pay)}. "
+          signed = game.tally.signed.with_noun("signed wheel", "signed wheels")
+          <span>"{game.tally.passed} of {signed} passed"</span>
+        } else {
+          "{game.mill.passed()} of {game.mill.stands.size} wheels passed"
+        }
       </h2>
       <p>
         "{game.shift.title}. You watched for {@watched} s, and "
@@ -65,15 +74,21 @@ view Summary() {
 }
 
 view Findings(charted: Int, on.choose: Int) {
-  live findings = inspection.sheet(game.traces)
+  live is_piecework = game.mill.is_piecework
   live columns = [
     column("wheel", "Wheel"),
     column("posted", "Posted"),
     column("speed", "True"),
     column("fooled", "Fooled"),
     column("verdict", "Verdict"),
+    column("signed", "Signed", hidden: not @is_piecework),
+    column("pay", "Pay", hidden: not @is_piecework),
   ]
-  live table = data_table.table(@findings, it => "{it.wheel}", @columns)
+
+  // However many rows there are, they're on one page. Piecework's scroll under their header.
+  var query = data_table.Query { page_size: game.findings.size }
+  live table =
+    data_table.table(game.findings, it => it.name, @columns, @query, on.query: @query = value)
 
   <data_table.Table
     table={@table}
@@ -93,11 +108,17 @@ view Findings(charted: Int, on.choose: Int) {
         </button>
         "posted" => "{row.posted}"
         "speed" => if row.fell is some(second) {
-          "Fell at {words.clock(second)}"
+          <span class="fell">"Fell at {words.clock(second)}"</span>
         } else {
           "{words.rpm(row.speed)}"
         }
         "fooled" => <span class.muted={row.fooled == 0}>"{row.fooled} s"</span>
+        "signed" => if row.signed is some(second) {
+          "{words.clock(second)}"
+        } else {
+          <span class="muted">"No"</span>
+        }
+        "pay" => <span class.muted={row.pay == 0}>{words.gain(row.pay)}</span>
         else => <span
           class="badge"
           class.success={row.verdict == :passed}

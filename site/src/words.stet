@@ -12,3 +12,15 @@ pub fn rpm(speed: Int) -> Text {
 }
 
 expect rpm(720_000) == "720" and rpm(719_960) == "720" and rpm(-12_340) == "12.4"
+
+// A gain or a loss, with its sign.
+pub fn gain(pay: Int) -> Text {
+  if pay > 0 { "+{pay}" } else if pay < 0 { "−{-pay}" } else { "0" }
+}
+
+pub fn shillings(pay: Int) -> Text {
+  "{if pay < 0 { "−" } else { "" }}{pay.abs().with_noun("shilling", "shillings")}"
+}
+
+expect [1, 0, -2].map(gain) == ["+1", "0", "−2"]
+expect [-4, -1, 0, 1].map(shillings) == ["−4 shillings", "−1 shilling", "0 shillings", "1 shilling"]

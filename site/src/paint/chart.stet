@@ -162,7 +162,9 @@ fn Plot.draw_truth(self, pen: Pen, trace: Trace) {
 fn Plot.draw_seen(self, pen: Pen, trace: Trace) {
   var points = List<Point>()
   for index, reading in trace.readings {
-    if reading.sighting() is some(seen) { points.push((@x(trace.tick_of(index)), @y(seen.apparent_speed()))) }
+    if reading.sighting() is some(seen) {
+      points.push((@x(trace.tick_of(index)), @y(seen.apparent_speed())))
+    }
   }
 
   for point in points { disc(pen, point, 4.0, "#181c20") }
