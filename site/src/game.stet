@@ -108,7 +108,7 @@ fn finish() {
   @traces = traces_of(@mill)
   @phase = :report
   noises.play(:whistle)
-  records.note(@shift, @mill.passed())
+  if @mill.is_piecework { records.note_pay(@tally.pay) } else { records.note(@shift, @mill.passed()) }
 }
 
 pub fn carry_lamp(stand: Int) {

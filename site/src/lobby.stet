@@ -38,7 +38,9 @@ view ShiftButton(shift: Shift) {
     on.click={game.start(shift)}
   >
     <b>{shift.title}</b>
-    if records.best(shift) is some(best) {
+    if shift == :piecework and records.best_pay is some(pay) {
+      <span class="best">"Best: {words.shillings(pay)}"</span>
+    } else if records.best(shift) is some(best) {
       <span class="best" class.perfect={best == shift.wheels}>
         "Best: {best} of {shift.wheels}"
       </span>
