@@ -78,9 +78,10 @@ pub action clock_out() {
   skip if running
 
   @phase = :clocking_out
+  risk = if @mill.is_piecework { " Each one that shakes loose will cost two shillings." } else { "" }
   is_sure = await dialog.confirm(
     "Clock out early?",
-    detail: "The wheels will run unwatched until the whistle, and then be inspected.",
+    detail: "The wheels will run unwatched until the whistle, and then be inspected.{risk}",
     accept: "Go to inspection",
     decline: "Keep working",
   )

@@ -4,3 +4,7 @@ ol { display: grid; gap: 8px; margin-block: 12px; padding-left: 1.4rem }
 b { color: var(--brass) }
 details { margin-block: 12px }
 footer { display: flex; gap: 8px; justify-content: end }
+
+/* Piecework's help is taller than a small phone, and would open scrolled down to these buttons. */
+.pinned { position: sticky; bottom: 0; padding-top: 8px; background: inherit }
+.pinned::after { content: ""; position: absolute; z-index: -1; inset: 100% 0 auto; height: 24px; background: inherit }

@@ -2,6 +2,7 @@
 import widgets/dialog
 import ./game
 import ./keys { KeyList }
+import ./rules/stand { empty_seconds, reading_seconds }
 import ./rules/wheel { tolerance_rpm }
 
 pub view Handbook() {
@@ -15,7 +16,12 @@ pub view Handbook() {
     <ol>
       <li>
         <b>"Carry the lamp "</b>
-        "to a wheel whose shake bar is growing. If that fills, the wheel is lost."
+        if game.mill.is_piecework {
+          "to any wheel. Its shake bar is read only every {reading_seconds} seconds, and a new wheel "
+          "shows none until the next reading. The real shake builds all the time."
+        } else {
+          "to a wheel whose shake bar is growing. If that fills, the wheel is lost."
+        }
       </li>
       <li>
         if game.shift.has_chalk() {
@@ -39,12 +45,25 @@ pub view Handbook() {
         "If it moves at any of them, the standstill was false. The next one is rate ÷ spokes "
         "notches away. A wheel that goes forward at the next {step} down is usually too fast."
       </li>
+      if game.mill.is_piecework {
+        <li>
+          <b>"Sign off (G). "</b>
+          "The wheel passes if its true speed at that instant is within {tolerance_rpm} rpm of the "
+          "posted one. There's no undoing it, and the next arrives in {empty_seconds} seconds."
+        </li>
+      }
     </ol>
     <p>
-      "At the whistle, a wheel passes if its true speed is within {tolerance_rpm} rpm of the posted one."
+      if game.mill.is_piecework {
+        "A signed wheel earns one shilling if it passes, and costs two if it fails. A loose wheel "
+        "costs two, and is never replaced. Those still turning at the whistle earn and cost nothing. "
+        "You'll learn the verdicts and your pay only from the report."
+      } else {
+        "At the whistle, a wheel passes if its true speed is within {tolerance_rpm} rpm of the posted one."
+      }
     </p>
     <details><summary>"Keys"</summary><KeyList/></details>
-    <footer>
+    <footer class.pinned={game.mill.is_piecework}>
       <button class="ghost" on.click={game.abandon()}>"Abandon shift"</button>
       <button class="primary" autofocus on.click={game.resume()}>"Back to work"</button>
     </footer>

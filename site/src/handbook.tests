@@ -86,3 +86,28 @@ test "no button ends a shift by one press, a double click or a second Enter" {
     }
   }
 }
+
+test "the help explains signing, pay and the late readings in Piecework alone" {
+  set_time_limit(2m)
+  title = each("Piecework", "Morning shift")
+  tab = start_shift(title)
+  tab.resize(360, 660)
+  tab.click("Pause & help")
+  expect tab.bounding_box(css(".handbook h2")).y > 0.0
+    and tab.bounding_box("Back to work").y < 620.0
+  tab.click("Keys")
+  for words in [
+    "Sign off",
+    "no undoing",
+    "earns one shilling if it passes, and costs two if it fails",
+    "A loose wheel costs two",
+    "read only every 20 seconds",
+  ] {
+    expect text_of(tab, ".handbook").contains(words) == (title == "Piecework")
+  }
+
+  expect text_of(tab, ".handbook dl").contains("Sign off") == (title == "Piecework")
+  tab.click("Back to work")
+  tab.click("Clock out")
+  expect text_of(tab, "dialog").contains("will cost two shillings") == (title == "Piecework")
+}
