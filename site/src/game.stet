@@ -132,6 +132,9 @@ pub fn set_brake(notches: Int) {
 pub fn turn_brake(change: Int) { set_brake(@mill.lit_wheel().brake + change) }
 
 pub fn sign_off() {
+  // Every signing sounds the same.
+  claim before noises.play(noise) { noise == :stamp }
+
   if @phase != :working or not @mill.can_sign() { return }
   @mill.sign_off()
   noises.play(:stamp)

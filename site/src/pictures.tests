@@ -2,7 +2,7 @@
 import math { tau }
 import test_tabs { BrowserTab, css, wait }
 import ./pixels { Circle, brightness, filling, on_the_floor }
-import ./playing { clock_out, fooled_by_wheel_3, peek_at_deal, start_shift, text_of }
+import ./playing { clock_out, fooled_by_wheel_3, peek_at_deal, peek_at_queue, start_shift, text_of }
 
 with test_tabs
 
@@ -70,6 +70,38 @@ test "each of a dozen stands shows its own wheel's spokes and motion, and so doe
       gaps = (drawn_phase(tab, circle, dealt.spokes) - before + 0.5).floor_mod(1.0) - 0.5
       expect gaps.is_near(F64(way * drifts[chosen]) / 300.0, 0.03)
     }
+  }
+}
+
+test "each wheel in a queue shows its own spokes and motion, and keeps them as it fades out" {
+  set_time_limit(10m)
+  tab = start_shift("Piecework")
+  tab.resize(900, 600)
+  for turn, piece in peek_at_queue(tab, 2) {
+    // One goes forward and the next backward, at between one and two gaps a second.
+    way = if turn == 0 { 1 } else { -1 }
+    rates = List.filled_by(701, index => 300 + index)
+    drifts = rates.map(rate => (way * piece.rpm * piece.spokes).floor_mod(rate))
+    chosen = drifts.find_where(drift => 60 <= drift <= 120) else panic("some rate suits")
+    tab.type("Lamp rate", "{rates[chosen]}")
+    wait(840ms)
+    circles = [on_the_floor(tab, 1), filling(tab, "#close-up")]
+    expect circles.all(circle => spoke_angles(tab, circle).size == piece.spokes)
+    for is_signed in [false, true] {
+      before = circles.map(circle => drawn_phase(tab, circle, piece.spokes))
+      if is_signed {
+        tab.press("g")
+        tab.press("4")
+      }
+
+      wait(120ms)
+      for at, circle in circles {
+        gaps = (drawn_phase(tab, circle, piece.spokes) - before[at] + 0.5).floor_mod(1.0) - 0.5
+        expect gaps.is_near(F64(way * drifts[chosen]) / 500.0, 0.03)
+      }
+    }
+
+    wait(3s)
   }
 }
 

@@ -76,3 +76,25 @@ pub fn about_to_collapse() -> BrowserTab {
   tab.resize(1280, 800)
   tab
 }
+
+pub data Piece { posted: Int, rpm: Int, spokes: Int }
+
+// Learns the first wheels of Piecework's first stand from the report, and then begins it again.
+pub fn peek_at_queue(tab: BrowserTab, count: Size) -> List<Piece> {
+  spokes = List.filled_by(count, _ => {
+    plate = numbers_in(text_of(tab, ".close-up hgroup p"))
+    tab.press("g")
+    wait(3100ms)
+    plate[2]
+  })
+
+  clock_out(tab)
+  rows = tab.texts(css("tbody tr:has(.badge)")).map(row => numbers_in(row))
+  tab.click("Same wheels again")
+  List.filled_by(count, at => Piece { posted: rows[at][0], rpm: rows[at][1], spokes: spokes[at] })
+}
+
+// Sets the brake so that the lit wheel will run so much faster than its posted speed.
+pub fn set_error(tab: BrowserTab, piece: Piece, rpm: Int) {
+  tab.type("Brake notches", "{120 + piece.rpm - piece.posted - rpm}")
+}
