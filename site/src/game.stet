@@ -78,7 +78,12 @@ pub action clock_out() {
   skip if running
 
   @phase = :clocking_out
-  risk = if @mill.is_piecework { " Each one that shakes loose will cost two shillings." } else { "" }
+  risk = if @mill.is_piecework {
+    " Each one that shakes loose will cost two shillings."
+  } else {
+    ""
+  }
+
   is_sure = await dialog.confirm(
     "Clock out early?",
     detail: "The wheels will run unwatched until the whistle, and then be inspected.{risk}",
@@ -109,7 +114,11 @@ fn finish() {
   @traces = traces_of(@mill)
   @phase = :report
   noises.play(:whistle)
-  if @mill.is_piecework { records.note_pay(@tally.pay) } else { records.note(@shift, @mill.passed()) }
+  if @mill.is_piecework {
+    records.note_pay(@tally.pay)
+  } else {
+    records.note(@shift, @mill.passed())
+  }
 }
 
 pub fn carry_lamp(stand: Int) {

@@ -1,6 +1,7 @@
 // The inspection sheet, which tells the player how each wheel did.
 import fields
 import ./review { Trace }
+import ./stand { Pay }
 import ./strobe { one_rpm }
 import ./wheel { Wheel, ticks_a_second }
 
@@ -22,7 +23,7 @@ pub data Finding {
   fooled: Int,
   verdict: Verdict,
   signed: Int?,
-  pay: Int,
+  pay: Pay,
 }
 
 pub Finding is fields.Fields
@@ -83,10 +84,11 @@ pub fn tally(rows: [Finding]) -> Tally {
 
 // The rows add up to the pay, which is just what the signings and the falls come to.
 pub proof fn the_rows_add_up(traces: [Trace]) {
-  spec total = tally(sheet(traces))
-  spec fallen = sheet(traces).count(row => row.verdict == :loose)
-  claim total.pay == sheet(traces).sum(row => row.pay)
-  claim total.pay == total.passed - 2 * (total.signed - total.passed + fallen)
+  claim if sheet(traces) returns rows {
+    (total, fallen) = (tally(rows), rows.count(row => row.verdict == :loose))
+    total.pay == rows.sum(row => row.pay)
+      and total.pay == total.passed - 2 * (total.signed - total.passed + fallen)
+  }
 }
 
 fn finding(index: Int, trace: Trace) -> Finding {

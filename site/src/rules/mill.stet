@@ -185,6 +185,7 @@ pub fn Mill.set_brake(edit self, notches: Int) {
   claim identical(self, Mill { ..old self, stands: @stands }) and @stands.size == old @stands.size
   claim @lit_wheel().speed == old @lit_wheel().speed
   claim @lit_wheel().shake == old @lit_wheel().shake
+  claim @lit_stand().latest().shake_read == old @lit_stand().latest().shake_read
   claim @lit_stand().keeps_record(old @lit_stand())
   claim every stand in 0..@stands.size {
     stand == @lamp.stand or identical(@stands[stand], old @stands[stand])
@@ -261,21 +262,29 @@ pub fn Mill.clock_out(edit self) {
   claim every index in old @log.size..@log.size { @log[index].lamp is none }
   claim if not old @is_over() { @has_just_logged(none) }
 
-  while not @is_over() { @advance(none) }
+  while not @is_over() {
+    invariant @stands.size == old @stands.size
+    invariant every index, was in old @stands { @stands[index].keeps_record(was) }
+
+    @advance(none)
+  }
 }
 
+// This is none if a tick would panic or run out of memory.
 spec fn after_ticks(
   stands: List<Stand>,
   faults: [Fault],
   from: Size,
   to: Size,
   seconds: u16,
-) -> List<Stand> {
+) -> List<Stand>? {
   require stands.size <= Size.max_items()
-  claim result.size == stands.size
+  claim if result is some(after) { after.size == stands.size }
 
   if to <= from { return stands }
-  after_tick(after_ticks(stands, faults, from, to - 1, seconds), faults, to - 1, seconds)
+  before = try after_ticks(stands, faults, from, to - 1, seconds)
+  if not (after_tick(before, faults, to - 1, seconds) returns _) { return none }
+  after_tick(before, faults, to - 1, seconds)
 }
 
 fn Mill.advance(edit self, lamp: Lamp?) {
@@ -289,6 +298,7 @@ fn Mill.advance(edit self, lamp: Lamp?) {
 
 fn after_tick(take stands: List<Stand>, faults: [Fault], ticks: Size, seconds: u16) -> List<Stand> {
   claim result.size == stands.size
+  claim every index, stand in stands { result[index].keeps_record(stand) }
 
   // Time and faults move no brake, change no plate, and bring back no loose wheel.
   claim every index, stand in stands {
@@ -308,6 +318,15 @@ fn after_tick(take stands: List<Stand>, faults: [Fault], ticks: Size, seconds: u
     if not stand.is_empty() {
       (growth > 0) == (not was.passes() and not was.is_loose())
         and growth * 60 * ticks_a_second <= breaking_shake
+    }
+  }
+
+  // A fall is timed when it happens, and only then.
+  claim every index, stand in stands {
+    (was, now) = (stand.latest(), result[index].latest())
+    if not stand.is_empty() {
+      now.fell
+        == if now.wheel.is_loose() and not was.wheel.is_loose() { ticks + 1 } else { was.fell }
     }
   }
 
@@ -339,7 +358,7 @@ fn after_tick(take stands: List<Stand>, faults: [Fault], ticks: Size, seconds: u
     }
 
     stand.tick(ticks + 1)
-    if ticks + 1 < seconds * ticks_a_second { stand.fill(ticks + 1) }
+    if ticks + 1 < Int(seconds) * ticks_a_second { stand.fill(ticks + 1) }
   }
 
   stands

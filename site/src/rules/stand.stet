@@ -25,8 +25,10 @@ pub type Stay {
 
 pub fn Stay.is_signed(self) -> Bool { @signing is not none }
 
-// What the wheel earns in Piecework, in shillings.
-pub fn Stay.pay(self) -> Int {
+// What a wheel earns in Piecework, in shillings.
+pub type Pay = Int where -2 <= it <= 1
+
+pub fn Stay.pay(self) -> Pay {
   if @wheel.is_loose() { return -2 }
   if not @is_signed() { return 0 }
   if @wheel.passes() { 1 } else { -2 }
@@ -90,9 +92,6 @@ pub fn Stand.tick(edit self, now: Size) {
 
 fn Stay.tick(edit self, now: Size) {
   proved require not @is_signed()
-
-  // A fall is timed when it happens, and only then.
-  claim @fell == if @wheel.is_loose() and not old @wheel.is_loose() { now } else { old @fell }
 
   @wheel.tick()
   if now % (reading_seconds * ticks_a_second) == 0 { @shake_read = @wheel.shake }
