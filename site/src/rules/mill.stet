@@ -262,12 +262,7 @@ pub fn Mill.clock_out(edit self) {
   claim every index in old @log.size..@log.size { @log[index].lamp is none }
   claim if not old @is_over() { @has_just_logged(none) }
 
-  while not @is_over() {
-    invariant @stands.size == old @stands.size
-    invariant every index, was in old @stands { @stands[index].keeps_record(was) }
-
-    @advance(none)
-  }
+  while not @is_over() { @advance(none) }
 }
 
 // This is none if a tick would panic or run out of memory.
