@@ -139,6 +139,11 @@ test "a wheel that was signed the instant that it arrived has a chart too" {
   })
 
   expect beside_cursor.has(true_color)
+  on_cursor = List.filled_by(box.height.to_int_clamped(0, 520) / 2, at => {
+    tab.color_at(css("#chart"), 50.0 + (box.width - 66.0) / 2.0, 2.0 * F64(at))
+  })
+
+  expect on_cursor.has(seen_color)
   for x in [10.0, box.width - 5.0] {
     tab.point_at(css("#chart"), x, 100.0)
     expect text_of(tab, ".scrubber b") == "0:00"

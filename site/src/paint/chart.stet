@@ -134,6 +134,11 @@ fn Plot.draw_signing(self, pen: Pen, trace: Trace) {
   if tick > @end { return }
   @draw_flag(pen, tick, top + 14.0, "signed at {words.clock(tick / ticks_a_second)}", "#fff6dc")
   place(pen, (@x(tick), @y(trace.stay.wheel.error())), () => ring(pen, 6.0, 3.0, true_color))
+
+  // The plot's edge cuts this dot in half, so it's drawn again.
+  if trace.readings.last()?.sighting() is some(seen) {
+    disc(pen, (@x(tick), @y(seen.apparent_speed())), 3.5, seen_color)
+  }
 }
 
 fn Plot.draw_flag(self, pen: Pen, tick: Int, y: F64, text: Str, color: Str) {
