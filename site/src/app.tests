@@ -65,7 +65,8 @@ test "clicking and typing at random breaks nothing, on a shift or in its report"
   set_time_limit(5m)
   tab = open_tab("/")
   tab.set_frame_rate(2)
-  tab.click("Morning shift")
+  tab.click(each("Morning shift", "Piecework"))
+  tab.press("g")
   if each(false, true) { clock_out(tab) }
   tab.run_random_steps(60)
   expect tab.count(css("main")) == 1

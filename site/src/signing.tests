@@ -65,6 +65,16 @@ test "a held Enter signs once too, and the button keeps the focus" {
   expect announced(tab) == "Wheel 1-2 is signed off."
 }
 
+test "the keys still work when a signing disables the brake that has the focus" {
+  set_time_limit(2m)
+  tab = start_long_shift("Piecework")
+  tab.click("Tighten 10")
+  tab.press("g")
+  wait(200ms)
+  for key in ["right", "g"] { tab.press(key) }
+  expect announced(tab) == "Wheel 1-1 is signed off. | Wheel 2-1 is signed off."
+}
+
 test "G signs nothing during a pause, or while the player is asked about clocking out" {
   set_time_limit(2m)
   tab = start_long_shift("Piecework")
