@@ -11,6 +11,7 @@ test "a click carries the lamp to a wheel" {
 }
 
 test "the clock starts with the shift, and keeps time at any frame rate" {
+  set_time_limit(2m)
   tab = open_tab("/")
   tab.resize(320, 480)
   tab.set_frame_rate(each(30, 144))

@@ -94,6 +94,7 @@ test "a rate with a fraction isn't left in the box as if the lamp had taken it" 
 }
 
 test "whatever is typed, and however the box is left, it then gives the lamp's rate" {
+  set_time_limit(2m)
   tab = start_shift("Night shift")
   way_out = each("enter", "tab", "click")
   for typed in [

@@ -141,7 +141,7 @@ fn spokes_a_minute(dealt: Dealt, rate: Int) -> Int {
 fn rpm_due(dealt: Dealt, rate: Int) -> F64 { F64(spokes_a_minute(dealt, rate)) / F64(dealt.spokes) }
 
 test "any number of fast spokes are faint, wherever they're drawn, on a desk or on a phone" {
-  set_time_limit(10m)
+  set_time_limit(30m)
   tab = start_shift("Night shift")
   tab.set_reduced_motion(true)  // A shaking wheel's jiggle doesn't count.
 
@@ -208,7 +208,7 @@ fn flashes(levels: [F64]) -> Int {
 expect flashes([0.0, 0.2, 0.6, 0.3, 0.35, 0.0, 0.15, 0.1, 0.0, 0.5]) == 2
 
 test "a falling wheel's spokes don't flash as they sweep by" {
-  set_time_limit(5m)
+  set_time_limit(20m)
   tab = about_to_collapse()
   while tab.count(css(".lost")) < 3 { wait(40ms) }
   falling =

@@ -10,6 +10,7 @@ fn obey(tab: BrowserTab, order: Str, button: Str, times: Int = 1) {
 }
 
 test "an apprentice who does as the foreman says meets a false standstill, and passes" {
+  set_time_limit(3m)
   tab = start_shift("The apprentice")
   obey(tab, "Set the lamp to the chalk mark 720.", "Chalk mark 720")
   obey(tab, "Tighten the brake until it stands.", "Tighten 10")

@@ -42,6 +42,7 @@ test "a shift's screens speak of marks just if it has some" {
 }
 
 test "abandoning a shift asks first, and the shift waits for the answer" {
+  set_time_limit(2m)
   tab = start_shift("The apprentice")
   tab.type("Brake notches", "132")
   tab.click("Pause & help")

@@ -18,6 +18,7 @@ fn plotted(tab: BrowserTab, second: F64, rpm: F64) -> TestColor {
 }
 
 test "the chart plots the true drift and the seen one, and marks the false standstill" {
+  set_time_limit(2m)
   tab = fooled_by_wheel_3()
   expect tab.is_visible("Wheel 3: what you saw, and what was true")
   expect text_of(tab, ".zooms [aria-pressed=true]") == "Visit at 0:00"
@@ -32,6 +33,7 @@ test "the chart plots the true drift and the seen one, and marks the false stand
 }
 
 test "the cursor follows the pointer, and stays on the chart" {
+  set_time_limit(2m)
   tab = fooled_by_wheel_3()
   expect text_of(tab, ".scrubber b") == "0:02"
   tab.click("Whole shift")
@@ -48,6 +50,7 @@ test "the cursor follows the pointer, and stays on the chart" {
 }
 
 test "a wheel that was never lit has a chart too, with no visits" {
+  set_time_limit(2m)
   tab = fooled_by_wheel_3()
   tab.click("Visit at 0:00")
   tab.click("Chart wheel 2")

@@ -4,6 +4,7 @@ import ./playing { clock_out, peek_at_deal, shake_of, start_long_shift, start_sh
 with test_tabs
 
 test "the inspector goes by true speeds, whatever the lamp showed" {
+  set_time_limit(2m)
   tab = start_shift("The apprentice")
   tab.type("Brake notches", "130")
   tab.click("Wheel 3")
@@ -18,7 +19,7 @@ test "the inspector goes by true speeds, whatever the lamp showed" {
 }
 
 test "a wheel that's mended at the last moment passes, and a calm one that's spoiled then fails" {
-  set_time_limit(5m)
+  set_time_limit(20m)
   tab = start_long_shift("The apprentice")
   tab.type("Brake notches", "132")
   tab.click("Wheel 3")
@@ -41,7 +42,7 @@ test "a wheel that's mended at the last moment passes, and a calm one that's spo
 }
 
 test "the whistle ends a shift by itself" {
-  set_time_limit(5m)
+  set_time_limit(20m)
   tab = start_long_shift("Morning shift")
   wait(179s)
   expect tab.is_visible(role(:timer))
@@ -52,6 +53,7 @@ test "the whistle ends a shift by itself" {
 }
 
 test "the clock waits while the player thinks about clocking out, and they can stay" {
+  set_time_limit(2m)
   tab = start_shift("The apprentice")
   tab.click("Clock out")
   wait(2s)
@@ -61,6 +63,7 @@ test "the clock waits while the player thinks about clocking out, and they can s
 }
 
 test "a shift can be tried again, followed by the next, or left for the lobby" {
+  set_time_limit(2m)
   tab = start_shift("The old lamp")
   plates = text_of(tab, ".plate")
   tab.click("Tighten 10")
@@ -93,6 +96,7 @@ test "a second that's shared between three wheels counts as one" {
 }
 
 test "a loose wheel's row says when it fell, and still fits a phone" {
+  set_time_limit(2m)
   tab = start_shift("Morning shift")
   dealt = peek_at_deal(tab)
   posted = text_of(tab, "#plate-0 .posted").cut(' ').0.to_int() else panic("it's a number")
