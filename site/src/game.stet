@@ -164,24 +164,18 @@ fn advance(ms: FrameMs) {
   @scene.advance(@mill, ms)
   if @phase != :working { return }
   @spare_ms += ms
-  while @spare_ms >= tick_ms {
-    @spare_ms -= tick_ms
-    tick()
-  }
-
+  if @spare_ms >= tick_ms { run_mill(@spare_ms / tick_ms) }
+  @spare_ms %= tick_ms
   if @mill.is_over() { finish() }
 }
 
 // Moves the mill on, and makes the noise of any new trouble.
-fn tick() {
-  were_loose = @mill.wheels().map(wheel => wheel.is_loose())
-  were_quiet = List.filled_by(@mill.stands.size, stand => @mill.noise_at(stand) is none)
-  @mill.tick()
-  for stand, wheel in @mill.wheels() {
-    if wheel.is_loose() and not were_loose[stand] {
-      noises.play(:clang)
-    } else if were_quiet[stand] and @mill.noise_at(stand) is some(cause) {
-      noises.play(if cause.is_belt { :squeal } else { :groan })
-    }
+fn run_mill(ticks: Size) {
+  troubles = @mill.run(ticks)
+  for trouble in troubles {
+    noises.play(match trouble {
+      :fall => :clang
+      :noise(cause) => if cause.is_belt { :squeal } else { :groan }
+    })
   }
 }

@@ -13,6 +13,9 @@ pub data Fault { second: Size, stand: Size, cause: Cause, rpm: FaultRpm }
 
 pub fn Fault.tick(self) -> Int { @second * ticks_a_second }
 
+// What the player hears: a wheel coming loose, or a fault's noise beginning.
+pub type Trouble = fall | noise(Cause)
+
 // One moment of the log. It has no lamp if the player had already gone home. An empty stand's speed
 // is that of the wheel which has just left it.
 pub data Entry { speeds: List<Speed>, lamp: Lamp? }
@@ -158,6 +161,25 @@ pub fn Mill.noise_at(self, stand: Size) -> Cause? {
   })?.cause
 }
 
+// The trouble that has come to a stand at this very tick, if any.
+fn Mill.new_trouble_at(self, stand: Size) -> Trouble? {
+  require stand < @stands.size
+
+  if @stands[stand].latest().fell == @ticks { return Trouble.fall }
+  if not @stands[stand].is_turning() { return none }
+  fault = try @faults.first_where(it => it.stand == stand and it.tick() == @ticks)
+  Trouble.noise(fault.cause)
+}
+
+fn Mill.new_troubles(self) -> List<Trouble> {
+  var troubles = List<Trouble>()
+  for stand in 0..@stands.size {
+    if @new_trouble_at(stand) is some(trouble) { troubles.push(trouble) }
+  }
+
+  troubles
+}
+
 pub fn Mill.carry_lamp(edit self, stand: Int) {
   claim identical(self, Mill { ..old self, lamp: @lamp }) and @lamp.rate == old @lamp.rate
   claim @lamp.stand == if 0 <= stand < @stands.size { stand } else { old @lamp.stand }
@@ -246,6 +268,18 @@ pub fn Mill.tick(edit self) {
   claim if @log.size > old @log.size { @has_just_logged(@lamp) }
 
   if not @is_over() { @advance(@lamp) }
+}
+
+// Runs for so many ticks, but stops short at the whistle or at any new trouble, which it returns.
+pub fn Mill.run(edit self, ticks: Size) -> List<Trouble> {
+  for _ in 0..ticks {
+    if @is_over() { break }
+    @tick()
+    troubles = @new_troubles()
+    if not troubles.is_empty() { return troubles }
+  }
+
+  []
 }
 
 // Leaves the wheels to run unwatched until the whistle, so going early dodges no faults.
