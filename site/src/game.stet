@@ -161,9 +161,9 @@ task run_frames {
 }
 
 fn advance(ms: FrameMs) {
-  @scene.advance(@mill, ms)
+  mill_ms = @scene.advance(@mill, ms)
   if @phase != :working { return }
-  @spare_ms += ms
+  @spare_ms += mill_ms
   if @spare_ms >= tick_ms { run_mill(@spare_ms / tick_ms) }
   @spare_ms %= tick_ms
   if @mill.is_over() { finish() }

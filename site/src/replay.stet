@@ -5,7 +5,7 @@ import ./paint/flywheel
 import ./paint/pen { paint_each_frame }
 import ./rules/motion { motion_of }
 import ./rules/review { Reading }
-import ./rules/scene { FrameMs, Look, frame_ms }
+import ./rules/scene { Frame, FrameMs, Look, frame_ms }
 import ./rules/strobe { Sighting, lowest_rate, one_rpm }
 import ./words
 
@@ -25,7 +25,7 @@ pub view Replay(reading: Reading, has_chalk: Bool) {
       step = frame_ms(last_frame, now)
       last_frame = now
       @ms += step
-      @look.advance(@sighting, reading.story() != :unlit, step)
+      @look.advance(@sighting, reading.story() != :unlit, Frame.unhurried(step))
       @true_angle += gauge_turn(reading, step)
     }
   }

@@ -14,6 +14,15 @@ pub fn frame_ms(last_frame: F64, now: F64) -> FrameMs {
   (now.round() - last_frame.round()).to_int_clamped(0, longest_frame_ms)
 }
 
+// How many times as fast as usual the mill is asked to run.
+pub const hurried_pace = 4
+pub type Pace = Int where 1 <= it <= hurried_pace
+
+// A frame lasts `ms` on the screen, which is what fades go by, and shows `mill_ms` of the shift.
+pub data Frame { ms: FrameMs, pace: Pace, mill_ms: Size } where ms <= mill_ms <= pace * ms
+
+pub fn Frame.unhurried(ms: FrameMs) -> Frame { Frame { ms, pace: 1, mill_ms: ms } }
+
 // The gap between two spokes, in units that make a spoke drift times a frame's length exact.
 pub const whole_gap = one_rpm * 60_000
 
@@ -60,29 +69,46 @@ spec fn faded(light: Int, is_rising: Bool, ms: Int) -> Int {
 // Whether a light that changes at this pace takes at least 0.4 seconds between dark and full.
 spec fn is_gentle(from: Int, to: Int, ms: Int) -> Bool { (to - from).abs() * 400 <= fade_ms * ms }
 
-// Whether the spokes are on their way to fully soft if three or more go by in a second, and to
-// fully sharp if two or fewer do.
-spec fn softens_in_time(from: Int, to: Int, seen: Sighting, ms: Int) -> Bool {
-  if seen.spoke_drift().abs() >= 3 * 60 * 1000 { return to == faded(from, true, ms) }
-  seen.spoke_drift().abs() > 2 * 60 * 1000 or to == faded(from, false, ms)
+// Whether the spokes are on their way to fully soft if three or more go by in a real second at this
+// pace, and to fully sharp if two or fewer do.
+spec fn softens_in_time(from: Int, to: Int, seen: Sighting, ms: Int, pace: Int) -> Bool {
+  drift = seen.spoke_drift().abs() * pace
+  if drift >= 3 * 60 * 1000 { return to == faded(from, true, ms) }
+  drift > 2 * 60 * 1000 or to == faded(from, false, ms)
 }
 
-pub fn Look.advance(edit self, sighting: Sighting, is_lit: Bool, ms: FrameMs) {
+// The most of the shift's time that a frame can show of these spokes, with no flash or illusion.
+fn Look.most_mill_ms(self, sighting: Sighting, ms: FrameMs, pace: Pace) -> Size {
+  drift = sighting.spoke_drift().abs()
+  if @spoke_light() == 0 or drift == 0 { return pace * ms }
+
+  // Until they're soft, each spoke that goes by is a flash.
+  most_flashes = max(ms, (most_sharp_spokes + 1) * ms * whole_gap / (1000 * drift))
+  mill_ms = if @softness < fade_ms { min(pace * ms, most_flashes) } else { pace * ms }
+
+  // Half a gap or more would seem to go the wrong way, and just under half would seem to stand.
+  // Two fifths is the most that an unhurried frame can come to.
+  if 2 * drift * mill_ms < whole_gap { mill_ms } else { 2 * whole_gap / (5 * drift) }
+}
+
+pub fn Look.advance(edit self, sighting: Sighting, is_lit: Bool, frame: Frame) {
   // The shortest way from the last picture to this one is just the sampled motion, so the screen's
-  // own frames add no second illusion.
-  claim shortest_way(old @phase, @phase) == sighting.spoke_drift() * ms
+  // own frames add no second illusion. In a hurry, that's up to `Scene.frame`.
+  claim if frame.pace == 1 {
+    shortest_way(old @phase, @phase) == sighting.spoke_drift() * frame.ms
+  }
 
   // The light never dips while the lamp is there, never rises while it's away, and never jumps.
   claim if is_lit { @light >= old @light } else { @light <= old @light }
-  claim is_gentle(old @light, @light, ms)
+  claim is_gentle(old @light, @light, frame.ms)
 
   // Nor does the spokes' dimming, however the rate or the speed jumps. Their smear is behind them.
-  claim is_gentle(old @smear, @smear, ms) and is_gentle(old @softness, @softness, ms)
+  claim is_gentle(old @smear, @smear, frame.ms) and is_gentle(old @softness, @softness, frame.ms)
   claim if not sighting.stands_still() { @is_backward == (sighting.spoke_drift() < 0) }
-  claim softens_in_time(old @softness, @softness, sighting, ms)
+  claim softens_in_time(old @softness, @softness, sighting, frame.ms, frame.pace)
 
-  drift = sighting.spoke_drift()
-  @phase = (@phase + drift * ms).floor_mod(whole_gap)
+  @phase = (@phase + sighting.spoke_drift() * frame.mill_ms).floor_mod(whole_gap)
+  (drift, ms) = (sighting.spoke_drift() * frame.pace, frame.ms)
   @light = fade(@light, is_lit, ms)
   due_smear = min(drift.abs() * smear_ms * fade_ms / whole_gap, fade_ms)
   @smear += (due_smear - @smear).clamp(-ms, ms)
@@ -139,6 +165,7 @@ pub type Scene {
   pub readonly looks: List<Look>,
   pub readonly close_up_light: Light = fade_ms,
   pub readonly close_up_presence: Presence = fully_present,
+  // The shift's time, which the belts, the blurs, the dust and the jiggle go by.
   pub readonly ms: Size = 0,
 }
 
@@ -149,7 +176,20 @@ pub fn Scene.close_up_spoke_light(self, look: Look) -> Light {
   min(look.spoke_light(), most_spoke_light(@close_up_presence))
 }
 
-pub fn Scene.advance(edit self, mill: Mill, ms: FrameMs) {
+// The next frame at this pace, or as near to it as the spokes that can be seen allow.
+fn Scene.frame(self, mill: Mill, ms: FrameMs, pace: Pace) -> Frame {
+  require @looks.size == mill.stands.size
+
+  var mill_ms = pace * ms
+  for stand, look in @looks {
+    mill_ms = min(mill_ms, look.most_mill_ms(mill.sighting(stand), ms, pace))
+  }
+
+  Frame { ms, pace, mill_ms }
+}
+
+// Returns how much of the shift's time the frame shows.
+pub fn Scene.advance(edit self, mill: Mill, ms: FrameMs, pace: Pace = 1) -> Size {
   require @looks.size == mill.stands.size
   claim @looks.size == old @looks.size
 
@@ -159,8 +199,17 @@ pub fn Scene.advance(edit self, mill: Mill, ms: FrameMs) {
     stay = mill.stands[stand].latest()
     rate = if stay.signing is some(signing) { signing.rate } else { mill.lamp.rate }
     seen = Sighting { speed: stay.wheel.speed, spokes: stay.wheel.spokes, rate }
-    shortest_way((old @looks)[stand].phase, @looks[stand].phase) == seen.spoke_drift() * ms
-      and softens_in_time((old @looks)[stand].softness, @looks[stand].softness, seen, ms)
+    (was, now) = ((old @looks)[stand], @looks[stand])
+    now.phase == (was.phase + seen.spoke_drift() * result).floor_mod(whole_gap)
+      and softens_in_time(was.softness, now.softness, seen, ms, pace)
+  }
+
+  // The eye follows that very motion. Only in a hurry, and where no spokes showed, can it be more
+  // than half a gap.
+  claim every stand, was in old @looks {
+    if pace == 1 or was.spoke_light() > 0 {
+      shortest_way(was.phase, @looks[stand].phase) == mill.sighting(stand).spoke_drift() * result
+    }
   }
 
   // The light comes up where the lamp is, and goes down everywhere else.
@@ -168,8 +217,8 @@ pub fn Scene.advance(edit self, mill: Mill, ms: FrameMs) {
     look.light == faded((old @looks)[stand].light, stand == mill.lamp.stand, ms)
   }
 
-  // A signed wheel's spokes only ever fade, wherever the lamp goes. It's gone in 0.8 seconds, and
-  // the next takes as long to come.
+  // A signed wheel's spokes only ever fade, wherever the lamp goes. It takes 0.8 real seconds to
+  // go, and the next takes as long to come.
   claim every stand, was in old @looks {
     now = @looks[stand]
     if mill.stands[stand].is_empty() {
@@ -207,12 +256,15 @@ pub fn Scene.advance(edit self, mill: Mill, ms: FrameMs) {
       and is_gentle(was.wheel_softness(), @looks[stand].wheel_softness(), ms)
   }
 
-  @ms += ms
+  frame = @frame(mill, ms, pace)
+  @ms += frame.mill_ms
   @close_up_light = fade(@close_up_light, not mill.lit_wheel().is_loose(), ms)
   @close_up_presence = come_or_go(@close_up_presence, not mill.lit_stand().is_empty(), ms)
   for stand, edit look in @looks {
     look.come_or_go(not mill.stands[stand].is_empty(), ms)
-    look.advance(mill.sighting(stand), stand == mill.lamp.stand, ms)
+    look.advance(mill.sighting(stand), stand == mill.lamp.stand, frame)
     if mill.wheel(stand).is_loose() { look.ms_since_loose += ms }
   }
+
+  frame.mill_ms
 }

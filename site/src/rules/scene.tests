@@ -6,7 +6,7 @@ test "a second of frames moves the spokes by a second's apparent motion" {
   mill.set_rate(720)
   var scene = Scene(mill)
   ms = each(8, 20, 40)
-  for _ in 0..1000 / ms { scene.advance(mill, ms) }
+  for _ in 0..1000 / ms { _ = scene.advance(mill, ms) }
 
   // The first wheel seems to make 12 turns a minute, and has four spokes.
   expect scene.looks[0].phase == whole_gap * 8 / 10
@@ -15,16 +15,16 @@ test "a second of frames moves the spokes by a second's apparent motion" {
 test "the light fades from one stand to the next" {
   var mill = Shift.apprentice.deal(0)
   var scene = Scene(mill)
-  for _ in 0..20 { scene.advance(mill, 25) }
+  for _ in 0..20 { _ = scene.advance(mill, 25) }
   mill.carry_lamp(2)
-  for _ in 0..4 { scene.advance(mill, 25) }
+  for _ in 0..4 { _ = scene.advance(mill, 25) }
   expect scene.looks.map(look => look.brightness()) == [0.75, 0.0, 0.25]
 }
 
 // A stand's spoke light and solidity, in tenths, after each of the next five fifths of a second.
 fn fading(edit scene: Scene, mill: Mill, stand: Size) -> List<(Int, Int)> {
   List.filled_by(5, _ => {
-    for _ in 0..5 { scene.advance(mill, 40) }
+    for _ in 0..5 { _ = scene.advance(mill, 40) }
     (scene.looks[stand].spoke_light() / 40, solidity(scene.looks[stand].presence) / 40)
   })
 }
@@ -42,4 +42,56 @@ test "a signed wheel blurs and then fades, and the next fades in before its spok
   mill.carry_lamp(1)
   mill.sign_off()
   expect fading(edit scene, mill, 1) == [(0, 5), (0, 0), (0, 0), (0, 0), (0, 0)]
+}
+
+// The shift's time that each of so many hurried frames shows.
+fn hurry(edit scene: Scene, mill: Mill, frames: Size, ms: FrameMs) -> List<Int> {
+  List.filled_by(frames, _ => Int(scene.advance(mill, ms, pace: hurried_pace)))
+}
+
+// The apprentice's shift, with the lamp settled on a wheel.
+fn watching(stand: Size, rate: Int) -> (Scene, Mill) {
+  var mill = Shift.apprentice.deal(0)
+  mill.carry_lamp(stand)
+  mill.set_rate(rate)
+  var scene = Scene(mill)
+  for _ in 0..10 { _ = scene.advance(mill, 40) }
+  (scene, mill)
+}
+
+test "a hurry moves the spokes and the belts four times as far, but no fade" {
+  var mill = Shift.apprentice.deal(0)
+  mill.set_rate(730)
+  var scene = Scene(mill)
+  expect hurry(edit scene, mill, 5, 40).sum() == 800 and scene.ms == 800
+  expect scene.looks[0].brightness() == 0.5
+
+  // The first wheel seems to make two turns a minute, and has four spokes.
+  expect scene.looks[0].phase == whole_gap * 8 * 800 / 60_000 and scene.looks[0].softness == 0
+}
+
+test "a hurry takes sharp spokes to three a second, and further once they're soft" {
+  // Two of the third wheel's spokes go by in each second of the shift.
+  (seen, mill) = watching(2, 720)
+  var scene = seen
+  expect scene.looks[2].softness == 0
+  expect hurry(edit scene, mill, 10, 40) == List.filled(10, 60)
+  expect hurry(edit scene, mill, 10, 40) == List.filled(10, 160)
+  for _ in 0..10 { expect scene.advance(mill, 40) == 40 }
+  expect scene.looks[2].softness == 0
+}
+
+test "a frame is cut short just if it would move the lit spokes by half a gap or more" {
+  // Five of the third wheel's spokes go by in each second of the shift.
+  (seen, mill) = watching(2, 900)
+  var scene = seen
+  expect [0, 16, 24, 25, 40].flat_map(ms => hurry(edit scene, mill, 1, ms)) == [0, 64, 96, 80, 80]
+}
+
+test "spokes that race in the dark don't slow a hurry" {
+  // The first wheel stands still, and over four of the third's spokes go by in a second.
+  (seen, mill) = watching(0, 732)
+  var scene = seen
+  expect mill.sighting(2).spoke_drift().abs() > 4 * whole_gap / 1000
+  expect hurry(edit scene, mill, 10, 40) == List.filled(10, 160)
 }
