@@ -35,6 +35,7 @@ button { touch-action: manipulation }
 .masthead h1 { margin-right: auto; color: var(--brass); font-size: 1.6rem; white-space: nowrap }
 [role="timer"] { font-size: 1.5rem; font-weight: bold }
 [role="timer"].late { color: var(--alarm) }
+.hurry[aria-pressed="true"] { border-color: transparent; background: var(--brass); color: #1d1508; forced-color-adjust: none }
 
 .workshop {
   display: grid;
@@ -54,7 +55,13 @@ button { touch-action: manipulation }
   .panel { padding: 8px 10px }
 }
 
+@media (width < 760px) {
+  .masthead.busy h1 { font-size: 1.2rem }
+  .masthead button:not(.icon) { padding-inline: clamp(3px, 12.5vw - 37px, 8px); font-size: 0.875rem }
+}
+
 @media (width < 620px) {
+  .masthead.busy { flex-wrap: wrap; gap: 4px }
   .masthead.busy h1 { display: none }
   [role="timer"] { margin-right: auto }
 }

@@ -51,6 +51,15 @@ view Masthead() {
       >
         {words.clock(game.mill.seconds_left())}
       </span>
+      <button
+        class="hurry"
+        aria-keyshortcuts="H"
+        aria-pressed={game.is_hurried}
+        on.click={game.toggle_hurry()}
+        on.keydown={keys.click_once(event)}
+      >
+        "Hurry"
+      </button>
       <button on.click={game.pause()}>"Pause & help"</button>
       <button on.click={game.clock_out()}>"Clock out"</button>
     }

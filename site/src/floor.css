@@ -100,6 +100,6 @@ canvas { position: absolute; inset: 0; width: 100%; height: 100% }
 @media (width < 620px) or ((width < 860px) and (height >= 540px)) {
   .floor { flex: none; height: clamp(290px, 100dvh - 340px, 63vw + 138px) }
   .stands-6 { height: clamp(230px, 100dvh - 340px, 56vw + 92px) }
-  .piecework { height: clamp(230px, 100dvh - 390px, 56vw + 92px) }
+  .piecework { height: clamp(230px, 100dvh - 394px, 56vw + 92px) }
   .stands-3 { height: calc(30vw + 46px) }
 }

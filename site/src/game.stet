@@ -6,7 +6,7 @@ import ./rules/chalk
 import ./rules/inspection
 import ./rules/mill { Mill }
 import ./rules/review { Trace, traces_of }
-import ./rules/scene { FrameMs, Scene, frame_ms }
+import ./rules/scene { FrameMs, Scene, frame_ms, hurried_pace }
 import ./rules/shifts { Shift }
 import ./rules/strobe { Rate }
 import ./rules/wheel { ticks_a_second }
@@ -20,6 +20,7 @@ pub var phase = Phase.lobby
 pub var shift = Shift.dozen
 pub var mill = showpiece()
 pub var scene = Scene(@mill)
+pub var is_hurried = false
 var seed = 0
 
 // Each wheel's story in the shift that finished last.
@@ -67,7 +68,12 @@ fn open(take fresh: Mill, next: Phase) {
   @scene = Scene(fresh)
   @mill = fresh
   @spare_ms = 0
+  @is_hurried = false
   @phase = next
+}
+
+pub fn toggle_hurry() {
+  if @phase == :working { @is_hurried = not @is_hurried }
 }
 
 pub fn pause() { @phase = :paused }
@@ -161,7 +167,7 @@ task run_frames {
 }
 
 fn advance(ms: FrameMs) {
-  mill_ms = @scene.advance(@mill, ms)
+  mill_ms = @scene.advance(@mill, ms, pace: if @is_hurried { hurried_pace } else { 1 })
   if @phase != :working { return }
   @spare_ms += mill_ms
   if @spare_ms >= tick_ms { run_mill(@spare_ms / tick_ms) }
@@ -169,10 +175,11 @@ fn advance(ms: FrameMs) {
   if @mill.is_over() { finish() }
 }
 
-// Moves the mill on, and makes the noise of any new trouble.
+// Moves the mill on. Any new trouble makes its noise, and ends both the frame and a hurry.
 fn run_mill(ticks: Size) {
   troubles = @mill.run(ticks)
   for trouble in troubles {
+    @is_hurried = false
     noises.play(match trouble {
       :fall => :clang
       :noise(cause) => if cause.is_belt { :squeal } else { :groan }

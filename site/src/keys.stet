@@ -11,6 +11,7 @@ type Move =
   | brake(Int)
   | type_rate
   | sign
+  | hurry
   | pause
 
 const sign_command = Command { id: Move.sign, label: "Sign off", keys: "g" }
@@ -38,6 +39,7 @@ fn commands() -> List<Command<Move>> {
     Command { id: Move.brake(-10), label: "Ease the brake by 10", keys: "shift+a" },
     Command { id: Move.brake(1), label: "Tighten the brake by 1", keys: "d" },
     Command { id: Move.brake(10), label: "Tighten the brake by 10", keys: "shift+d" },
+    Command { id: Move.hurry, label: "Hurry", keys: "h" },
     pause_command,
   ]
 }
@@ -52,6 +54,7 @@ pub fn press(event: KeyEvent) {
     :brake(change) => game.turn_brake(change)
     :type_rate => Window.focus("rate")
     :sign => if not event.repeat { game.sign_off() }
+    :hurry => if not event.repeat { game.toggle_hurry() }
     :pause => if not event.repeat { game.pause() }
   }
 }

@@ -24,6 +24,10 @@ pub fn shake_of(tab: BrowserTab, wheel: Int) -> Text {
   tab.name_of(css("#plate-{wheel - 1} .shake"))
 }
 
+pub fn time_left(tab: BrowserTab) -> Text { text_of(tab, "[role=timer]") }
+
+pub fn is_hurried(tab: BrowserTab) -> Bool { tab.attribute("Hurry", "aria-pressed") == "true" }
+
 pub fn clock_out(tab: BrowserTab) {
   tab.click("Clock out")
   tab.click("Go to inspection")
