@@ -1,6 +1,9 @@
 // Hurrying through a quiet spell, from the controls. Waits are in real time.
 import test_tabs { BrowserTab, css, open_blank_tab, open_tab, role, wait }
-import ./playing { clock_out, is_hurried, start_long_shift, text_of, time_left }
+import ./playing {
+  clock_out, is_hurried, peek_at_queue, set_error, shake_of, start_long_shift, text_of, time_left,
+}
+import ./words
 
 with test_tabs
 
@@ -105,4 +108,104 @@ test "the clock and its buttons are in view, in one row and apart, on a phone or
       expect sign_off.y + sign_off.height <= F64(height)
     }
   }
+}
+
+// The report's summary and rows, and then each wheel's chart and replay in words.
+fn read_report(tab: BrowserTab) -> List<Text> {
+  tab.resize(1280, 800)
+  rows = tab.texts(css("header hgroup, tbody tr:has(.badge)"))
+  charts = List.filled_by(tab.count(css(".badge")), index => {
+    tab.click("Chart wheel {index + 1}")
+    "{tab.name_of(css("#chart"))} {text_of(tab, ".replay")}"
+  })
+
+  tab.resize(320, 480)
+  rows + charts
+}
+
+// Mends the apprentice's first two wheels, and watches the third until the whistle.
+fn mend_two_wheels(tab: BrowserTab, is_hurrying: Bool) -> List<Text> {
+  tab.type("Brake notches", "132")
+  tab.click("Wheel 2")
+  tab.type("Brake notches", "97")
+  tab.click("Wheel 3")
+  tab.click("Chalk mark 600")
+  if is_hurrying { tab.click("Hurry") }
+  wait(if is_hurrying { 59_880ms } else { 239_880ms })
+  expect time_left(tab) == "0:01"
+  wait(200ms)
+  read_report(tab)
+}
+
+test "a hurried shift takes a minute, counts toward the best, and has an unhurried one's report" {
+  set_time_limit(20m)
+  tab = start_long_shift("The apprentice")
+  hurried = mend_two_wheels(tab, true)
+  expect hurried[0].starts_with("2 of 3 wheels passed") and hurried[3] == "3 600 650 240 s Too fast"
+  tab.click("Same wheels again")
+  expect not is_hurried(tab)
+  for button in ["Pause & help", "Abandon shift", "Abandon it"] { tab.click(button) }
+  expect text_of(tab, ".best") == "Best: 2 of 3"
+  tab.click("The apprentice")
+  expect mend_two_wheels(tab, false) == hurried
+}
+
+// Each label that tells of a noise or a fall, with the number of its wheel.
+fn alarms(tab: BrowserTab) -> List<(Text, Text)> {
+  wheels = tab.texts(css(".noise + .plate b"))
+  labels = tab.texts(css(".noise"))
+  List.filled_by(wheels.size, index => (wheels[index], labels[index]))
+}
+
+fn time_gone(tab: BrowserTab) -> Text {
+  [minutes, seconds] = time_left(tab).split(':').list().filter_map(part => part.to_int())
+    else panic("a clock has two parts")
+  words.clock(180 - 60 * minutes - seconds)
+}
+
+test "Hurry turns itself off in just the frames that bring a noise or a fall, even when muted" {
+  set_time_limit(20m)
+  tab = start_long_shift("Morning shift")
+  for button in ["Mute", "Hurry"] { tab.click(button) }
+  var before = alarms(tab), stops = List<(Text, Text, Text)>()
+  while time_left(tab) != "0:01" {
+    wait(40ms)
+    now = alarms(tab)
+    news = now.filter(alarm => not before.has(alarm))
+    expect is_hurried(tab) == news.is_empty()
+    for (wheel, label) in news { stops.push((wheel, label, time_gone(tab))) }
+    if not news.is_empty() { tab.press("h") }
+    before = now
+  }
+
+  wait(1s)
+  report = read_report(tab)
+  falls = stops.count(stop => stop.1 == "Shaken loose")
+  expect falls == tab.count(css(".fell")) and 0 < falls < stops.size
+  for (name, label, time) in stops {
+    wheel = name.to_int() else panic("it's a number")
+    expect report[if label == "Shaken loose" { wheel } else { 6 + wheel }].contains(" at {time}")
+  }
+}
+
+test "in Piecework, a hurry goes on through a reading and a signing, and brings the next wheel sooner" {
+  set_time_limit(5m)
+  tab = start_long_shift("Piecework")
+  piece = peek_at_queue(tab, 1)[0]
+  set_error(tab, piece, if piece.rpm < piece.posted { -80 } else { 80 })
+
+  // A wheel that is signed as it comes shows no spokes to slow the hurry. No fault is before 0:25.
+  tab.click("Wheel 5-1")
+  tab.press("h")
+  for _ in 0..6 {
+    tab.press("g")
+    wait(720ms)
+    expect tab.is_visible("Empty stand 5")
+    wait(40ms)
+    expect not tab.is_visible("Empty stand 5")
+  }
+
+  expect shake_of(tab, 1) == "Shake 0%" and tab.is_visible("Wheel 5-7")
+  wait(1440ms)
+  expect shake_of(tab, 1) == "Shake 16%" and is_hurried(tab)
 }
