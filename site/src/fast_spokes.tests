@@ -114,6 +114,17 @@ test "four spokes that race backward are faint, at any frame rate" {
   expect_faint(tab, floor_or_close_up(tab, 1), 4, -104.0, frame_rate: frame_rate)
 }
 
+test "spokes that a hurry makes fast are faint, and never seem to go the wrong way" {
+  set_time_limit(10m)
+
+  // At 900, four times the pace would be four fifths of a gap in each of 25 frames a second.
+  (rate, frame_rate, rpm) = each((720, 25, -40.0), (900, 50, -100.0), (900, 25, -50.0))
+  tab = watching(3, rate, frame_rate: frame_rate)
+  tab.click("Hurry")
+  wait(480ms)
+  expect_faint(tab, floor_or_close_up(tab, 3), 12, rpm, frame_rate: frame_rate)
+}
+
 test "two spokes a second or fewer are bright and sharp, even just after fast ones" {
   set_time_limit(3m)
 
@@ -169,6 +180,11 @@ test "fast spokes are faint on the first screen" {
   set_time_limit(3m)
   tab = open_tab("/")
   tab.set_frame_rate(25)
+  if each(false, true) {
+    for button in ["The apprentice", "Hurry", "Pause & help", "Abandon shift", "Abandon it"] {
+      tab.click(button)
+    }
+  }
 
   // It shows this deal, and tunes the lamp to each wheel's highest mark.
   shown = Shift.dozen.deal(7)
@@ -206,6 +222,22 @@ fn flashes(levels: [F64]) -> Int {
 }
 
 expect flashes([0.0, 0.2, 0.6, 0.3, 0.35, 0.0, 0.15, 0.1, 0.0, 0.5]) == 2
+
+test "sharp spokes don't flash as a hurry takes hold, or as the dial jumps during one" {
+  set_time_limit(10m)
+  is_dial = each(false, true)
+  tab = watching(3, if is_dial { 600 } else { 720 }, frame_rate: 50)
+  if is_dial { tab.press("h") }
+  circles = [filling(tab, "#close-up").at(35.0)]
+  before = film(tab, circles, 7, 20) + film(tab, circles, 7, 20)
+  if is_dial { tab.click("Chalk mark 900") } else { tab.press("h") }
+  frames = before + film(tab, circles, 7, 20) + film(tab, circles, 7, 20)
+  for point in 0..7 {
+    levels = frames.map(it => it[point])
+    expect flashes(levels) > 0
+    for start in 0..=levels.size - 50 { expect flashes(levels[start..start + 50]) <= 3 }
+  }
+}
 
 test "a falling wheel's spokes don't flash as they sweep by" {
   set_time_limit(20m)

@@ -139,3 +139,13 @@ test "hurrying the lamp between an empty stand and a wheel makes no flicker" {
   circles = [on_the_floor(tab, 1), filling(tab, "#close-up")]
   expect is_gentle(film(tab, circles, 24, frame => tab.click(css("#stand-{frame / 4 % 2}"))))
 }
+
+test "in a hurry, neither signing wheels as they come nor pressing H over and over makes a flicker" {
+  set_time_limit(10m)
+  tab = start_shift("Piecework")
+  wait(600ms)
+  circles = [on_the_floor(tab, 1), filling(tab, "#close-up")]
+  tab.press("h")
+  (key, frames_apart) = each(("g", 1), ("g", 32), ("h", 1), ("h", 4))
+  expect is_gentle(film(tab, circles, 40, frame => if frame % frames_apart == 0 { tab.press(key) }))
+}

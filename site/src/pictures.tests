@@ -73,6 +73,43 @@ test "each of a dozen stands shows its own wheel's spokes and motion, and so doe
   }
 }
 
+// How many degrees four spokes turn in five seconds. It looks often enough to miss no gap.
+fn turn_in_five_seconds(tab: BrowserTab, circle: Circle) -> F64 {
+  var phase = drawn_phase(tab, circle, 4), gaps = 0.0
+  for _ in 0..25 {
+    wait(200ms)
+    now = drawn_phase(tab, circle, 4)
+    gaps += (now - phase + 0.5).floor_mod(1.0) - 0.5
+    phase = now
+  }
+
+  90.0 * gaps
+}
+
+test "a hurried creep goes four times as far, while its words and the lamp's rate stay the same" {
+  set_time_limit(10m)
+  tab = start_shift("The apprentice")
+  tab.click("Chalk mark 720")
+  tab.type("Brake notches", "130")
+  wait(5s)
+  circle = if each(true, false) { on_the_floor(tab, 1) } else { filling(tab, "#close-up") }
+  for degrees in [60.0, 240.0] {
+    expect turn_in_five_seconds(tab, circle).is_near(degrees, 3.0)
+    expect text_of(tab, ".seems") == "Seems to barely creep forward"
+    expect tab.value("Flashes a minute") == "720"
+    tab.press("h")
+  }
+}
+
+test "after a hurried shift, the replay keeps its pace" {
+  set_time_limit(3m)
+  tab = start_shift("The apprentice")
+  for button in ["Chalk mark 720", "Hurry"] { tab.click(button) }
+  wait(1s)
+  clock_out(tab)
+  expect_motion(tab, filling(tab, ".seen canvas"), 4, 14)
+}
+
 test "each wheel in a queue shows its own spokes and motion, and keeps them as it fades out" {
   set_time_limit(10m)
   tab = start_shift("Piecework")

@@ -83,6 +83,11 @@ test "all over the floor, nothing but the lit wheel's spokes does more than shim
   set_time_limit(5m)
   tab = start_shift("The full dozen")
   tab.click("Wheel 6")
+  if each(false, true) {
+    tab.click("Hurry")
+    tab.set_reduced_motion(true)  // There's then time for some wheels to begin jiggling.
+  }
+
   wait(600ms)
   lit = on_the_floor(tab, 6)
   spots = scatter(tab, "#shop", 240)
@@ -167,7 +172,10 @@ test "neither a fault's dust nor a wheel that's about to come loose blinks" {
   dusty =
     on_the_floor(tab, text_of(tab, ".noise + .plate b").to_int() else panic("it has a number"))
   cloud = if text_of(tab, ".noise") == "The belt squeals" { (16.0, -86.0) } else { (0.0, -24.0) }
-  expect widest_swing(12, () => [patch(tab, dusty, cloud, 30.0)]) <= 10.0
+  for _ in 0..2 {
+    expect widest_swing(12, () => [patch(tab, dusty, cloud, 30.0)]) <= 10.0
+    tab.click("Hurry")
+  }
 
   tab.resize(320, 480)
   expect becomes_true(100s, () => shake_of(tab, 1) == "Shake 95%")
@@ -175,6 +183,8 @@ test "neither a fault's dust nor a wheel that's about to come loose blinks" {
   wait(80ms)
   shaking = on_the_floor(tab, 1)
   expect widest_swing(25, () => [patch(tab, shaking, (0.0, 0.0), 160.0)]) <= 10.0
+  tab.click("Hurry")
+  expect widest_swing(12, () => [patch(tab, shaking, (0.0, 0.0), 160.0)]) <= 10.0
 }
 
 // Presses a key, and gives the close-up's opacity in percent after each of the next frames.

@@ -32,9 +32,10 @@ pub fn draw(pen: Pen, room: Room, mill: Mill, scene: Scene, is_calm: Bool) {
 fn draw_stand(pen: Pen, room: Room, mill: Mill, scene: Scene, stand: Size, is_calm: Bool) {
   (wheel, look) = (mill.wheel(stand), scene.looks[stand])
 
-  // Each stand has its own clock, or all the belts would flap in step.
-  ms = scene.ms + 370 * stand
-  draw_belt(pen, room.shaft_rise(), look.brightness(), ms)
+  // Each stand has its own clock, or all the belts would flap in step. The dust and the jiggle keep
+  // to real time, since they would flash if they were hurried.
+  (ms, mill_ms) = (scene.ms + 370 * stand, scene.mill_ms + 370 * stand)
+  draw_belt(pen, room.shaft_rise(), look.brightness(), mill_ms)
   draw_frame(pen, look.brightness())
   draw_brake(pen, wheel, look.brightness())
   if wheel.is_loose() {
@@ -45,7 +46,7 @@ fn draw_stand(pen: Pen, room: Room, mill: Mill, scene: Scene, stand: Size, is_ca
   offset = if is_calm { (0.0, 0.0) } else { trouble.wobble(mill.shake_shown(stand), ms) }
   place(pen, offset, () => {
     pen.global_alpha = F64(solidity(look.presence)) / F64(fade_ms)
-    flywheel.draw(pen, wheel.spokes, Look { ..look, light: look.spoke_light() }, ms)
+    flywheel.draw(pen, wheel.spokes, Look { ..look, light: look.spoke_light() }, mill_ms)
   })
 
   if mill.noise_at(stand) is some(cause) {

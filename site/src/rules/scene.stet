@@ -165,8 +165,8 @@ pub type Scene {
   pub readonly looks: List<Look>,
   pub readonly close_up_light: Light = fade_ms,
   pub readonly close_up_presence: Presence = fully_present,
-  // The shift's time, which the belts, the blurs, the dust and the jiggle go by.
   pub readonly ms: Size = 0,
+  pub readonly mill_ms: Size = 0,
 }
 
 pub fn Scene.new(mill: Mill) -> Scene { Scene { looks: List.filled(mill.stands.size, Look {}) } }
@@ -257,7 +257,8 @@ pub fn Scene.advance(edit self, mill: Mill, ms: FrameMs, pace: Pace = 1) -> Size
   }
 
   frame = @frame(mill, ms, pace)
-  @ms += frame.mill_ms
+  @ms += ms
+  @mill_ms += frame.mill_ms
   @close_up_light = fade(@close_up_light, not mill.lit_wheel().is_loose(), ms)
   @close_up_presence = come_or_go(@close_up_presence, not mill.lit_stand().is_empty(), ms)
   for stand, edit look in @looks {

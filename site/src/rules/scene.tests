@@ -63,7 +63,7 @@ test "a hurry moves the spokes and the belts four times as far, but no fade" {
   var mill = Shift.apprentice.deal(0)
   mill.set_rate(730)
   var scene = Scene(mill)
-  expect hurry(edit scene, mill, 5, 40).sum() == 800 and scene.ms == 800
+  expect hurry(edit scene, mill, 5, 40).sum() == 800 and (scene.mill_ms, scene.ms) == (800, 200)
   expect scene.looks[0].brightness() == 0.5
 
   // The first wheel seems to make two turns a minute, and has four spokes.
