@@ -62,8 +62,13 @@ pub view Handbook() {
         "At the whistle, a wheel passes if its true speed is within {tolerance_rpm} rpm of the posted one."
       }
     </p>
+    <p>
+      <b>"Hurry (H) "</b>
+      "runs the mill four times as fast, until you press it again, a belt squeals, a bearing groans "
+      "or a wheel falls. It eases off while the lit wheel's spokes are too fast to show."
+    </p>
     <details><summary>"Keys"</summary><KeyList/></details>
-    <footer class.pinned={game.mill.is_piecework}>
+    <footer class="pinned">
       <button class="ghost" on.click={game.abandon()}>"Abandon shift"</button>
       <button class="primary" autofocus on.click={game.resume()}>"Back to work"</button>
     </footer>

@@ -112,3 +112,14 @@ test "the help explains signing, pay and the late readings in Piecework alone" {
   tab.click("Clock out")
   expect text_of(tab, "dialog").contains("will cost two shillings") == (title == "Piecework")
 }
+
+test "every shift's help explains Hurry and lists its key, and opens at its top on a phone" {
+  set_time_limit(3m)
+  tab = start_shift(Shift.all[each(0..Shift.all.size)].title)
+  tab.resize(360, 660)
+  tab.click("Pause & help")
+  expect tab.bounding_box(css(".handbook h2")).y > 0.0
+  expect text_of(tab, ".handbook p").contains("Hurry (H) runs the mill four times as fast, until")
+  tab.click("Keys")
+  expect text_of(tab, ".handbook dl").contains("Hurry H")
+}
