@@ -77,8 +77,20 @@ spec fn softens_in_time(from: Int, to: Int, seen: Sighting, ms: Int, pace: Int) 
   drift > 2 * 60 * 1000 or to == faded(from, false, ms)
 }
 
+// Whether spokes that can be seen would go half a gap or more, or else faster than three a second
+// before they're soft, if a frame of `ms` showed `mill_ms` of their motion.
+spec fn is_too_fast(look: Look, seen: Sighting, ms: Int, mill_ms: Int) -> Bool {
+  step = seen.spoke_drift().abs() * mill_ms
+  look.spoke_light() > 0
+    and (2 * step >= whole_gap or (look.softness < fade_ms and 1000 * step > 3 * whole_gap * ms))
+}
+
 // The most of the shift's time that a frame can show of these spokes, with no flash or illusion.
 fn Look.most_mill_ms(self, sighting: Sighting, ms: FrameMs, pace: Pace) -> Size {
+  claim ms <= result <= pace * ms
+  claim result == pace * ms or is_too_fast(self, sighting, ms, pace * ms)
+  claim every mill_ms in ms + 1..=result { not is_too_fast(self, sighting, ms, mill_ms) }
+
   drift = sighting.spoke_drift().abs()
   if @spoke_light() == 0 or drift == 0 { return pace * ms }
 
@@ -179,9 +191,19 @@ pub fn Scene.close_up_spoke_light(self, look: Look) -> Light {
 // The next frame at this pace, or as near to it as the spokes that can be seen allow.
 fn Scene.frame(self, mill: Mill, ms: FrameMs, pace: Pace) -> Frame {
   require @looks.size == mill.stands.size
+  claim result.ms == ms and result.pace == pace
+  claim result.mill_ms == pace * ms
+    or any stand, look in @looks { is_too_fast(look, mill.sighting(stand), ms, pace * ms) }
+  claim every stand, look in @looks {
+    result.mill_ms == ms or not is_too_fast(look, mill.sighting(stand), ms, result.mill_ms)
+  }
 
   var mill_ms = pace * ms
   for stand, look in @looks {
+    invariant every done in 0..stand {
+      mill_ms == ms or not is_too_fast(@looks[done], mill.sighting(done), ms, mill_ms)
+    }
+
     mill_ms = min(mill_ms, look.most_mill_ms(mill.sighting(stand), ms, pace))
   }
 
@@ -210,6 +232,17 @@ pub fn Scene.advance(edit self, mill: Mill, ms: FrameMs, pace: Pace = 1) -> Size
     if pace == 1 or was.spoke_light() > 0 {
       shortest_way(was.phase, @looks[stand].phase) == mill.sighting(stand).spoke_drift() * result
     }
+  }
+
+  // A frame keeps to its pace unless spokes that showed would go too fast, and is never slower than
+  // an unhurried one.
+  claim ms <= result <= pace * ms
+  claim result == pace * ms
+    or any stand, was in old @looks { is_too_fast(was, mill.sighting(stand), ms, pace * ms) }
+
+  // A hurry takes no spokes past three a second until they're soft.
+  claim every stand, was in old @looks {
+    result == ms or not is_too_fast(was, mill.sighting(stand), ms, result)
   }
 
   // The light comes up where the lamp is, and goes down everywhere else.
