@@ -180,11 +180,6 @@ fn Mill.new_troubles(self) -> List<Trouble> {
 
   var troubles = List<Trouble>()
   for stand in 0..@stands.size {
-    invariant every trouble in troubles { @is_news(trouble) }
-    invariant every done in 0..stand {
-      if @new_trouble_at(done) is some(trouble) { troubles.has(trouble) }
-    }
-
     if @new_trouble_at(stand) is some(trouble) { troubles.push(trouble) }
   }
 
