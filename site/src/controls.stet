@@ -35,19 +35,14 @@ fn paint(canvas: HTMLCanvasElement) {
     // When the lamp moves, the close-up stays lit, and one wheel's spokes fade into the next one's.
     // A blur makes up for the spokes of a wheel that's coming or going.
     missing = game.scene.looks.sum(look => look.light - game.scene.close_up_spoke_light(look))
-    flywheel.draw_close_up(
-      pen,
-      width,
-      1.0 - F64(missing) / F64(fade_ms),
-      game.scene.mill_ms,
-      () => {
-        for stand, on_floor in game.scene.looks {
-          // Half the opacity gives far less than half the light, so a straight fade would dip.
-          look = Look { ..on_floor, light: game.scene.close_up_spoke_light(on_floor) }
-          flywheel.draw_spokes(pen, game.mill.wheel(stand).spokes, look, look.brightness().pow(0.6))
-        }
-      },
-    )
+    light = 1.0 - F64(missing) / F64(fade_ms)
+    flywheel.draw_close_up(pen, width, light, game.scene.mill_ms, () => {
+      for stand, on_floor in game.scene.looks {
+        // Half the opacity gives far less than half the light, so a straight fade would dip.
+        look = Look { ..on_floor, light: game.scene.close_up_spoke_light(on_floor) }
+        flywheel.draw_spokes(pen, game.mill.wheel(stand).spokes, look, look.brightness().pow(0.6))
+      }
+    })
 
     dim(pen, width, height, 0.2 + 0.8 * F64(game.scene.close_up_light) / F64(fade_ms))
     dim(pen, width, height, F64(solidity(game.scene.close_up_presence)) / F64(fade_ms))
