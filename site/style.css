@@ -48,6 +48,11 @@ button { touch-action: manipulation }
 .stage { display: flex; flex-direction: column; gap: 10px }
 .panel { padding: 14px; border-radius: 10px; background: var(--panel); box-shadow: 0 0 0 1px var(--edge) }
 
+/* Here a notice needs the room of the shift's title too. */
+@media (860px <= width < 960px) {
+  .masthead:has(.notice) > .wide-only { display: none }
+}
+
 @media (width < 860px) or (height < 540px) {
   main { gap: 6px; padding: 4px 8px 12px }
   .masthead { gap: 6px }

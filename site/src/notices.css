@@ -10,11 +10,6 @@
   -webkit-line-clamp: 2;
 }
 
-/* Here it needs the room of the shift's title too. */
-@media (860px <= width < 960px) {
-  .masthead:has(.notice) > .wide-only { display: none }
-}
-
 /* Here there's none to spare, which leaves the label on the wheel's stand. */
 @media (width < 860px) {
   .notice { display: none }

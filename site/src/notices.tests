@@ -47,6 +47,7 @@ test "however many wheels fall, each is announced, nothing's covered, and no not
     for width in [320, 620, 859, 860, 1000, 1280, 1920] {
       tab.resize(width, height)
       expect not covers_the_work(tab) and not tab.overflows_horizontally(css("html"))
+      if width >= 860 { expect tab.bounding_box(css(notice)).width >= 150.0 }
     }
   }
 
