@@ -4,6 +4,7 @@ import test_tabs { BrowserTab, css, open_tab, wait }
 import ./pixels { Circle, filling, luminance, on_the_floor }
 import ./playing { Dealt, about_to_collapse, clock_out, peek_at_deal, start_shift }
 import ./rules/chalk
+import ./rules/flashes { flashes }
 import ./rules/shifts { Shift }
 
 with test_tabs
@@ -202,26 +203,6 @@ test "fast spokes are faint on the first screen" {
 
   expect fast_wheels > 0
 }
-
-// How many times a level swings by 0.1 and back.
-fn flashes(levels: [F64]) -> Int {
-  var swings = 0, way = 0, low = levels[0], high = levels[0]
-  for level in levels {
-    low = min(low, level)
-    high = max(high, level)
-    has_risen = way <= 0 and level - low >= 0.1
-    if has_risen or (way >= 0 and high - level >= 0.1) {
-      swings += 1
-      way = if has_risen { 1 } else { -1 }
-      low = level
-      high = level
-    }
-  }
-
-  swings / 2
-}
-
-expect flashes([0.0, 0.2, 0.6, 0.3, 0.35, 0.0, 0.15, 0.1, 0.0, 0.5]) == 2
 
 test "sharp spokes don't flash as a hurry takes hold, or as the dial jumps during one" {
   set_time_limit(10m)
