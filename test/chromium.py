@@ -6,6 +6,7 @@ import http.server
 import json
 import os
 import shutil
+import signal
 import subprocess
 import tempfile
 import threading
@@ -38,6 +39,7 @@ class Tab:
                 return message
 
     def send(self, method, **params):
+        signal.alarm(300)  # A page that hangs ends the script, and Chromium goes with it.
         self.last_id += 1
         request = {"id": self.last_id, "method": method, "params": params, **self.session}
         self.requests.write(json.dumps(request).encode() + b"\0")

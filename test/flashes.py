@@ -7,6 +7,7 @@ from chromium import open_tab
 
 # Each is a rate for the apprentice's wheel 3, and a move that's made two seconds later.
 MOVES = [
+    (720, ""),
     (300, "await hold('W', 2)"),
     (300, "await press('h'); await hold('W', 2)"),
     (437, "await hold('s', 3)"),
@@ -16,6 +17,8 @@ MOVES = [
     (600, "await hold('D', 0.5)"),
     (600, "await repeat(2, 60, step => brake(121 + step))"),
     (437, "await hold('A', 1)"),
+    (600, "await repeat(3, 60, step => dial(step % 38 < 30 ? 720 : 600))"),
+    (384, "await click('Wheel 1')"),
 ]
 
 REPLAY = """
@@ -45,5 +48,5 @@ with open_tab() as tab:
 for name, flashes in counts.items():
     print(flashes, name)
 
-# Even the haze's coming and going is a flash, so none at all means that nothing was filmed.
-assert all(1 <= most <= 3 for flashes in counts.values() for most in flashes)
+assert counts["from 720, "] == [2, 2], "two spokes a second should be seen as two flashes"
+assert all(most <= 3 for flashes in counts.values() for most in flashes)

@@ -5,7 +5,7 @@ import ./keys
 import ./paint/flywheel
 import ./paint/pen { dim, paint_each_frame }
 import ./rules/motion { motion_of }
-import ./rules/scene { Look, fade_ms, solidity }
+import ./rules/scene { fade_ms, solidity }
 import ./rules/strobe { lowest_rate }
 import ./rules/wheel { tightest_brake, tolerance_rpm }
 
@@ -39,7 +39,7 @@ fn paint(canvas: HTMLCanvasElement) {
     flywheel.draw_close_up(pen, width, light, game.scene.mill_ms, () => {
       for stand, on_floor in game.scene.looks {
         // Half the opacity gives far less than half the light, so a straight fade would dip.
-        look = Look { ..on_floor, light: game.scene.close_up_spoke_light(on_floor) }
+        look = game.scene.close_up_look(on_floor)
         flywheel.draw_spokes(pen, game.mill.wheel(stand).spokes, look, look.brightness().pow(0.6))
       }
     })

@@ -2,7 +2,9 @@
 import math { tau }
 import test_tabs { BrowserTab, css, open_tab, wait }
 import ./pixels { Circle, filling, luminance, on_the_floor }
-import ./playing { Dealt, about_to_collapse, clock_out, peek_at_deal, start_shift }
+import ./playing {
+  Dealt, about_to_collapse, clock_out, fooled_by_wheel_3, peek_at_deal, start_shift,
+}
 import ./rules/chalk
 import ./rules/flashes { flashes }
 import ./rules/shifts { Shift }
@@ -213,11 +215,66 @@ test "sharp spokes don't flash as a hurry takes hold, or as the dial jumps durin
   before = film(tab, circles, 7, 20) + film(tab, circles, 7, 20)
   if is_dial { tab.click("Chalk mark 900") } else { tab.press("h") }
   frames = before + film(tab, circles, 7, 20) + film(tab, circles, 7, 20)
+  expect widest_swing(frames) > 0.1
   for point in 0..7 {
     levels = frames.map(it => it[point])
-    expect flashes(levels) > 0
+    if not is_dial { expect flashes(levels) > 0 }
     for start in 0..=levels.size - 50 { expect flashes(levels[start..start + 50]) <= 3 }
   }
+}
+
+// Whether the close-up's spokes have their full contrast. A smear takes a little of it.
+fn is_sharp(tab: BrowserTab) -> Bool {
+  spread(filling(tab, "#close-up").at(35.0).colors(tab, 61).map(luminance)) > 0.45
+}
+
+test "a second and a half after a sweep, spokes are sharp, and stay so at the next mark" {
+  set_time_limit(3m)
+  tab = watching(3, 300, frame_rate: 50)
+  for _ in 0..50 {
+    tab.press("shift+w")
+    wait(40ms)
+  }
+
+  tab.click("Chalk mark 600")
+  wait(1500ms)
+  halfway = [filling(tab, "#close-up").at(35.0)]
+  expect is_sharp(tab) and widest_swing(film(tab, halfway, 7, 40)) == 0.0
+  tab.click("Chalk mark 720")
+  for _ in 0..6 {
+    wait(200ms)
+    expect is_sharp(tab)
+  }
+
+  expect rpm_shown(film(tab, halfway, 61, 20), 12, 20).is_near(-10.0, 0.5)
+}
+
+test "a slow wheel's spokes stay sharp while it's trimmed to a stand" {
+  set_time_limit(3m)
+  tab = watching(1, 720, frame_rate: 50)
+  wait(1520ms)
+  for press in 0..16 {
+    if press < 12 { tab.press("d") }
+    wait(250ms)
+    expect spread(filling(tab, "#close-up").at(20.0).colors(tab, 61).map(luminance)) > 0.45
+  }
+
+  expect tab.is_visible("Seems to stand still")
+}
+
+test "spokes don't blink as the replay goes to and fro over the end of a visit" {
+  set_time_limit(3m)
+  tab = fooled_by_wheel_3()
+  wait(600ms)
+  halfway = filling(tab, ".seen canvas").at(35.0)
+  frames = List.filled_by(25, frame => {
+    tab.type("Moment", if frame % 4 < 2 { "38" } else { "4" })
+    wait(40ms)
+    halfway.colors(tab, 31).map(luminance)
+  })
+
+  expect widest_swing(frames) > 0.1
+  for point in 0..31 { expect flashes(frames.map(it => it[point])) <= 3 }
 }
 
 test "a falling wheel's spokes don't flash as they sweep by" {

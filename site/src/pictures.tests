@@ -62,7 +62,7 @@ test "each of a dozen stands shows its own wheel's spokes and motion, and so doe
     chosen = drifts.find_where(drift => 60 <= drift <= 120) else panic("some rate suits")
     tab.click("Wheel {stand + 1}")
     tab.type("Lamp rate", "{rates[chosen]}")
-    wait(600ms)
+    wait(1500ms)
     for circle in [on_the_floor(tab, stand + 1), filling(tab, "#close-up")] {
       expect spoke_angles(tab, circle).size == dealt.spokes
       before = drawn_phase(tab, circle, dealt.spokes)
@@ -176,7 +176,7 @@ test "a spoke's smear lies where it has just been, and not where it's going" {
 // How bright wheel 1's spokes are at a rate. Each of the four covers two steps of a profile.
 fn spoke_brightness(tab: BrowserTab, circle: Circle, rate: Int) -> F64 {
   tab.type("Lamp rate", "{rate}")
-  wait(480ms)
+  wait(1500ms)
   F64(profile(tab, circle).map(level => level.to_int_clamped()).sorted()[112..].sum()) / 8.0
 }
 

@@ -14,18 +14,25 @@ pub view Replay(reading: Reading, has_chalk: Bool) {
   var ms = 0
   var true_angle = 0.0
 
+  live is_lit = reading.story() != :unlit
+
   // A wheel that wasn't lit is a blur, for which any speed and rate will do.
   live sighting = reading.sighting()
     else Sighting { speed: 0, spokes: reading.spokes, rate: lowest_rate }
 
   task turn {
-    var last_frame = await Window.next_frame()
+    var last_frame = await Window.next_frame(), was_lit = @is_lit
     loop {
       now = await Window.next_frame()
       step = frame_ms(last_frame, now)
       last_frame = now
       @ms += step
-      @look.advance(@sighting, reading.story() != :unlit, Frame.unhurried(step))
+
+      // Going to and fro over the end of a visit would make sharp spokes blink.
+      is_back = @is_lit and not was_lit and not @look.glimpses.is_empty()
+      was_lit = @is_lit
+      @look.advance(@sighting, @is_lit, Frame.unhurried(step))
+      if is_back { @look.soften() }
       @true_angle += gauge_turn(reading, step)
     }
   }

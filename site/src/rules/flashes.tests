@@ -3,7 +3,7 @@
 import random { Rng }
 import ./scene { Frame, FrameMs, Look, Scene, fade_ms, whole_gap }
 import ./shifts { Shift }
-import ./strobe { Sighting }
+import ./strobe { Rate, Sighting }
 
 // How many times a level swings by 0.1 and back.
 pub fn flashes(levels: [F64]) -> Int {
@@ -25,13 +25,24 @@ pub fn flashes(levels: [F64]) -> Int {
 
 expect flashes([0.0, 0.2, 0.6, 0.3, 0.35, 0.0, 0.15, 0.1, 0.0, 0.5]) == 2
 
-// The luminance of a point that's so far through a gap. A sharp spoke is bright on dark, and gets
-// dimmer to either side, as far as `reach`. A haze and a blur are in between.
+// The luminance of a point that's so far through a gap. A sharp spoke is bright on dark, with a
+// glint along it and edges that fade out at `reach`. Its smear dims it. A haze or a blur is
+// between.
 fn luminance(look: Look, point: F64, reach: F64) -> F64 {
-  off_spoke = ((F64(look.phase) / F64(whole_gap) - point + 0.5).floor_mod(1.0) - 0.5).abs()
-  sharp = 0.02 + 0.7 * max(1.0 - off_spoke / reach, 0.0)
+  off_spoke = ((F64(look.phase) / F64(whole_gap) - point + 0.5).floor_mod(1.0) - 0.5).abs() / reach
+  spoke = 0.6 * (3.0 - 3.0 * off_spoke).clamp(0.0, 1.0) + 0.2 * max(1.0 - 4.0 * off_spoke, 0.0)
+  sharp = 0.02 + spoke * (1.0 - 0.6 * F64(look.smear) / F64(fade_ms)).pow(2.0)
   clarity = look.brightness() * (1.0 - F64(look.softness) / F64(fade_ms))
   0.2 + (sharp - 0.2) * clarity
+}
+
+fn most_in_a_second(levels: [F64], ms: FrameMs) -> Int {
+  var most = 0
+  for start in 0..levels.size {
+    most = max(most, flashes(levels[start..min(start + 1000 / ms + 1, levels.size)]))
+  }
+
+  most
 }
 
 fn most_flashes(looks: [Look], ms: FrameMs) -> Int {
@@ -39,9 +50,7 @@ fn most_flashes(looks: [Look], ms: FrameMs) -> Int {
   for reach in [0.03, 0.3] {
     for point in 0..40 {
       levels = looks.map(look => luminance(look, F64(point) / 40.0, reach))
-      for start, _ in levels {
-        most = max(most, flashes(levels[start..min(start + 1000 / ms + 1, levels.size)]))
-      }
+      most = max(most, most_in_a_second(levels, ms))
     }
   }
 
@@ -58,9 +67,13 @@ fn going(tenths: Int) -> Sighting {
 fn restless_looks(edit rng: Rng, ms: FrameMs) -> List<Look> {
   fastest = [3, 5, 10, 15, 20, 29, 100][rng.below(7)]
   odds = [0.03, 0.06, 0.15, 0.5][rng.below(4)]
-  var look = Look {}, tenths = rng.between(-fastest, fastest), is_hurried = false
+  least = if rng.chance(0.3) { 0 } else { -fastest }
+  var look = Look {}, tenths = fastest, is_hurried = false
   List.filled_by(6000 / ms, _ => {
-    if rng.chance(odds) { tenths = rng.between(-fastest, fastest) }
+    if rng.chance(odds) {
+      tenths = [least, fastest, rng.between(least, fastest)][rng.below(3)]
+    }
+
     if rng.chance(0.002) { is_hurried = not is_hurried }
     pace = if is_hurried { 4 } else { 1 }
     look.advance(going(tenths), true, Frame { ms, pace, mill_ms: pace * ms })
@@ -88,6 +101,18 @@ test "a second and a half after any changes, spokes are as sharp as their pace a
   }
 }
 
+test "spokes that stop at each gap don't flash as their smear brightens and dims them" {
+  frames_still = each(5..=9)
+  var look = Look {}
+  looks = List.filled_by(300, frame => {
+    tenths = if frame % (31 + frames_still) < 31 { 20 } else { 0 }
+    look.advance(going(tenths), true, Frame.unhurried(16))
+    look
+  })
+
+  expect most_flashes(looks, 16) <= 3
+}
+
 test "a belt that slips under the lamp makes no flashes" {
   var mill = Shift.old_lamp.deal(304)
   mill.carry_lamp(6)
@@ -102,4 +127,38 @@ test "a belt that slips under the lamp makes no flashes" {
   })
 
   expect mill.lit_wheel().speed == 1_146_000 and 1 <= most_flashes(looks, 17) <= 3
+}
+
+// The close-up has all the stands' spokes, one over another.
+fn close_up_luminance(scene: Scene, point: F64) -> F64 {
+  0.2 + scene.looks.sum(look => luminance(scene.close_up_look(look), point, 0.1) - 0.2)
+}
+
+test "carrying the lamp on makes no flashes in the close-up, which then clears" (rate: Rate) {
+  var mill = Shift.dozen.deal(rate)
+  mill.set_rate(rate)
+  var scene = Scene(mill)
+  scenes = List.filled_by(12 * 38, frame => {
+    mill.carry_lamp(frame / 38)
+    _ = scene.advance(mill, 40)
+    lit = scene.looks[mill.lamp.stand]
+    if frame % 38 == 37 { expect scene.close_up_look(lit).softness == lit.softness }
+    scene
+  })
+
+  for point in 0..20 {
+    expect most_in_a_second(scenes.map(it => close_up_luminance(it, F64(point) / 20.0)), 40) <= 3
+  }
+}
+
+test "spokes that are gently trimmed stay sharp, even past a standstill and back" {
+  // One notch is two tenths of a spoke a second, on a wheel of twelve.
+  way = each(1, -1)
+  var look = Look {}
+  for tenths in List.filled(8, 8) + [6, 4, 2, 0, -2, 0, 2, 0, 0, 0, 0] {
+    for _ in 0..25 {
+      look.advance(going(way * tenths), true, Frame.unhurried(10))
+      expect look.softness == 0
+    }
+  }
 }

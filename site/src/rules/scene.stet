@@ -4,6 +4,7 @@
 // speed that its flashes would give them.
 import ./mill { Mill }
 import ./strobe { Sighting, one_rpm }
+import ./unrest { Glimpse, is_lively, is_restless, second_ms }
 
 // A longer frame counts as this long, so a slow screen slows the game and skips none of it.
 pub const longest_frame_ms = 40
@@ -51,6 +52,10 @@ pub data Look {
   smear: Light = 0,
   // Spokes that go by quickly melt into a haze, or each one would be a flash.
   softness: Light = 0,
+  // Once they have had to soften, they rest for a second, so no flash from before can add to more.
+  rest_ms: Int where 0 <= it <= second_ms = 0,
+  // What has been seen of them in the last second, since they last had to soften.
+  glimpses: List<Glimpse> = [],
   is_backward: Bool = false,
   ms_since_loose: Size = 0,
   presence: Presence = fully_present,
@@ -69,38 +74,36 @@ spec fn faded(light: Int, is_rising: Bool, ms: Int) -> Int {
 // Whether a light that changes at this pace takes at least 0.4 seconds between dark and full.
 spec fn is_gentle(from: Int, to: Int, ms: Int) -> Bool { (to - from).abs() * 400 <= fade_ms * ms }
 
-// Whether the spokes are on their way to fully soft if three or more go by in a real second at this
-// pace, and to fully sharp if two or fewer do.
-spec fn softens_in_time(from: Int, to: Int, seen: Sighting, ms: Int, pace: Int) -> Bool {
-  drift = seen.spoke_drift().abs() * pace
-  if drift >= 3 * 60 * 1000 { return to == faded(from, true, ms) }
-  drift > 2 * 60 * 1000 or to == faded(from, false, ms)
+// Whether spokes are fully soft if three or more go by in a real second at this pace. They soften
+// only all at once, and if they showed, they then stay so for a second. They sharpen gently.
+spec fn softens_in_time(was: Look, now: Look, seen: Sighting, ms: Int, pace: Int) -> Bool {
+  if seen.spoke_drift().abs() * pace >= 3 * 60 * 1000 and now.softness < fade_ms { return false }
+  if now.softness > was.softness {
+    return now.softness == fade_ms and (now.spoke_light() == 0 or now.rest_ms == 1000)
+  }
+
+  now.rest_ms >= was.rest_ms - ms
+    and now.softness >= if was.rest_ms > 0 { was.softness } else { faded(was.softness, false, ms) }
 }
 
-// Whether spokes that can be seen would go half a gap or more, or else faster than three a second
-// before they're soft, if a frame of `ms` showed `mill_ms` of their motion.
-spec fn is_too_fast(look: Look, seen: Sighting, ms: Int, mill_ms: Int) -> Bool {
-  step = seen.spoke_drift().abs() * mill_ms
-  look.spoke_light() > 0
-    and (2 * step >= whole_gap or (look.softness < fade_ms and 1000 * step > 3 * whole_gap * ms))
+// Whether spokes that can be seen would go half a gap or more, if a frame showed `mill_ms` of their
+// motion.
+spec fn is_too_fast(look: Look, seen: Sighting, mill_ms: Int) -> Bool {
+  look.spoke_light() > 0 and 2 * seen.spoke_drift().abs() * mill_ms >= whole_gap
 }
 
-// The most of the shift's time that a frame can show of these spokes, with no flash or illusion.
+// The most of the shift's time that a frame can show of these spokes, with no illusion.
 fn Look.most_mill_ms(self, sighting: Sighting, ms: FrameMs, pace: Pace) -> Size {
   claim ms <= result <= pace * ms
-  claim result == pace * ms or is_too_fast(self, sighting, ms, pace * ms)
-  claim every mill_ms in ms + 1..=result { not is_too_fast(self, sighting, ms, mill_ms) }
+  claim result == pace * ms or is_too_fast(self, sighting, pace * ms)
+  claim every mill_ms in ms + 1..=result { not is_too_fast(self, sighting, mill_ms) }
 
   drift = sighting.spoke_drift().abs()
   if @spoke_light() == 0 or drift == 0 { return pace * ms }
 
-  // Until they're soft, each spoke that goes by is a flash.
-  most_flashes = max(ms, (most_sharp_spokes + 1) * ms * whole_gap / (1000 * drift))
-  mill_ms = if @softness < fade_ms { min(pace * ms, most_flashes) } else { pace * ms }
-
   // Half a gap or more would seem to go the wrong way, and just under half would seem to stand.
   // Two fifths is the most that an unhurried frame can come to.
-  if 2 * drift * mill_ms < whole_gap { mill_ms } else { 2 * whole_gap / (5 * drift) }
+  if 2 * drift * pace * ms < whole_gap { pace * ms } else { 2 * whole_gap / (5 * drift) }
 }
 
 pub fn Look.advance(edit self, sighting: Sighting, is_lit: Bool, frame: Frame) {
@@ -114,19 +117,49 @@ pub fn Look.advance(edit self, sighting: Sighting, is_lit: Bool, frame: Frame) {
   claim if is_lit { @light >= old @light } else { @light <= old @light }
   claim is_gentle(old @light, @light, frame.ms)
 
-  // Nor does the spokes' dimming, however the rate or the speed jumps. Their smear is behind them.
-  claim is_gentle(old @smear, @smear, frame.ms) and is_gentle(old @softness, @softness, frame.ms)
+  // Nor does the spokes' smear, however the rate or the speed jumps. It's behind them.
+  claim is_gentle(old @smear, @smear, frame.ms)
   claim if not sighting.stands_still() { @is_backward == (sighting.spoke_drift() < 0) }
-  claim softens_in_time(old @softness, @softness, sighting, frame.ms, frame.pace)
+  claim softens_in_time(old self, self, sighting, frame.ms, frame.pace)
+
+  // A rest runs out, and then they sharpen, if they've kept to one pace of two a second or fewer.
+  spec pace = sighting.spoke_drift() * frame.pace
+  claim if pace.abs() <= 2 * 60 * 1000 and every seen in old @glimpses { seen.drift == pace } {
+    @rest_ms == max(old @rest_ms - frame.ms, 0)
+      and (old @rest_ms > 0 or @softness == faded(old @softness, false, frame.ms))
+  }
 
   @phase = (@phase + sighting.spoke_drift() * frame.mill_ms).floor_mod(whole_gap)
   (drift, ms) = (sighting.spoke_drift() * frame.pace, frame.ms)
   @light = fade(@light, is_lit, ms)
   due_smear = min(drift.abs() * smear_ms * fade_ms / whole_gap, fade_ms)
   @smear += (due_smear - @smear).clamp(-ms, ms)
-  due_softness = drift.abs() * 1000 * fade_ms / whole_gap - most_sharp_spokes * fade_ms
-  @softness += (due_softness.clamp(0, fade_ms) - @softness).clamp(-ms, ms)
+  @soften_or_sharpen(drift, ms)
   if drift != 0 { @is_backward = drift < 0 }
+}
+
+fn Look.soften_or_sharpen(edit self, drift: Int, ms: FrameMs) {
+  due = (drift.abs() * 1000 * fade_ms / whole_gap - most_sharp_spokes * fade_ms).clamp(0, fade_ms)
+  for edit glimpse in @glimpses { glimpse.ms_ago += ms }
+  @glimpses.retain(glimpse => glimpse.ms_ago <= second_ms)
+  if @spoke_light() > 0 and due < fade_ms {
+    @glimpses.push(Glimpse { drift, is_emerging: @softness > due or @spoke_light() < fade_ms })
+  }
+
+  if due > @softness or is_restless(@glimpses) {
+    @soften()
+  } else if @rest_ms > 0 {
+    @rest_ms = max(@rest_ms - ms, 0)
+  } else {
+    @softness = max(@softness - ms, due)
+  }
+}
+
+// This can't be a fade, in which the spokes would go on flashing.
+pub fn Look.soften(edit self) {
+  @softness = fade_ms
+  @glimpses.clear()
+  if @spoke_light() > 0 { @rest_ms = second_ms }
 }
 
 // However half a second is cut into frames, a fade is over by the end of it.
@@ -168,15 +201,18 @@ pub fn Look.wheel_light(self) -> Light { max(@light, min(@ms_since_loose, fade_m
 
 // A falling wheel's spokes sweep past each point, so they're soft until it has landed.
 pub fn Look.wheel_softness(self) -> Light {
-  claim if fade_ms <= @ms_since_loose <= fall_ms { result == fade_ms }
+  claim if 0 < @ms_since_loose <= fall_ms { result == fade_ms }
 
-  min(@softness + @ms_since_loose, fall_ms + fade_ms - @ms_since_loose).clamp(0, fade_ms)
+  if @ms_since_loose == 0 { return @softness }
+  (fall_ms + fade_ms - @ms_since_loose).clamp(0, fade_ms)
 }
 
 pub type Scene {
   pub readonly looks: List<Look>,
   pub readonly close_up_light: Light = fade_ms,
   pub readonly close_up_presence: Presence = fully_present,
+  // How long the close-up's own haze has left, of which the last part is a fade.
+  close_up_haze_ms: Size = 0,
   pub readonly ms: Size = 0,
   pub readonly mill_ms: Size = 0,
 }
@@ -188,20 +224,36 @@ pub fn Scene.close_up_spoke_light(self, look: Look) -> Light {
   min(look.spoke_light(), most_spoke_light(@close_up_presence))
 }
 
+// A stand's spokes as the close-up shows them.
+pub fn Scene.close_up_look(self, look: Look) -> Look {
+  softness = max(look.softness, min(@close_up_haze_ms, fade_ms))
+  Look { ..look, light: @close_up_spoke_light(look), softness }
+}
+
+// As the lamp moves on, two wheels' spokes cross the same points of the close-up, and their flashes
+// add up. This holds for a second, part of which the first wheel's spend in fading.
+fn is_close_up_crowded(looks: [Look]) -> Bool {
+  moving = looks.count(look => {
+    look.rest_ms > 0 or look.glimpses.any(it => it.drift != 0 and it.ms_ago <= second_ms - fade_ms)
+  })
+
+  moving > 1 and looks.any(look => look.rest_ms > 0 or is_lively(look.glimpses))
+}
+
 // The next frame at this pace, or as near to it as the spokes that can be seen allow.
 fn Scene.frame(self, mill: Mill, ms: FrameMs, pace: Pace) -> Frame {
   require @looks.size == mill.stands.size
   claim result.ms == ms and result.pace == pace
   claim result.mill_ms == pace * ms
-    or any stand, look in @looks { is_too_fast(look, mill.sighting(stand), ms, pace * ms) }
+    or any stand, look in @looks { is_too_fast(look, mill.sighting(stand), pace * ms) }
   claim every stand, look in @looks {
-    result.mill_ms == ms or not is_too_fast(look, mill.sighting(stand), ms, result.mill_ms)
+    result.mill_ms == ms or not is_too_fast(look, mill.sighting(stand), result.mill_ms)
   }
 
   var mill_ms = pace * ms
   for stand, look in @looks {
     invariant every done in 0..stand {
-      mill_ms == ms or not is_too_fast(@looks[done], mill.sighting(done), ms, mill_ms)
+      mill_ms == ms or not is_too_fast(@looks[done], mill.sighting(done), mill_ms)
     }
 
     mill_ms = min(mill_ms, look.most_mill_ms(mill.sighting(stand), ms, pace))
@@ -223,7 +275,7 @@ pub fn Scene.advance(edit self, mill: Mill, ms: FrameMs, pace: Pace = 1) -> Size
     seen = Sighting { speed: stay.wheel.speed, spokes: stay.wheel.spokes, rate }
     (was, now) = ((old @looks)[stand], @looks[stand])
     now.phase == (was.phase + seen.spoke_drift() * result).floor_mod(whole_gap)
-      and softens_in_time(was.softness, now.softness, seen, ms, pace)
+      and softens_in_time(was, now, seen, ms, pace)
   }
 
   // The eye follows that very motion. Only in a hurry, and where no spokes showed, can it be more
@@ -238,12 +290,7 @@ pub fn Scene.advance(edit self, mill: Mill, ms: FrameMs, pace: Pace = 1) -> Size
   // an unhurried one.
   claim ms <= result <= pace * ms
   claim result == pace * ms
-    or any stand, was in old @looks { is_too_fast(was, mill.sighting(stand), ms, pace * ms) }
-
-  // A hurry takes no spokes past three a second until they're soft.
-  claim every stand, was in old @looks {
-    result == ms or not is_too_fast(was, mill.sighting(stand), ms, result)
-  }
+    or any stand, was in old @looks { is_too_fast(was, mill.sighting(stand), pace * ms) }
 
   // The light comes up where the lamp is, and goes down everywhere else.
   claim every stand, look in @looks {
@@ -284,9 +331,8 @@ pub fn Scene.advance(edit self, mill: Mill, ms: FrameMs, pace: Pace = 1) -> Size
   claim every stand, was in old @looks {
     is_gentle(was.light, @looks[stand].light, ms)
       and is_gentle(was.smear, @looks[stand].smear, ms)
-      and is_gentle(was.softness, @looks[stand].softness, ms)
       and is_gentle(was.wheel_light(), @looks[stand].wheel_light(), ms)
-      and is_gentle(was.wheel_softness(), @looks[stand].wheel_softness(), ms)
+      and @looks[stand].wheel_softness() >= faded(was.wheel_softness(), false, ms)
   }
 
   frame = @frame(mill, ms, pace)
@@ -299,6 +345,11 @@ pub fn Scene.advance(edit self, mill: Mill, ms: FrameMs, pace: Pace = 1) -> Size
     look.advance(mill.sighting(stand), stand == mill.lamp.stand, frame)
     if mill.wheel(stand).is_loose() { look.ms_since_loose += ms }
   }
+
+  // Like a wheel's, the close-up's haze lasts for at least a second once it has come.
+  least_haze_ms = if @close_up_haze_ms < fade_ms { second_ms + fade_ms } else { fade_ms }
+  @close_up_haze_ms =
+    max(@close_up_haze_ms - ms, if is_close_up_crowded(@looks) { least_haze_ms } else { 0 })
 
   frame.mill_ms
 }

@@ -70,13 +70,13 @@ test "a hurry moves the spokes and the belts four times as far, but no fade" {
   expect scene.looks[0].phase == whole_gap * 8 * 800 / 60_000 and scene.looks[0].softness == 0
 }
 
-test "a hurry takes sharp spokes to three a second, and further once they're soft" {
+test "spokes that a hurry makes fast are soft at once, so it doesn't wait for them" {
   // Two of the third wheel's spokes go by in each second of the shift.
   (seen, mill) = watching(2, 720)
   var scene = seen
   expect scene.looks[2].softness == 0
-  expect hurry(edit scene, mill, 10, 40) == List.filled(10, 60)
-  expect hurry(edit scene, mill, 10, 40) == List.filled(10, 160)
+  expect hurry(edit scene, mill, 1, 40) == [160] and scene.looks[2].softness == fade_ms
+  expect hurry(edit scene, mill, 25, 40) == List.filled(25, 160)
   for _ in 0..10 { expect scene.advance(mill, 40) == 40 }
   expect scene.looks[2].softness == 0
 }
