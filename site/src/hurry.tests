@@ -29,6 +29,21 @@ test "one press runs the clock four times as fast, another stops that, and the r
   expect tab.texts(css("tbody tr:has(.badge)"))[2] == "3 600 650 50 s Too fast"
 }
 
+test "a hurry eases off just enough for spokes that race, on a slow screen too" {
+  set_time_limit(10m)
+
+  // Two fifths of a gap a frame, for 7.2 spokes a second, is 3.3 times the ordinary pace.
+  (notches, frame_rate, seconds) = each((131, 60, 33), (120, 60, 40), (120, 30, 24))
+  tab = at_wheel_3()
+  tab.click("Chalk mark 900")
+  tab.type("Brake notches", "{notches}")
+  wait(5400ms)
+  tab.set_frame_rate(frame_rate)
+  tab.click("Hurry")
+  wait(10s)
+  expect time_left(tab) == words.clock(235 - seconds)
+}
+
 test "a held H is one press, a pause or a question leaves Hurry as it was, and a new shift doesn't" {
   set_time_limit(5m)
   tab = at_wheel_3()
