@@ -86,17 +86,17 @@ spec fn softens_in_time(was: Look, now: Look, seen: Sighting, ms: Int, pace: Int
     and now.softness >= if was.rest_ms > 0 { was.softness } else { faded(was.softness, false, ms) }
 }
 
-// Whether spokes that can be seen would go half a gap or more, if a frame showed `mill_ms` of their
-// motion.
+// Whether spokes that can be seen would go over two fifths of a gap, if a frame showed `mill_ms` of
+// their motion.
 spec fn is_too_fast(look: Look, seen: Sighting, mill_ms: Int) -> Bool {
-  look.spoke_light() > 0 and 2 * seen.spoke_drift().abs() * mill_ms >= whole_gap
+  look.spoke_light() > 0 and 5 * seen.spoke_drift().abs() * mill_ms > 2 * whole_gap
 }
 
 // The most of the shift's time that a frame can show of these spokes, with no illusion.
 fn Look.most_mill_ms(self, sighting: Sighting, ms: FrameMs, pace: Pace) -> Size {
   claim ms <= result <= pace * ms
-  claim result == pace * ms or is_too_fast(self, sighting, pace * ms)
-  claim every mill_ms in ms + 1..=result { not is_too_fast(self, sighting, mill_ms) }
+  claim result == pace * ms or is_too_fast(self, sighting, result + 1)
+  claim every mill_ms in 0..=result { not is_too_fast(self, sighting, mill_ms) }
 
   drift = sighting.spoke_drift().abs()
   if @spoke_light() == 0 or drift == 0 { return pace * ms }
@@ -245,16 +245,12 @@ fn Scene.frame(self, mill: Mill, ms: FrameMs, pace: Pace) -> Frame {
   require @looks.size == mill.stands.size
   claim result.ms == ms and result.pace == pace
   claim result.mill_ms == pace * ms
-    or any stand, look in @looks { is_too_fast(look, mill.sighting(stand), pace * ms) }
-  claim every stand, look in @looks {
-    result.mill_ms == ms or not is_too_fast(look, mill.sighting(stand), result.mill_ms)
-  }
+    or any stand, look in @looks { is_too_fast(look, mill.sighting(stand), result.mill_ms + 1) }
+  claim every stand, look in @looks { not is_too_fast(look, mill.sighting(stand), result.mill_ms) }
 
   var mill_ms = pace * ms
   for stand, look in @looks {
-    invariant every done in 0..stand {
-      mill_ms == ms or not is_too_fast(@looks[done], mill.sighting(done), mill_ms)
-    }
+    invariant every done in 0..stand { not is_too_fast(@looks[done], mill.sighting(done), mill_ms) }
 
     mill_ms = min(mill_ms, look.most_mill_ms(mill.sighting(stand), ms, pace))
   }
@@ -286,11 +282,18 @@ pub fn Scene.advance(edit self, mill: Mill, ms: FrameMs, pace: Pace = 1) -> Size
     }
   }
 
-  // A frame keeps to its pace unless spokes that showed would go too fast, and is never slower than
-  // an unhurried one.
+  // Spokes that showed go two fifths of a gap at most, so it's plain which way they went.
+  claim every stand, was in old @looks {
+    if was.spoke_light() > 0 {
+      5 * shortest_way(was.phase, @looks[stand].phase).abs() <= 2 * whole_gap
+    }
+  }
+
+  // A frame falls short of its pace by no more than that takes, and is never slower than an
+  // unhurried one.
   claim ms <= result <= pace * ms
   claim result == pace * ms
-    or any stand, was in old @looks { is_too_fast(was, mill.sighting(stand), pace * ms) }
+    or any stand, was in old @looks { is_too_fast(was, mill.sighting(stand), result + 1) }
 
   // The light comes up where the lamp is, and goes down everywhere else.
   claim every stand, look in @looks {
