@@ -32,8 +32,9 @@ test "one press runs the clock four times as fast, another stops that, and the r
 test "a hurry eases off just enough for spokes that race, on a slow screen too" {
   set_time_limit(10m)
 
-  // Two fifths of a gap a frame, for 7.2 spokes a second, is 3.3 times the ordinary pace.
-  (notches, frame_rate, seconds) = each((131, 60, 33), (120, 60, 40), (120, 30, 24))
+  // At 7.2 spokes a second, two fifths of a gap take 55 ms. That's 33 seconds in 600 frames, but a
+  // test's frames are a whole 16 ms, so it has 625.
+  (notches, frame_rate, seconds) = each((131, 60, 34), (120, 60, 40), (120, 30, 24))
   tab = at_wheel_3()
   tab.click("Chalk mark 900")
   tab.type("Brake notches", "{notches}")

@@ -103,7 +103,7 @@ fn Look.most_mill_ms(self, sighting: Sighting, ms: FrameMs, pace: Pace) -> Size 
 
   // Half a gap or more would seem to go the wrong way, and just under half would seem to stand.
   // Two fifths is the most that an unhurried frame can come to.
-  if 2 * drift * pace * ms < whole_gap { pace * ms } else { 2 * whole_gap / (5 * drift) }
+  min(pace * ms, 2 * whole_gap / (5 * drift))
 }
 
 pub fn Look.advance(edit self, sighting: Sighting, is_lit: Bool, frame: Frame) {

@@ -81,11 +81,12 @@ test "spokes that a hurry makes fast are soft at once, so it doesn't wait for th
   expect scene.looks[2].softness == 0
 }
 
-test "a frame is cut short just if it would move the lit spokes by half a gap or more" {
+test "a frame is cut short just if it would move the lit spokes over two fifths of a gap" {
   // Five of the third wheel's spokes go by in each second of the shift.
   (seen, mill) = watching(2, 900)
   var scene = seen
-  expect [0, 16, 24, 25, 40].flat_map(ms => hurry(edit scene, mill, 1, ms)) == [0, 64, 96, 80, 80]
+  expect [0, 16, 20, 21, 24, 25, 40].flat_map(ms => hurry(edit scene, mill, 1, ms))
+    == [0, 64, 80, 80, 80, 80, 80]
 }
 
 test "spokes that race in the dark don't slow a hurry" {
