@@ -1,5 +1,5 @@
 // The dial and the brake move only when the player reaches for them.
-import test_tabs { BrowserTab, css, open_blank_tab, wait }
+import test_tabs { BoundingBox, BrowserTab, css, open_blank_tab, wait }
 import ./playing { text_of }
 
 with test_tabs
@@ -22,19 +22,21 @@ fn spot_on(tab: BrowserTab, target: Str, along: F64 = 0.5) -> Spot {
   Spot { x: box.x + along * box.width, y: box.y + box.height / 2.0 }
 }
 
-// Presses whatever is at a spot.
-fn press(tab: BrowserTab, spot: Spot, is_touch: Bool, held: Duration = 40ms) {
+// Presses whatever is at a spot, and slips sideways by so many pixels before letting go.
+fn press(tab: BrowserTab, spot: Spot, is_touch: Bool, held: Duration = 40ms, slip: F64 = 0.0) {
   top = css(if tab.count(css("dialog")) > 0 { "dialog" } else { "main" })
   box = tab.bounding_box(top)
   (x, y) = (spot.x - box.x, spot.y - box.y)
   if is_touch {
     tab.finger_down(top, x, y)
     wait(held)
+    if slip != 0.0 { tab.finger_move(top, x + slip, y) }
     tab.finger_up()
   } else {
     tab.point_at(top, x, y)
     tab.pointer_down()
     wait(held)
+    if slip != 0.0 { tab.point_at(top, x + slip, y) }
     tab.pointer_up()
   }
 }
@@ -78,4 +80,54 @@ test "a double click on a shift leaves the dial and the brake alone, and a later
   expect tab.is_visible(title) and settings(tab) == untouched
   press(tab, spot, false)
   expect settings(tab) != untouched
+}
+
+// The middle of the part that two boxes share.
+fn shared_spot(a: BoundingBox, b: BoundingBox) -> Spot? {
+  (left, right) = (max(a.x, b.x), min(a.x + a.width, b.x + b.width))
+  (top, bottom) = (max(a.y, b.y), min(a.y + a.height, b.y + b.height))
+  if right - left < 6.0 or bottom - top < 6.0 { return none }
+  Spot { x: (left + right) / 2.0, y: (top + bottom) / 2.0 }
+}
+
+// The buttons that lead from a shift to each way of beginning or resuming one, and then that way.
+const ways_in: List<List<Text>> = [
+  ["Pause & help", "Back to work"],
+  ["Clock out", "Keep working"],
+  ["Pause & help", "Abandon shift", "Abandon it", "The old lamp"],
+  ["Pause & help", "Abandon shift", "Abandon it", "Night shift"],
+  ["Clock out", "Go to inspection", "Same wheels again"],
+]
+
+test "whichever control is under a way into a shift, a double press moves nothing, and keys work" {
+  set_time_limit(15m)
+  (width, height, is_touch) =
+    each((360, 660, true), (844, 390, true), (620, 640, false), (1280, 720, false))
+  tab = open_on(width, height, is_touch)
+  tab.click("The old lamp")
+  var tried = 0
+  for way in ways_in {
+    (steps, entry) = (way[..way.size - 1], way[way.size - 1])
+    for button in steps { tab.click(button) }
+    entry_box = tab.bounding_box(entry)
+    tab.click(entry)
+    controls = tab.bounding_boxes(css(".controls :is(input, button)"))
+    for spot in controls.filter_map(control => shared_spot(control, entry_box)) {
+      // The second press may slip, or come late and be held until the half second is over.
+      for (gap, held, slip) in [(100ms, 40ms, 0.0), (440ms, 200ms, 0.0), (100ms, 40ms, -20.0)] {
+        for button in steps { tab.click(button) }
+        wait(600ms)
+        press(tab, spot, is_touch)
+        wait(gap)
+        press(tab, spot, is_touch, held: held, slip: slip)
+        expect settings(tab) == untouched
+        tab.press("d")
+        expect settings(tab) == ["437", "437", "121", "121"]
+        tab.press("a")
+        tried += 1
+      }
+    }
+  }
+
+  expect tried > 0
 }
