@@ -9,11 +9,12 @@ import ./keys
 import ./lobby { Lobby }
 import ./noises
 import ./notices { Notices }
+import ./presses
 import ./report { Report }
 import ./words
 
 view Page() {
-  <main class="dark" on.keydown={keys.press(event)}>
+  <main class="dark" on.keydown={keys.press(event)} on.pointerdown={presses.begin(event)} on.pointerup={presses.end(event)}>
     <Masthead/>
     match game.phase {
       :lobby => <div class="workshop"><div class="stage"><Floor/></div><Lobby/></div>

@@ -4,6 +4,7 @@ import ./game
 import ./keys
 import ./paint/flywheel
 import ./paint/pen { dim, paint_each_frame }
+import ./presses
 import ./rules/motion { motion_of }
 import ./rules/scene { fade_ms, solidity }
 import ./rules/strobe { lowest_rate }
@@ -17,7 +18,7 @@ live name = game.mill.name_at(@stand)
 live is_empty = game.mill.lit_stand().is_empty()
 
 pub view Controls() {
-  <aside class="panel controls">
+  <aside class="panel controls" on.mount={presses.drop_second_halves(element)}>
     <CloseUp/>
     <LampDial/>
     <Brake/>

@@ -131,3 +131,17 @@ test "whichever control is under a way into a shift, a double press moves nothin
 
   expect tried > 0
 }
+
+test "a double press beside the pause screen moves nothing, on any control" {
+  set_time_limit(5m)
+  is_touch = each(false, true)
+  tab = open_on(1280, 800, is_touch)
+  tab.click("The old lamp")
+  for control in tab.bounding_boxes(css(".controls :is(input, button)")) {
+    tab.press("p")
+    wait(600ms)
+    spot = Spot { x: control.x + 0.3 * control.width, y: control.y + control.height / 2.0 }
+    for _ in 0..2 { press(tab, spot, is_touch) }
+    expect tab.count(css("dialog")) == 0 and settings(tab) == untouched
+  }
+}
