@@ -4,6 +4,14 @@ var frameRate = 60, frameTime = 0, waiting = new Map(), lastRequest = 0, films =
 window.requestAnimationFrame = draw => (waiting.set(++lastRequest, draw), lastRequest)
 window.cancelAnimationFrame = request => waiting.delete(request)
 
+// Every run gets the same deals.
+var randomState = 1
+crypto.getRandomValues = values => {
+  values.forEach((_, at) => values[at] = randomState = randomState * 48271 % 2147483647)
+  return values
+}
+
+var findAll = selector => [...document.querySelectorAll(selector)]
 var settle = () => scheduler.postTask(() => {})
 var find = selector => document.querySelector(selector)
 
@@ -31,7 +39,7 @@ async function repeat(seconds, timesASecond, act) {
 
 async function click(...labels) {
   for (const label of labels) {
-    [...document.querySelectorAll("button")]
+    findAll("button")
       .find(button => (button.ariaLabel ?? button.textContent) == label).click()
     await settle()
   }
@@ -126,4 +134,23 @@ async function flashesOf(places, move) {
   await move()
   await wait(1.5)
   return films.splice(0).map(film => mostFlashes(film.frames))
+}
+
+var places = selector => findAll(selector).map(it => it.getBoundingClientRect().toJSON())
+
+// The words of each match that goes past its panel's padding, and whatever scrolls sideways.
+function spills(selector) {
+  const crossing = findAll(selector).filter(element => {
+    const words = new Range()
+    words.selectNodeContents(element)
+    const panel = element.closest(".panel"), edges = panel.getBoundingClientRect()
+    const padding = parseFloat(getComputedStyle(panel).paddingLeft) - 1
+    return [words, element].map(it => it.getBoundingClientRect())
+      .some(box => box.left < edges.left + padding || box.right > edges.right - padding)
+  })
+  const scrolling = findAll("html, .panel, .findings").filter(it => it.scrollWidth > it.clientWidth)
+  return [
+    ...crossing.map(it => `"${it.textContent}" is cut off`),
+    ...scrolling.map(it => `${it.className || "the page"} scrolls sideways`),
+  ]
 }
