@@ -154,3 +154,10 @@ function spills(selector) {
     ...scrolling.map(it => `${it.className || "the page"} scrolls sideways`),
   ]
 }
+
+function reword(selector, words) {
+  for (const element of findAll(selector)) {
+    document.createTreeWalker(element, NodeFilter.SHOW_TEXT, text => +(text.data != ""))
+      .nextNode().data = words
+  }
+}
