@@ -60,12 +60,13 @@ button { touch-action: manipulation }
   .panel { padding: 8px 10px }
 }
 
-@media (width < 760px) {
+/* These two are 760 and 620 pixels, or more in a larger font. */
+@media (width < 47.5rem) {
   .masthead.busy h1 { font-size: 1.2rem }
   .masthead button:not(.icon) { padding-inline: clamp(3px, 12.5vw - 37px, 8px); font-size: 0.875rem }
 }
 
-@media (width < 620px) {
+@media (width < 38.75rem) {
   .masthead.busy { flex-wrap: wrap; gap: 4px }
   .masthead.busy h1 { display: none }
   [role="timer"] { margin-right: auto }

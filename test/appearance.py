@@ -5,7 +5,7 @@ import sys
 sys.dont_write_bytecode = True
 from chromium import open_tab
 
-WINDOWS = [(width, 660) for width in [*range(320, 420, 8), 500, 620, 860, 1000, 1220]]
+WINDOWS = [(width, 660) for width in [*range(320, 420, 8), *range(500, 1300, 60)]]
 WINDOWS += [(568, 320), (667, 375), (844, 390), (1280, 800)]
 
 faults = []

@@ -14,7 +14,12 @@ import ./report { Report }
 import ./words
 
 view Page() {
-  <main class="dark" on.keydown={keys.press(event)} on.pointerdown={presses.begin(event)} on.pointerup={presses.end(event)}>
+  <main
+    class="dark"
+    on.keydown={keys.press(event)}
+    on.pointerdown={presses.begin(event)}
+    on.pointerup={presses.end(event)}
+  >
     <Masthead/>
     match game.phase {
       :lobby => <div class="workshop"><div class="stage"><Floor/></div><Lobby/></div>

@@ -4,8 +4,12 @@
 .close-up canvas { width: clamp(70px, 100dvh - 575px - var(--signing, 0px), 280px); aspect-ratio: 1; contain: size }
 .close-up h2 { font-size: 1.5rem }
 hgroup p, small, .reading span { color: var(--faint); font-size: 0.8rem }
-.seems { color: var(--brass); font: italic 1.25rem var(--font-heading); white-space: nowrap }
+.seems { display: grid; color: var(--brass); font: italic 1.25rem var(--font-heading) }
 .loose .seems { color: var(--alarm) }
+
+/* The longest phrase lies unseen under each one, so that wrapping never moves the controls. */
+.seems::before { content: attr(data-longest) / ""; clip-path: inset(50%) }
+.seems::before, .seems span { grid-area: 1 / 1 }
 
 fieldset {
   display: grid;

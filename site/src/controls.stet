@@ -5,7 +5,7 @@ import ./keys
 import ./paint/flywheel
 import ./paint/pen { dim, paint_each_frame }
 import ./presses
-import ./rules/motion { motion_of }
+import ./rules/motion { Motion, motion_of }
 import ./rules/scene { fade_ms, solidity }
 import ./rules/strobe { lowest_rate }
 import ./rules/wheel { tightest_brake, tolerance_rpm }
@@ -62,14 +62,16 @@ view CloseUp() {
       aria-label="The wheel under the lamp"
       on.mount={await paint(element)}
     ></canvas>
-    <p class="seems">
-      if @lit_wheel.is_loose() {
-        "Shaken loose"
-      } else if @is_empty {
-        "Gone to the inspector"
-      } else {
-        "Seems to {motion_of(game.mill.sighting(@stand)).phrase()}"
-      }
+    <p class="seems" data-longest="Seems to {Motion.barely_creeps(:backward).phrase()}">
+      <span>
+        if @lit_wheel.is_loose() {
+          "Shaken loose"
+        } else if @is_empty {
+          "Gone to the inspector"
+        } else {
+          "Seems to {motion_of(game.mill.sighting(@stand)).phrase()}"
+        }
+      </span>
     </p>
   </div>
 }

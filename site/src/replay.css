@@ -23,3 +23,8 @@ p.fooled { color: var(--alarm) }
   canvas { width: 76px; height: 76px }
   p { grid-column: 1 / -1; min-height: 3lh }
 }
+
+/* Here there's no room for a caption beside each picture. */
+@media (width < 23.5rem) {
+  figure { flex-direction: column; gap: 4px; align-self: start; text-align: center }
+}

@@ -37,3 +37,10 @@ hgroup p { color: var(--faint) }
   .piecework .sheet :global(:is(th, td):nth-child(5)) { padding-left: 12px }
   .piecework .sheet :global(th:not([aria-sort$="ending"]) svg) { display: none }
 }
+
+/* On the narrowest phones, five columns need some of that too, and seven need more. */
+@media (width < 360px) {
+  .sheet :global(th:not([aria-sort$="ending"]) svg) { display: none }
+  .sheet :global(:is(th, td):nth-child(5)) { padding-left: 16px }
+  .piecework .sheet :global(:is(th, td):nth-child(5)) { padding-left: 9px }
+}
