@@ -161,3 +161,15 @@ function reword(selector, words) {
       .nextNode().data = words
   }
 }
+
+var photo
+
+// Takes in a picture of the screen, for `colorAt` to read.
+async function develop(png) {
+  const image = Object.assign(new Image(), { src: `data:image/png;base64,${png}` })
+  await image.decode()
+  photo = new OffscreenCanvas(image.width, image.height).getContext("2d")
+  photo.drawImage(image, 0, 0)
+}
+
+var colorAt = (x, y) => [...photo.getImageData(x, y, 1, 1).data.slice(0, 3)]
