@@ -1,5 +1,5 @@
 #!/usr/bin/env python3
-"""The chart and its legend can be read in a high-contrast theme, from the screen's own pixels."""
+"""Every picture, and the chart's legend, can be read in a high-contrast theme, from the screen's own pixels."""
 import sys
 
 sys.dont_write_bytecode = True
@@ -54,6 +54,20 @@ def check_chart(tab, theme):
             faults.append(f"the {name} doesn't stand out in a {theme} theme")
 
 
+def check_canvases(tab, screen):
+    """Each is drawn for a dark panel, so it should look just as it does in the usual theme."""
+    seen = {}
+    for theme in [None, "light", "dark"]:
+        photograph(tab, theme)
+        seen[theme] = tab.run("""
+            return places('canvas').map(({ x, y, width, height }) => Array.from({ length: 49 },
+              (_, at) => colorAt(x + width * (at % 7 + 1) / 8, y + height * (at / 7 + 1 | 0) / 16)))
+        """)
+        for index, (own, due) in enumerate(zip(seen[theme], seen[None])):
+            if own != due:
+                faults.append(f"canvas {index + 1} of the {screen} changes in a {theme} theme")
+
+
 with open_tab() as tab:
     tab.resize(1280, 900)
     tab.load()
@@ -64,9 +78,10 @@ with open_tab() as tab:
           await dial(mark)
           await wait(4.08)
         }
-        await click('Clock out', 'Go to inspection')
-        await wait(0.6)
     """)
+    check_canvases(tab, "shift")
+    tab.run("await click('Clock out', 'Go to inspection'); await wait(0.6)")
+    check_canvases(tab, "report")
     for theme in ["light", "dark"]:
         check_chart(tab, theme)
 
