@@ -48,6 +48,9 @@ button { touch-action: manipulation }
 .stage { display: flex; flex-direction: column; gap: 10px }
 .panel { padding: 14px; border-radius: 10px; background: var(--panel); box-shadow: 0 0 0 1px var(--edge) }
 
+/* A high-contrast theme can't recolor a picture, so each keeps the dark panel that it's drawn for. */
+canvas { background: var(--panel); forced-color-adjust: none }
+
 /* Here a notice needs the room of the shift's title too. */
 @media (860px <= width < 960px) {
   .masthead:has(.notice) > .wide-only { display: none }

@@ -32,3 +32,13 @@ canvas {
 .legend .visit::before { background: rgb(242 200 121 / 0.16) }
 .legend .fooled::before { background: rgb(255 92 66 / 0.45) }
 .legend .passing::before { background: rgb(130 210 130 / 0.25) }
+
+/* In a high-contrast theme, the legend keeps the chart's panel too. A band's swatch is then just as
+   faint as paint/chart.stet draws the band, and has an edge. A false standstill lies over a visit. */
+@media (forced-colors: active) {
+  .legend { padding: 4px; background: var(--panel); color: #fff; forced-color-adjust: none }
+  .legend :is(.visit, .fooled, .passing)::before { outline: 1px solid var(--faint) }
+  .legend .visit::before { background: rgb(242 200 121 / 0.09) }
+  .legend .fooled::before { background: linear-gradient(rgb(255 92 66 / 0.35) 0 0), rgb(242 200 121 / 0.09) }
+  .legend .passing::before { background: rgb(130 210 130 / 0.2) }
+}
