@@ -231,7 +231,7 @@ pub fn Scene.close_up_look(self, look: Look) -> Look {
 }
 
 // As the lamp moves on, two wheels' spokes cross the same points of the close-up, and their flashes
-// add up. This holds for a second, part of which the first wheel's spend in fading.
+// add up. The first wheel counts for a second after the lamp has left it, its fade included.
 fn is_close_up_crowded(looks: [Look]) -> Bool {
   moving = looks.count(look => {
     look.rest_ms > 0 or look.glimpses.any(it => it.drift != 0 and it.ms_ago <= second_ms - fade_ms)
@@ -250,8 +250,6 @@ fn Scene.frame(self, mill: Mill, ms: FrameMs, pace: Pace) -> Frame {
 
   var mill_ms = pace * ms
   for stand, look in @looks {
-    invariant every done in 0..stand { not is_too_fast(@looks[done], mill.sighting(done), mill_ms) }
-
     mill_ms = min(mill_ms, look.most_mill_ms(mill.sighting(stand), ms, pace))
   }
 

@@ -11,7 +11,7 @@ const most_swings = 7
 // One frame in which spokes could be seen. They emerge as they come out of a haze or the dark.
 pub data Glimpse { drift: Int, is_emerging: Bool, ms_ago: Size = 0 }
 
-// Only such spokes have smear enough for it to be a swing.
+// Slower spokes have too little smear for its coming or going to be a swing.
 fn Glimpse.is_brisk(self) -> Bool { @drift.abs() > one_gap_a_second }
 
 spec fn is_steady(glimpses: [Glimpse]) -> Bool {
@@ -36,6 +36,7 @@ fn fresh_starts(glimpses: [Glimpse]) -> Size {
         and (not is_brisk or glimpses[0].is_brisk())
     }
 
+    // Creeping spokes are never brisk, so only a turn could be a fresh start.
     invariant if creeps(glimpses, 1) { starts == 0 and way >= 0 }
     invariant if creeps(glimpses, -1) { starts == 0 and way <= 0 }
 
