@@ -113,6 +113,16 @@ test "spokes that stop at each gap don't flash as their smear brightens and dims
   expect most_flashes(looks, 16) <= 3
 }
 
+// The model misses this flash, which takes a spoke's glint and its haze together.
+test "half-soft spokes soften if they slow sharply, and don't if they ease off" {
+  (after, softness) = each((3, 400), (19, 400), (21, 184))
+  var look = Look {}
+  for _ in 0..100 { look.advance(going(25), true, Frame.unhurried(16)) }
+  expect look.softness == 200
+  look.advance(going(after), true, Frame.unhurried(16))
+  expect look.softness == softness
+}
+
 test "a belt that slips under the lamp makes no flashes" {
   var mill = Shift.old_lamp.deal(304)
   mill.carry_lamp(6)
@@ -149,6 +159,20 @@ test "carrying the lamp on makes no flashes in the close-up, which then clears" 
   for point in 0..20 {
     expect most_in_a_second(scenes.map(it => close_up_luminance(it, F64(point) / 20.0)), 40) <= 3
   }
+}
+
+test "the close-up remembers the wheel that it has left, even if that one then races in the dark" {
+  var mill = Shift.apprentice.deal(0)
+  var scene = Scene(mill)
+
+  // Wheel 1 goes at 1.9 spokes a second. Wheel 3 races at that rate, and then goes at 2.
+  for (stand, rate, frames) in [(0, 760, 25), (2, 760, 11), (2, 640, 10)] {
+    mill.carry_lamp(stand)
+    mill.set_rate(rate)
+    for _ in 0..frames { _ = scene.advance(mill, 40) }
+  }
+
+  expect scene.looks[2].softness == 0 and scene.close_up_look(scene.looks[2]).softness == fade_ms
 }
 
 test "spokes that are gently trimmed stay sharp, even past a standstill and back" {

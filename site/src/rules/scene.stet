@@ -4,7 +4,7 @@
 // speed that its flashes would give them.
 import ./mill { Mill }
 import ./strobe { Sighting, one_rpm }
-import ./unrest { Glimpse, is_lively, is_restless, second_ms }
+import ./unrest { Glimpse, is_lively, is_restless, most_sharp_spokes, second_ms }
 
 // A longer frame counts as this long, so a slow screen slows the game and skips none of it.
 pub const longest_frame_ms = 40
@@ -39,9 +39,6 @@ pub type Presence = Int where 0 <= it <= fully_present
 // A spoke's smear covers where it has been in this time. At its fullest, that's a whole gap.
 const smear_ms = 110
 
-// Spokes are sharp if no more than this many go by in a second, and fully soft at one more.
-const most_sharp_spokes = 2
-
 // A loose wheel takes this long to fall to the bench.
 pub const fall_ms = 900
 
@@ -54,7 +51,7 @@ pub data Look {
   softness: Light = 0,
   // Once they have had to soften, they rest for a second, so no flash from before can add to more.
   rest_ms: Int where 0 <= it <= second_ms = 0,
-  // What has been seen of them in the last second, since they last had to soften.
+  // What has been seen of them in the last second, since their latest rest began.
   glimpses: List<Glimpse> = [],
   is_backward: Bool = false,
   ms_since_loose: Size = 0,
@@ -158,8 +155,9 @@ fn Look.soften_or_sharpen(edit self, drift: Int, ms: FrameMs) {
 // This can't be a fade, in which the spokes would go on flashing.
 pub fn Look.soften(edit self) {
   @softness = fade_ms
+  if @spoke_light() == 0 { return }
+  @rest_ms = second_ms
   @glimpses.clear()
-  if @spoke_light() > 0 { @rest_ms = second_ms }
 }
 
 // However half a second is cut into frames, a fade is over by the end of it.

@@ -5,6 +5,9 @@ import ./strobe { one_rpm }
 pub const second_ms = 1000
 const one_gap_a_second = 60 * one_rpm
 
+// Steady spokes are sharp if no more than this many go by in a second, and fully soft at one more.
+pub const most_sharp_spokes = 2
+
 // A flash is two swings of a point's light, so this is three flashes and no more.
 const most_swings = 7
 
@@ -55,10 +58,19 @@ pub fn is_lively(glimpses: [Glimpse]) -> Bool {
   glimpses.any(glimpse => glimpse.is_brisk()) or fresh_starts(glimpses) > 0
 }
 
-// Whether a second's glimpses, oldest first, have too many fresh starts for their speed.
+// Half-soft spokes make three flashes a second as it is, and would make more if they slowed and
+// sharpened while they were on a point.
+fn has_slowed_from_half_soft(glimpses: [Glimpse]) -> Bool {
+  latest = glimpses.last() else return false
+  limit = max(most_sharp_spokes * one_gap_a_second, latest.drift.abs() + one_gap_a_second / 2)
+  glimpses.any(glimpse => glimpse.drift.abs() > limit)
+}
+
+// Whether a second's glimpses, oldest first, have too many changes for their speed.
 pub fn is_restless(glimpses: [Glimpse]) -> Bool {
   claim if is_steady(glimpses) or creeps(glimpses, 1) or creeps(glimpses, -1) { not result }
 
+  if has_slowed_from_half_soft(glimpses) { return true }
   starts = fresh_starts(glimpses)
   if starts == 0 { return false }
 
