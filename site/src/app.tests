@@ -1,5 +1,5 @@
 import test_tabs { css, open_tab, role, wait }
-import ./playing { clock_out }
+import ./playing { clock_out, start_long_shift, time_left }
 
 with test_tabs
 
@@ -22,6 +22,16 @@ test "the clock starts with the shift, and keeps time at any frame rate" {
   expect tab.texts(role(:timer)) == ["2:59"]
   wait(200ms)
   expect tab.texts(role(:timer)) == ["2:58"]
+}
+
+// test/late_clock.py sees the color that this gives it.
+test "the clock is marked as late for its last thirty seconds" {
+  set_time_limit(10m)
+  tab = start_long_shift("The apprentice")
+  for (time, left, marked) in [(209_500ms, "0:31", 0), (1s, "0:30", 1)] {
+    wait(time)
+    expect time_left(tab) == left and tab.count(css("[role=timer].late")) == marked
+  }
 }
 
 test "each plate gives its wheel's posted speed and spokes" {

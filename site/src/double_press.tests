@@ -1,6 +1,6 @@
 // The dial and the brake move only when the player reaches for them.
 import test_tabs { BoundingBox, BrowserTab, css, open_blank_tab, wait }
-import ./playing { text_of }
+import ./playing { start_shift, text_of }
 
 with test_tabs
 
@@ -80,6 +80,13 @@ test "a double click on a shift leaves the dial and the brake alone, and a later
   expect tab.is_visible(title) and settings(tab) == untouched
   press(tab, spot, false)
   expect settings(tab) != untouched
+}
+
+test "once a shift is under way, both halves of a double click count" {
+  tab = start_shift("The apprentice")
+  wait(1s)
+  tab.double_click("Tighten 10")
+  expect text_of(tab, ".notches") == "140"
 }
 
 // The middle of the part that two boxes share.

@@ -277,6 +277,44 @@ test "spokes don't blink as the replay goes to and fro over the end of a visit" 
   for point in 0..31 { expect flashes(frames.map(it => it[point])) <= 3 }
 }
 
+type Clarity = sharp | soft | between
+
+// How spokes look by the contrast round a circle that's two fifths of the way out.
+fn clarity(tab: BrowserTab, wheel: Circle) -> Clarity {
+  contrast = spread(wheel.at(28.0).colors(tab, 61).map(luminance))
+  if contrast >= 0.45 { :sharp } else if contrast < 0.1 { :soft } else { :between }
+}
+
+test "when the lamp goes from one moving wheel to another, only the close-up is soft for a while" {
+  set_time_limit(3m)
+  tab = start_shift("The apprentice")
+  for button in ["Wheel 3", "Chalk mark 720"] { tab.click(button) }
+  wait(3s)
+  tab.click("Wheel 1")
+  for (time, close_up) in [(600ms, Clarity.soft), (1s, Clarity.sharp)] {
+    wait(time)
+    expect clarity(tab, on_the_floor(tab, 1)) == :sharp
+    expect clarity(tab, filling(tab, "#close-up")) == close_up
+  }
+}
+
+test "the replay's spokes are soft for a while if it comes straight back to a visit" {
+  set_time_limit(3m)
+  (away, at_first) = each((200ms, Clarity.soft), (2s, Clarity.sharp))
+  tab = start_shift("The apprentice")
+  for button in ["Wheel 3", "Chalk mark 600"] { tab.click(button) }
+  wait(4s)
+  clock_out(tab)
+  for (moment, time) in [(4, 2s), (22, away), (4, 600ms)] {
+    tab.type("Moment", "{moment}")
+    wait(time)
+  }
+
+  expect clarity(tab, filling(tab, ".seen canvas")) == at_first
+  wait(1s)
+  expect clarity(tab, filling(tab, ".seen canvas")) == :sharp
+}
+
 test "a falling wheel's spokes don't flash as they sweep by" {
   set_time_limit(20m)
   tab = about_to_collapse()

@@ -39,3 +39,17 @@ test "the foreman talks an apprentice back from braking far too hard" {
   obey(tab, "Ease the brake until it stands.", "Quicken the lamp")
   obey(tab, "Set the lamp to the chalk mark 720.", "Chalk mark 720")
 }
+
+test "at a false standstill, the foreman says whether the wheel gains a spoke or loses one" {
+  set_time_limit(2m)
+  tab = start_shift("The apprentice")
+  for button in ["Wheel 3", "Chalk mark 600"] { tab.click(button) }
+  for (notches, verb) in [(120, "gains"), (220, "loses")] {
+    tab.type("Brake notches", "{notches}")
+    wait(3s)
+    expect text_of(tab, ".seems") == "Seems to stand still"
+    expect text_of(tab, ".foreman p")
+      == "Looks right, but its shake bar is growing. It {verb} a whole spoke between flashes."
+    expect text_of(tab, ".foreman b") == "Try another chalk mark."
+  }
+}

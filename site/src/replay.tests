@@ -1,5 +1,5 @@
-import test_tabs
-import ./playing { fooled_by_wheel_3, text_of }
+import test_tabs { wait }
+import ./playing { clock_out, fooled_by_wheel_3, start_shift, text_of }
 
 test "the replay says what was seen and what was true at each moment" with test_tabs {
   tab = fooled_by_wheel_3()
@@ -16,6 +16,28 @@ test "the replay says what was seen and what was true at each moment" with test_
 
   tab.click("Chart wheel 2")
   expect text_of(tab, "figcaption") == "You saw a blur | It was 23 rpm slow"
+}
+
+test "the replay tells of a long visit, a glance and a wheel that was never lit" with test_tabs {
+  set_time_limit(2m)
+  tab = start_shift("The apprentice")
+  tab.click("Chalk mark 720")
+  wait(3s)
+  tab.click("Wheel 2")
+  wait(500ms)
+  clock_out(tab)
+  expect tab.is_visible("Wheel 1: what you saw, and what was true")
+  expect text_of(tab, "figcaption") == "You saw 12 rpm forward | It was 12 rpm fast"
+  expect text_of(tab, ".replay p")
+    == "The lamp told the truth. At 720 flashes a minute, 4.07 spokes went by between flashes. "
+      + "At the posted speed it would be 4.00."
+
+  tab.click("Chart wheel 2")
+  expect text_of(tab, "figcaption") == "You saw 37 rpm forward | It was 23 rpm slow"
+  expect text_of(tab, ".zooms button") == "Whole shift"
+  tab.click("Chart wheel 3")
+  expect text_of(tab, ".replay p")
+    == "The lamp wasn't on this wheel. Point at the chart to see another moment."
 }
 
 test "a fallen wheel isn't called a standstill, though the lamp is on it" {

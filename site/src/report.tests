@@ -110,3 +110,17 @@ test "a loose wheel's row says when it fell, and still fits a phone" {
     expect not tab.overflows_horizontally(css("html, .findings"))
   }
 }
+
+test "a row that's picked keeps its mark and its chart, however the sheet is sorted" {
+  set_time_limit(2m)
+  tab = start_shift("The apprentice")
+  clock_out(tab)
+  tab.click("True")
+  expect text_of(tab, ".row-link") == "3 | 1 | 2"
+  tab.click(css("tbody tr:first-child .row-link"))
+  for order in ["3 | 1 | 2", "2 | 1 | 3"] {
+    expect text_of(tab, ".row-link") == order and text_of(tab, ".row-link[aria-current]") == "3"
+    expect tab.is_visible("Wheel 3: what you saw, and what was true")
+    tab.click("True")
+  }
+}
