@@ -6,7 +6,8 @@ import ./paint/flywheel
 import ./paint/pen { dim, paint_each_frame }
 import ./presses
 import ./rules/motion { Motion, motion_of }
-import ./rules/scene { fade_ms, solidity }
+import ./rules/screen/fade { fade_ms, fraction }
+import ./rules/screen/scene { solidity }
 import ./rules/strobe { lowest_rate }
 import ./rules/wheel { tightest_brake, tolerance_rpm }
 
@@ -46,7 +47,7 @@ fn paint(canvas: HTMLCanvasElement) {
     })
 
     dim(pen, width, height, 0.2 + 0.8 * F64(game.scene.close_up_light) / F64(fade_ms))
-    dim(pen, width, height, F64(solidity(game.scene.close_up_presence)) / F64(fade_ms))
+    dim(pen, width, height, fraction(solidity(game.scene.close_up_presence)))
   })
 }
 

@@ -6,7 +6,8 @@ import ./rules/chalk
 import ./rules/inspection
 import ./rules/mill { Mill }
 import ./rules/review { Trace, traces_of }
-import ./rules/scene { FrameMs, Scene, frame_ms, hurried_pace }
+import ./rules/screen/frame { FrameMs, frame_ms, hurried_pace }
+import ./rules/screen/scene { Scene }
 import ./rules/shifts { Shift }
 import ./rules/strobe { Rate }
 import ./rules/wheel { ticks_a_second }

@@ -5,7 +5,8 @@ import ./paint/flywheel
 import ./paint/pen { paint_each_frame }
 import ./rules/motion { motion_of }
 import ./rules/review { Reading }
-import ./rules/scene { Frame, FrameMs, Look, frame_ms }
+import ./rules/screen/frame { Frame, FrameMs, frame_ms }
+import ./rules/screen/scene { Look }
 import ./rules/strobe { Sighting, lowest_rate, one_rpm }
 import ./words
 

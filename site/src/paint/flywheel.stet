@@ -3,7 +3,9 @@
 // which can't.
 import browser
 import math { tau }
-import ../rules/scene { Look, fade_ms, whole_gap }
+import ../rules/screen/fade { fraction }
+import ../rules/screen/frame { whole_gap }
+import ../rules/screen/scene { Look }
 import ../rules/strobe { Spokes }
 import ./pen { Pen, disc, glow, line, place, ring, shape }
 
@@ -64,7 +66,7 @@ fn draw_blur(pen: Pen, opacity: F64, ms: Int) {
 
 pub fn draw_spokes(pen: Pen, spokes: Spokes, look: Look, opacity: F64) {
   // These curves keep the wheel's average light level while one picture fades into another.
-  softness = F64(look.softness) / F64(fade_ms)
+  softness = fraction(look.softness)
   draw_soft_spokes(pen, spokes, look, softness * look.brightness().pow(0.85))
   draw_sharp_spokes(pen, spokes, look, opacity * (1.0 - softness * softness))
 }
@@ -112,7 +114,7 @@ fn draw_sharp_spokes(pen: Pen, spokes: Spokes, look: Look, opacity: F64) {
   turned = F64(look.phase) / F64(whole_gap)
 
   // Each spoke trails a smear over where it has just been. That shows which way it's going.
-  smear = F64(look.smear) / F64(fade_ms)
+  smear = fraction(look.smear)
   for spoke in 0..spokes {
     place(pen, (0.0, 0.0), angle: gap * (F64(spoke) + turned), () => {
       pen.global_alpha = opacity

@@ -1,7 +1,8 @@
 // The whole shop floor.
 import browser
 import ../rules/mill { Mill }
-import ../rules/scene { Look, Scene, fade_ms, solidity }
+import ../rules/screen/fade { fraction }
+import ../rules/screen/scene { Look, Scene, solidity }
 import ./flywheel
 import ./pen { Pen, Point, glow, place }
 import ./room { Room }
@@ -45,7 +46,7 @@ fn draw_stand(pen: Pen, room: Room, mill: Mill, scene: Scene, stand: Size, is_ca
 
   offset = if is_calm { (0.0, 0.0) } else { trouble.wobble(mill.shake_shown(stand), ms) }
   place(pen, offset, () => {
-    pen.global_alpha = F64(solidity(look.presence)) / F64(fade_ms)
+    pen.global_alpha = fraction(solidity(look.presence))
     flywheel.draw(pen, wheel.spokes, Look { ..look, light: look.spoke_light() }, mill_ms)
   })
 

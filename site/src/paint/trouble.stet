@@ -1,7 +1,7 @@
 // What goes wrong on a stand. The origin is at the wheel's axle.
 import browser
 import math { pi }
-import ../rules/scene { Look, fall_ms }
+import ../rules/screen/scene { Look, fall_ms }
 import ../rules/strobe { Spokes }
 import ../rules/wheel { Shake, breaking_shake }
 import ./flywheel

@@ -1,5 +1,6 @@
-import ./shifts { Shift }
-import ./stand { run_until }
+import ../shifts { Shift }
+import ../stand { run_until }
+import ./frame { hurried_pace }
 
 test "a second of frames moves the spokes by a second's apparent motion" {
   var mill = Shift.apprentice.deal(0)

@@ -1,9 +1,11 @@
 // However their motion changes, spokes don't flash, and they look as usual once it's steady. These
 // draw far more changes than a test of the pixels has time for, and judge them by a plain model.
 import random { Rng }
-import ./scene { Frame, FrameMs, Look, Scene, fade_ms, whole_gap }
-import ./shifts { Shift }
-import ./strobe { Rate, Sighting }
+import ../shifts { Shift }
+import ../strobe { Rate, Sighting }
+import ./fade { fade_ms }
+import ./frame { Frame, FrameMs, whole_gap }
+import ./scene { Look, Scene }
 
 // How many times a level swings by 0.1 and back.
 pub fn flashes(levels: [F64]) -> Int {

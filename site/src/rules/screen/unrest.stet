@@ -1,6 +1,6 @@
 // Even slow spokes can flash if their motion is restless. Each time that they turn back, they cross
 // the same points again, and each time that they stop and go, their smear brightens and dims them.
-import ./strobe { one_rpm }
+import ../strobe { one_rpm }
 
 pub const second_ms = 1000
 const one_gap_a_second = 60 * one_rpm

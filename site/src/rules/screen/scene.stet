@@ -2,34 +2,11 @@
 //
 // The lamp is never switched on and off here. Its light is steady, and the spokes glide at the
 // speed that its flashes would give them.
-import ./mill { Mill }
-import ./strobe { Sighting, one_rpm }
+import ../mill { Mill }
+import ../strobe { Sighting }
+import ./fade { Level, fade, fade_ms, faded, fraction, is_gentle }
+import ./frame { Frame, FrameMs, Pace, is_too_fast, most_mill_ms, whole_gap }
 import ./unrest { Glimpse, is_lively, is_restless, most_sharp_spokes, second_ms }
-
-// A longer frame counts as this long, so a slow screen slows the game and skips none of it.
-pub const longest_frame_ms = 40
-pub type FrameMs = Int where 0 <= it <= longest_frame_ms
-
-// Rounding the times, and not their difference, keeps the clock from running fast or slow.
-pub fn frame_ms(last_frame: F64, now: F64) -> FrameMs {
-  (now.round() - last_frame.round()).to_int_clamped(0, longest_frame_ms)
-}
-
-// How many times as fast as usual the mill is asked to run.
-pub const hurried_pace = 4
-pub type Pace = Int where 1 <= it <= hurried_pace
-
-// A frame lasts `ms` on the screen, which is what fades go by, and shows `mill_ms` of the shift.
-pub data Frame { ms: FrameMs, pace: Pace, mill_ms: Size } where ms <= mill_ms <= pace * ms
-
-pub fn Frame.unhurried(ms: FrameMs) -> Frame { Frame { ms, pace: 1, mill_ms: ms } }
-
-// The gap between two spokes, in units that make a spoke drift times a frame's length exact.
-pub const whole_gap = one_rpm * 60_000
-
-// The light takes this long to come up on a stand, or to leave it.
-pub const fade_ms = 400
-pub type Light = Int where 0 <= it <= fade_ms
 
 // A signed wheel melts into a blur, which then fades away, and the next comes the other way round.
 // Each half takes as long as any other fade, so that the two never add up to a faster one.
@@ -45,10 +22,10 @@ pub const fall_ms = 900
 // How one stand looks. Spokes are all alike, so `phase` only says how far they are through a gap.
 pub data Look {
   phase: Int where 0 <= it < whole_gap = 0,
-  light: Light = 0,
-  smear: Light = 0,
+  light: Level = 0,
+  smear: Level = 0,
   // Spokes that go by quickly melt into a haze, or each one would be a flash.
-  softness: Light = 0,
+  softness: Level = 0,
   // Once they have had to soften, they rest for a second, so no flash from before can add to more.
   rest_ms: Int where 0 <= it <= second_ms = 0,
   // What has been seen of them in the last second, since their latest rest began.
@@ -63,14 +40,6 @@ spec fn shortest_way(from: Int, to: Int) -> Int {
   (to - from + whole_gap / 2).floor_mod(whole_gap) - whole_gap / 2
 }
 
-// A level of light, after `ms` more of an even fade.
-spec fn faded(light: Int, is_rising: Bool, ms: Int) -> Int {
-  if is_rising { min(light + ms, fade_ms) } else { max(light - ms, 0) }
-}
-
-// Whether a light that changes at this pace takes at least 0.4 seconds between dark and full.
-spec fn is_gentle(from: Int, to: Int, ms: Int) -> Bool { (to - from).abs() * 400 <= fade_ms * ms }
-
 // Whether spokes are fully soft if three or more go by in a real second at this pace. They soften
 // only all at once, and if they showed, they then stay so for a second. They sharpen gently.
 spec fn softens_in_time(was: Look, now: Look, seen: Sighting, ms: Int, pace: Int) -> Bool {
@@ -81,26 +50,6 @@ spec fn softens_in_time(was: Look, now: Look, seen: Sighting, ms: Int, pace: Int
 
   now.rest_ms >= was.rest_ms - ms
     and now.softness >= if was.rest_ms > 0 { was.softness } else { faded(was.softness, false, ms) }
-}
-
-// Whether spokes that can be seen would go over two fifths of a gap, if a frame showed `mill_ms` of
-// their motion.
-spec fn is_too_fast(look: Look, seen: Sighting, mill_ms: Int) -> Bool {
-  look.spoke_light() > 0 and 5 * seen.spoke_drift().abs() * mill_ms > 2 * whole_gap
-}
-
-// The most of the shift's time that a frame can show of these spokes, with no illusion.
-fn Look.most_mill_ms(self, sighting: Sighting, ms: FrameMs, pace: Pace) -> Size {
-  claim ms <= result <= pace * ms
-  claim result == pace * ms or is_too_fast(self, sighting, result + 1)
-  claim every mill_ms in 0..=result { not is_too_fast(self, sighting, mill_ms) }
-
-  drift = sighting.spoke_drift().abs()
-  if @spoke_light() == 0 or drift == 0 { return pace * ms }
-
-  // Half a gap or more would seem to go the wrong way, and just under half would seem to stand.
-  // Two fifths is the most that an unhurried frame can come to.
-  min(pace * ms, 2 * whole_gap / (5 * drift))
 }
 
 pub fn Look.advance(edit self, sighting: Sighting, is_lit: Bool, frame: Frame) {
@@ -160,29 +109,16 @@ pub fn Look.soften(edit self) {
   @glimpses.clear()
 }
 
-// However half a second is cut into frames, a fade is over by the end of it.
-pub proof fn a_fade_catches_up(light: Light, is_rising: Bool, so_far: Size, ms: FrameMs) {
-  claim faded(faded(light, is_rising, so_far), is_rising, ms)
-    == faded(light, is_rising, so_far + ms)
-  claim if so_far >= 500 {
-    faded(light, is_rising, so_far) == if is_rising { fade_ms } else { 0 }
-  }
-}
-
-fn fade(light: Light, is_rising: Bool, ms: FrameMs) -> Light {
-  (light + if is_rising { ms } else { -ms }).clamp(0, fade_ms)
-}
-
 // How brightly the stand is lit, from 0 to 1.
-pub fn Look.brightness(self) -> F64 { F64(@light) / F64(fade_ms) }
+pub fn Look.brightness(self) -> F64 { fraction(@light) }
 
 // How solid a wheel is, as it comes or goes.
-pub fn solidity(presence: Presence) -> Light { min(presence, fade_ms) }
+pub fn solidity(presence: Presence) -> Level { min(presence, fade_ms) }
 
-fn most_spoke_light(presence: Presence) -> Light { max(presence - fade_ms, 0) }
+fn most_spoke_light(presence: Presence) -> Level { max(presence - fade_ms, 0) }
 
 // How much of the stand's light shows a turning wheel's spokes.
-pub fn Look.spoke_light(self) -> Light { min(@light, most_spoke_light(@presence)) }
+pub fn Look.spoke_light(self) -> Level { min(@light, most_spoke_light(@presence)) }
 
 fn Look.come_or_go(edit self, is_there: Bool, ms: FrameMs) {
   // A wheel that's signed in the dark is a blur already, and the lamp can't bring its spokes back.
@@ -195,10 +131,10 @@ fn come_or_go(presence: Presence, is_there: Bool, ms: FrameMs) -> Presence {
 }
 
 // A loose wheel has stopped, so it needs no lamp to show its spokes. They fade in as it falls.
-pub fn Look.wheel_light(self) -> Light { max(@light, min(@ms_since_loose, fade_ms)) }
+pub fn Look.wheel_light(self) -> Level { max(@light, min(@ms_since_loose, fade_ms)) }
 
 // A falling wheel's spokes sweep past each point, so they're soft until it has landed.
-pub fn Look.wheel_softness(self) -> Light {
+pub fn Look.wheel_softness(self) -> Level {
   claim if 0 < @ms_since_loose <= fall_ms { result == fade_ms }
 
   if @ms_since_loose == 0 { return @softness }
@@ -207,7 +143,7 @@ pub fn Look.wheel_softness(self) -> Light {
 
 pub type Scene {
   pub readonly looks: List<Look>,
-  pub readonly close_up_light: Light = fade_ms,
+  pub readonly close_up_light: Level = fade_ms,
   pub readonly close_up_presence: Presence = fully_present,
   // How long the close-up's own haze has left, of which the last part is a fade.
   close_up_haze_ms: Size = 0,
@@ -218,7 +154,7 @@ pub type Scene {
 pub fn Scene.new(mill: Mill) -> Scene { Scene { looks: List.filled(mill.stands.size, Look {}) } }
 
 // How brightly a stand's spokes show in the close-up, which comes and goes as a wheel does.
-pub fn Scene.close_up_spoke_light(self, look: Look) -> Light {
+pub fn Scene.close_up_spoke_light(self, look: Look) -> Level {
   min(look.spoke_light(), most_spoke_light(@close_up_presence))
 }
 
@@ -242,13 +178,17 @@ fn is_close_up_crowded(looks: [Look]) -> Bool {
 fn Scene.frame(self, mill: Mill, ms: FrameMs, pace: Pace) -> Frame {
   require @looks.size == mill.stands.size
   claim result.ms == ms and result.pace == pace
-  claim result.mill_ms == pace * ms
-    or any stand, look in @looks { is_too_fast(look, mill.sighting(stand), result.mill_ms + 1) }
-  claim every stand, look in @looks { not is_too_fast(look, mill.sighting(stand), result.mill_ms) }
+  claim result.mill_ms == pace * ms or any stand, look in @looks {
+    is_too_fast(mill.sighting(stand), look.spoke_light(), result.mill_ms + 1)
+  }
+
+  claim every stand, look in @looks {
+    not is_too_fast(mill.sighting(stand), look.spoke_light(), result.mill_ms)
+  }
 
   var mill_ms = pace * ms
   for stand, look in @looks {
-    mill_ms = min(mill_ms, look.most_mill_ms(mill.sighting(stand), ms, pace))
+    mill_ms = min(mill_ms, most_mill_ms(mill.sighting(stand), look.spoke_light(), ms, pace))
   }
 
   Frame { ms, pace, mill_ms }
@@ -288,8 +228,9 @@ pub fn Scene.advance(edit self, mill: Mill, ms: FrameMs, pace: Pace = 1) -> Size
   // A frame falls short of its pace by no more than that takes, and is never slower than an
   // unhurried one.
   claim ms <= result <= pace * ms
-  claim result == pace * ms
-    or any stand, was in old @looks { is_too_fast(was, mill.sighting(stand), result + 1) }
+  claim result == pace * ms or any stand, was in old @looks {
+    is_too_fast(mill.sighting(stand), was.spoke_light(), result + 1)
+  }
 
   // The light comes up where the lamp is, and goes down everywhere else.
   claim every stand, look in @looks {
