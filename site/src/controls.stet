@@ -36,12 +36,12 @@ fn paint(canvas: HTMLCanvasElement) {
   await paint_each_frame(canvas, (pen, width, height) => {
     // When the lamp moves, the close-up stays lit, and one wheel's spokes fade into the next one's.
     // A blur makes up for the spokes of a wheel that's coming or going.
-    missing = game.scene.looks.sum(look => look.light - game.scene.close_up_spoke_light(look))
+    missing = game.scene.stands.sum(it => it.light - game.scene.close_up_spoke_light(it))
     light = 1.0 - F64(missing) / F64(fade_ms)
     flywheel.draw_close_up(pen, width, light, game.scene.mill_ms, () => {
-      for stand, on_floor in game.scene.looks {
+      for stand, memory in game.scene.stands {
         // Half the opacity gives far less than half the light, so a straight fade would dip.
-        look = game.scene.close_up_look(on_floor)
+        look = game.scene.close_up_look(memory)
         flywheel.draw_spokes(pen, game.mill.wheel(stand).spokes, look, look.brightness().pow(0.6))
       }
     })

@@ -22,7 +22,7 @@ fn names_where(holds: fn(Size) -> Bool) -> List<Text> {
 
 pub view Notices() {
   live just_fallen = names_where(stand => {
-    game.mill.wheel(stand).is_loose() and game.scene.looks[stand].ms_since_loose < notice_ms
+    game.mill.wheel(stand).is_loose() and game.scene.stands[stand].ms_since_loose < notice_ms
   })
 
   live just_signed = names_where(stand => game.mill.stands[stand].is_empty())

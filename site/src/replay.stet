@@ -6,12 +6,12 @@ import ./paint/pen { paint_each_frame }
 import ./rules/motion { motion_of }
 import ./rules/review { Reading }
 import ./rules/screen/frame { Frame, FrameMs, frame_ms }
-import ./rules/screen/scene { Look }
+import ./rules/screen/scene { StandMemory }
 import ./rules/strobe { Sighting, lowest_rate, one_rpm }
 import ./words
 
 pub view Replay(reading: Reading, has_chalk: Bool) {
-  var look = Look {}
+  var memory = StandMemory {}
   var ms = 0
   var true_angle = 0.0
 
@@ -30,18 +30,19 @@ pub view Replay(reading: Reading, has_chalk: Bool) {
       @ms += step
 
       // Going to and fro over the end of a visit would make sharp spokes blink.
-      is_back = @is_lit and not was_lit and not @look.glimpses.is_empty()
+      is_back = @is_lit and not was_lit and not @memory.glimpses.is_empty()
       was_lit = @is_lit
-      @look.advance(@sighting, @is_lit, Frame.unhurried(step))
-      if is_back { @look.soften() }
+      @memory.advance(@sighting, @is_lit, Frame.unhurried(step))
+      if is_back { @memory.soften() }
       @true_angle += gauge_turn(reading, step)
     }
   }
 
   fn paint_seen(canvas: HTMLCanvasElement) {
     await paint_each_frame(canvas, (pen, size, _) => {
-      flywheel.draw_close_up(pen, size, @look.brightness(), @ms, () => {
-        flywheel.draw_spokes(pen, reading.spokes, @look, @look.brightness())
+      look = @memory.turning_look()
+      flywheel.draw_close_up(pen, size, look.brightness(), @ms, () => {
+        flywheel.draw_spokes(pen, reading.spokes, look, look.brightness())
       })
     })
   }

@@ -5,7 +5,7 @@ import browser
 import math { tau }
 import ../rules/screen/fade { fraction }
 import ../rules/screen/frame { whole_gap }
-import ../rules/screen/scene { Look }
+import ../rules/screen/look { Look }
 import ../rules/strobe { Spokes }
 import ./pen { Pen, disc, glow, line, place, ring, shape }
 
@@ -88,11 +88,11 @@ fn draw_soft_spokes(pen: Pen, spokes: Spokes, look: Look, opacity: F64) {
   for spoke in 0..spokes {
     for (behind, cover) in [(0.0, ripple_cover), (0.7, 0.0), (0.88, 0.0), (1.0, ripple_cover)] {
       turns = (F64(spoke) + behind) / F64(spokes)
-      ripples.add_color_stop(if look.is_backward { turns } else { 1.0 - turns }, brass(cover))
+      ripples.add_color_stop(if look.spin.is_backward { turns } else { 1.0 - turns }, brass(cover))
     }
   }
 
-  place(pen, (0.0, 0.0), angle: tau * F64(look.phase) / F64(whole_gap * spokes), () => {
+  place(pen, (0.0, 0.0), angle: tau * F64(look.spin.phase) / F64(whole_gap * spokes), () => {
     pen.global_alpha = opacity
     fill_to_rim(pen, haze)
     fill_to_rim(pen, ripples)
@@ -111,14 +111,14 @@ fn fill_to_rim(pen: Pen, gradient: CanvasGradient) {
 fn draw_sharp_spokes(pen: Pen, spokes: Spokes, look: Look, opacity: F64) {
   if opacity <= 0.0 { return }
   gap = tau / F64(spokes)
-  turned = F64(look.phase) / F64(whole_gap)
+  turned = F64(look.spin.phase) / F64(whole_gap)
 
   // Each spoke trails a smear over where it has just been. That shows which way it's going.
-  smear = fraction(look.smear)
+  smear = fraction(look.spin.smear)
   for spoke in 0..spokes {
     place(pen, (0.0, 0.0), angle: gap * (F64(spoke) + turned), () => {
       pen.global_alpha = opacity
-      draw_smear(pen, gap * if look.is_backward { -smear } else { smear })
+      draw_smear(pen, gap * if look.spin.is_backward { -smear } else { smear })
       pen.global_alpha = opacity * (1.0 - 0.6 * smear)
       draw_spoke(pen)
     })

@@ -2,7 +2,7 @@
 import browser
 import ../rules/mill { Mill }
 import ../rules/screen/fade { fraction }
-import ../rules/screen/scene { Look, Scene, solidity }
+import ../rules/screen/scene { Scene, solidity }
 import ./flywheel
 import ./pen { Pen, Point, glow, place }
 import ./room { Room }
@@ -13,9 +13,9 @@ import ./trouble
 pub fn draw(pen: Pen, room: Room, mill: Mill, scene: Scene, is_calm: Bool) {
   room.draw_wall(pen)
   room.draw_timbers(pen)
-  for stand, look in scene.looks {
-    if look.light > 0 {
-      glow(pen, room.axle(stand), 175.0 * room.scale(), "255 186 96", 0.5 * look.brightness())
+  for stand, memory in scene.stands {
+    if memory.light > 0 {
+      glow(pen, room.axle(stand), 175.0 * room.scale(), "255 186 96", 0.5 * fraction(memory.light))
     }
   }
 
@@ -31,23 +31,24 @@ pub fn draw(pen: Pen, room: Room, mill: Mill, scene: Scene, is_calm: Bool) {
 }
 
 fn draw_stand(pen: Pen, room: Room, mill: Mill, scene: Scene, stand: Size, is_calm: Bool) {
-  (wheel, look) = (mill.wheel(stand), scene.looks[stand])
+  (wheel, memory) = (mill.wheel(stand), scene.stands[stand])
+  light = fraction(memory.light)
 
   // Each stand has its own clock, or all the belts would flap in step. The dust and the jiggle keep
   // to real time, since they would flash if they were hurried.
   (ms, mill_ms) = (scene.ms + 370 * stand, scene.mill_ms + 370 * stand)
-  draw_belt(pen, room.shaft_rise(), look.brightness(), mill_ms)
-  draw_frame(pen, look.brightness())
-  draw_brake(pen, wheel, look.brightness())
+  draw_belt(pen, room.shaft_rise(), light, mill_ms)
+  draw_frame(pen, light)
+  draw_brake(pen, wheel, light)
   if wheel.is_loose() {
-    trouble.draw_fallen(pen, wheel.spokes, look)
+    trouble.draw_fallen(pen, wheel.spokes, memory.loose_look(), memory.ms_since_loose)
     return
   }
 
   offset = if is_calm { (0.0, 0.0) } else { trouble.wobble(mill.shake_shown(stand), ms) }
   place(pen, offset, () => {
-    pen.global_alpha = fraction(solidity(look.presence))
-    flywheel.draw(pen, wheel.spokes, Look { ..look, light: look.spoke_light() }, mill_ms)
+    pen.global_alpha = fraction(solidity(memory.presence))
+    flywheel.draw(pen, wheel.spokes, memory.turning_look(), mill_ms)
   })
 
   if mill.noise_at(stand) is some(cause) {
@@ -58,10 +59,11 @@ fn draw_stand(pen: Pen, room: Room, mill: Mill, scene: Scene, stand: Size, is_ca
 // The lamp is drawn at the center of its light, so it glides as that fades from stand to stand.
 fn lamp_position(room: Room, scene: Scene) -> Point? {
   var x = 0.0, y = 0.0, total = 0.0
-  for stand, look in scene.looks {
-    x += room.axle(stand).0 * look.brightness()
-    y += room.axle(stand).1 * look.brightness()
-    total += look.brightness()
+  for stand, memory in scene.stands {
+    light = fraction(memory.light)
+    x += room.axle(stand).0 * light
+    y += room.axle(stand).1 * light
+    total += light
   }
 
   if total > 0.0 { (x / total, y / total) } else { none }

@@ -1,7 +1,8 @@
 // What goes wrong on a stand. The origin is at the wheel's axle.
 import browser
 import math { pi }
-import ../rules/screen/scene { Look, fall_ms }
+import ../rules/screen/look { Look }
+import ../rules/screen/scene { fall_ms }
 import ../rules/strobe { Spokes }
 import ../rules/wheel { Shake, breaking_shake }
 import ./flywheel
@@ -24,13 +25,12 @@ pub fn draw_dust(pen: Pen, from: Point, ms: Int) {
 }
 
 // A loose wheel hops off its axle, and topples flat on the bench.
-pub fn draw_fallen(pen: Pen, spokes: Spokes, look: Look) {
-  fallen = min(F64(look.ms_since_loose) / F64(fall_ms), 1.0)
+pub fn draw_fallen(pen: Pen, spokes: Spokes, look: Look, ms_since_loose: Size) {
+  fallen = min(F64(ms_since_loose) / F64(fall_ms), 1.0)
   pen.save()
   pen.translate(-6.0 * fallen, (axle_height - 19.0) * fallen * fallen - 26.0 * (pi * fallen).sin())
   pen.rotate(0.5 * (pi * fallen).sin() - 0.1 * fallen)
   pen.scale(1, 1.0 - 0.74 * fallen * fallen)
-  falling = Look { ..look, light: look.wheel_light(), softness: look.wheel_softness() }
-  flywheel.draw(pen, spokes, falling, 0)
+  flywheel.draw(pen, spokes, look, 0)
   pen.restore()
 }

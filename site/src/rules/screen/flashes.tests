@@ -5,7 +5,8 @@ import ../shifts { Shift }
 import ../strobe { Rate, Sighting }
 import ./fade { fade_ms }
 import ./frame { Frame, FrameMs, whole_gap }
-import ./scene { Look, Scene }
+import ./look { Look }
+import ./scene { Scene, StandMemory }
 
 // How many times a level swings by 0.1 and back.
 pub fn flashes(levels: [F64]) -> Int {
@@ -31,9 +32,10 @@ expect flashes([0.0, 0.2, 0.6, 0.3, 0.35, 0.0, 0.15, 0.1, 0.0, 0.5]) == 2
 // glint along it and edges that fade out at `reach`. Its smear dims it. A haze or a blur is
 // between.
 fn luminance(look: Look, point: F64, reach: F64) -> F64 {
-  off_spoke = ((F64(look.phase) / F64(whole_gap) - point + 0.5).floor_mod(1.0) - 0.5).abs() / reach
+  off_spoke =
+    ((F64(look.spin.phase) / F64(whole_gap) - point + 0.5).floor_mod(1.0) - 0.5).abs() / reach
   spoke = 0.6 * (3.0 - 3.0 * off_spoke).clamp(0.0, 1.0) + 0.2 * max(1.0 - 4.0 * off_spoke, 0.0)
-  sharp = 0.02 + spoke * (1.0 - 0.6 * F64(look.smear) / F64(fade_ms)).pow(2.0)
+  sharp = 0.02 + spoke * (1.0 - 0.6 * F64(look.spin.smear) / F64(fade_ms)).pow(2.0)
   clarity = look.brightness() * (1.0 - F64(look.softness) / F64(fade_ms))
   0.2 + (sharp - 0.2) * clarity
 }
@@ -66,11 +68,11 @@ fn going(tenths: Int) -> Sighting {
 
 // Six seconds from when the lamp arrives, in which the motion changes at random. Slow motions are
 // the likeliest, since fast ones soften the spokes and hide what follows.
-fn restless_looks(edit rng: Rng, ms: FrameMs) -> List<Look> {
+fn restless_looks(edit stand: StandMemory, edit rng: Rng, ms: FrameMs) -> List<Look> {
   fastest = [3, 5, 10, 15, 20, 29, 100][rng.below(7)]
   odds = [0.03, 0.06, 0.15, 0.5][rng.below(4)]
   least = if rng.chance(0.3) { 0 } else { -fastest }
-  var look = Look {}, tenths = fastest, is_hurried = false
+  var tenths = fastest, is_hurried = false
   List.filled_by(6000 / ms, _ => {
     if rng.chance(odds) {
       tenths = [least, fastest, rng.between(least, fastest)][rng.below(3)]
@@ -78,26 +80,30 @@ fn restless_looks(edit rng: Rng, ms: FrameMs) -> List<Look> {
 
     if rng.chance(0.002) { is_hurried = not is_hurried }
     pace = if is_hurried { 4 } else { 1 }
-    look.advance(going(tenths), true, Frame { ms, pace, mill_ms: pace * ms })
-    look
+    stand.advance(going(tenths), true, Frame { ms, pace, mill_ms: pace * ms })
+    stand.turning_look()
   })
 }
 
 test "no changes of motion make a point flash more than three times a second" (seed: u32) {
   set_time_limit(2m)
   var rng = random.new(seed)
-  for ms in [16, 40] { expect most_flashes(restless_looks(edit rng, ms), ms) <= 3 }
+  for ms in [16, 40] {
+    var stand = StandMemory {}
+    expect most_flashes(restless_looks(edit stand, edit rng, ms), ms) <= 3
+  }
 }
 
 test "a second and a half after any changes, spokes are as sharp as their pace allows" (seed: u32) {
   var rng = random.new(seed)
   for ms in [7, 16, 40] {
-    before = restless_looks(edit rng, ms).last() else panic("there are frames")
+    var before = StandMemory {}
+    _ = restless_looks(edit before, edit rng, ms)
     for (tenths, softness) in [(0, 0), (3, 0), (-12, 0), (20, 0), (-20, 0), (25, 200), (-30, 400)] {
-      var look = copy before
+      var stand = copy before
       for frame in 1..=3000 / ms {
-        look.advance(going(tenths), true, Frame.unhurried(ms))
-        if (frame + 1) * ms > 1500 { expect look.softness == softness }
+        stand.advance(going(tenths), true, Frame.unhurried(ms))
+        if (frame + 1) * ms > 1500 { expect stand.softness == softness }
       }
     }
   }
@@ -105,11 +111,11 @@ test "a second and a half after any changes, spokes are as sharp as their pace a
 
 test "spokes that stop at each gap don't flash as their smear brightens and dims them" {
   frames_still = each(5..=9)
-  var look = Look {}
+  var stand = StandMemory {}
   looks = List.filled_by(300, frame => {
     tenths = if frame % (31 + frames_still) < 31 { 20 } else { 0 }
-    look.advance(going(tenths), true, Frame.unhurried(16))
-    look
+    stand.advance(going(tenths), true, Frame.unhurried(16))
+    stand.turning_look()
   })
 
   expect most_flashes(looks, 16) <= 3
@@ -118,11 +124,11 @@ test "spokes that stop at each gap don't flash as their smear brightens and dims
 // The model misses this flash, which takes a spoke's glint and its haze together.
 test "half-soft spokes soften if they slow sharply, and don't if they ease off" {
   (after, softness) = each((3, 400), (19, 400), (21, 184))
-  var look = Look {}
-  for _ in 0..100 { look.advance(going(25), true, Frame.unhurried(16)) }
-  expect look.softness == 200
-  look.advance(going(after), true, Frame.unhurried(16))
-  expect look.softness == softness
+  var stand = StandMemory {}
+  for _ in 0..100 { stand.advance(going(25), true, Frame.unhurried(16)) }
+  expect stand.softness == 200
+  stand.advance(going(after), true, Frame.unhurried(16))
+  expect stand.softness == softness
 }
 
 test "a belt that slips under the lamp makes no flashes" {
@@ -135,7 +141,7 @@ test "a belt that slips under the lamp makes no flashes" {
   looks = List.filled_by(400, frame => {
     _ = scene.advance(mill, 17)
     if frame % 3 == 0 { mill.tick() }
-    scene.looks[6]
+    scene.stands[6].turning_look()
   })
 
   expect mill.lit_wheel().speed == 1_146_000 and 1 <= most_flashes(looks, 17) <= 3
@@ -143,7 +149,7 @@ test "a belt that slips under the lamp makes no flashes" {
 
 // The close-up has all the stands' spokes, one over another.
 fn close_up_luminance(scene: Scene, point: F64) -> F64 {
-  0.2 + scene.looks.sum(look => luminance(scene.close_up_look(look), point, 0.1) - 0.2)
+  0.2 + scene.stands.sum(stand => luminance(scene.close_up_look(stand), point, 0.1) - 0.2)
 }
 
 test "carrying the lamp on makes no flashes in the close-up, which then clears" (rate: Rate) {
@@ -153,7 +159,7 @@ test "carrying the lamp on makes no flashes in the close-up, which then clears" 
   scenes = List.filled_by(12 * 38, frame => {
     mill.carry_lamp(frame / 38)
     _ = scene.advance(mill, 40)
-    lit = scene.looks[mill.lamp.stand]
+    lit = scene.stands[mill.lamp.stand]
     if frame % 38 == 37 { expect scene.close_up_look(lit).softness == lit.softness }
     scene
   })
@@ -174,17 +180,17 @@ test "the close-up remembers the wheel that it has left, even if that one then r
     for _ in 0..frames { _ = scene.advance(mill, 40) }
   }
 
-  expect scene.looks[2].softness == 0 and scene.close_up_look(scene.looks[2]).softness == fade_ms
+  expect scene.stands[2].softness == 0 and scene.close_up_look(scene.stands[2]).softness == fade_ms
 }
 
 test "spokes that are gently trimmed stay sharp, even past a standstill and back" {
   // One notch is two tenths of a spoke a second, on a wheel of twelve.
   way = each(1, -1)
-  var look = Look {}
+  var stand = StandMemory {}
   for tenths in List.filled(8, 8) + [6, 4, 2, 0, -2, 0, 2, 0, 0, 0, 0] {
     for _ in 0..25 {
-      look.advance(going(way * tenths), true, Frame.unhurried(10))
-      expect look.softness == 0
+      stand.advance(going(way * tenths), true, Frame.unhurried(10))
+      expect stand.softness == 0
     }
   }
 }

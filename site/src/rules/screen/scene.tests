@@ -1,5 +1,6 @@
 import ../shifts { Shift }
 import ../stand { run_until }
+import ./fade { fraction }
 import ./frame { hurried_pace }
 
 test "a second of frames moves the spokes by a second's apparent motion" {
@@ -10,7 +11,7 @@ test "a second of frames moves the spokes by a second's apparent motion" {
   for _ in 0..1000 / ms { _ = scene.advance(mill, ms) }
 
   // The first wheel seems to make 12 turns a minute, and has four spokes.
-  expect scene.looks[0].phase == whole_gap * 8 / 10
+  expect scene.stands[0].spin.phase == whole_gap * 8 / 10
 }
 
 test "the light fades from one stand to the next" {
@@ -19,14 +20,14 @@ test "the light fades from one stand to the next" {
   for _ in 0..20 { _ = scene.advance(mill, 25) }
   mill.carry_lamp(2)
   for _ in 0..4 { _ = scene.advance(mill, 25) }
-  expect scene.looks.map(look => look.brightness()) == [0.75, 0.0, 0.25]
+  expect scene.stands.map(stand => fraction(stand.light)) == [0.75, 0.0, 0.25]
 }
 
 // A stand's spoke light and solidity, in tenths, after each of the next five fifths of a second.
 fn fading(edit scene: Scene, mill: Mill, stand: Size) -> List<(Int, Int)> {
   List.filled_by(5, _ => {
     for _ in 0..5 { _ = scene.advance(mill, 40) }
-    (scene.looks[stand].spoke_light() / 40, solidity(scene.looks[stand].presence) / 40)
+    (scene.stands[stand].spoke_light() / 40, solidity(scene.stands[stand].presence) / 40)
   })
 }
 
@@ -65,21 +66,22 @@ test "a hurry moves the spokes and the belts four times as far, but no fade" {
   mill.set_rate(730)
   var scene = Scene(mill)
   expect hurry(edit scene, mill, 5, 40).sum() == 800 and (scene.mill_ms, scene.ms) == (800, 200)
-  expect scene.looks[0].brightness() == 0.5
+  expect fraction(scene.stands[0].light) == 0.5
 
   // The first wheel seems to make two turns a minute, and has four spokes.
-  expect scene.looks[0].phase == whole_gap * 8 * 800 / 60_000 and scene.looks[0].softness == 0
+  expect scene.stands[0].spin.phase == whole_gap * 8 * 800 / 60_000
+    and scene.stands[0].softness == 0
 }
 
 test "spokes that a hurry makes fast are soft at once, so it doesn't wait for them" {
   // Two of the third wheel's spokes go by in each second of the shift.
   (seen, mill) = watching(2, 720)
   var scene = seen
-  expect scene.looks[2].softness == 0
-  expect hurry(edit scene, mill, 1, 40) == [160] and scene.looks[2].softness == fade_ms
+  expect scene.stands[2].softness == 0
+  expect hurry(edit scene, mill, 1, 40) == [160] and scene.stands[2].softness == fade_ms
   expect hurry(edit scene, mill, 25, 40) == List.filled(25, 160)
   for _ in 0..10 { expect scene.advance(mill, 40) == 40 }
-  expect scene.looks[2].softness == 0
+  expect scene.stands[2].softness == 0
 }
 
 test "a frame is cut short just if it would move the lit spokes over two fifths of a gap" {
