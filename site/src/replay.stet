@@ -5,13 +5,13 @@ import ./paint/flywheel
 import ./paint/pen { paint_each_frame }
 import ./rules/motion { motion_of }
 import ./rules/review { Reading }
-import ./rules/screen/frame { Frame, FrameMs, frame_ms }
-import ./rules/screen/scene { StandMemory }
+import ./rules/screen/frame { FrameMs, frame_ms }
+import ./rules/screen/replayed { Replayed }
 import ./rules/strobe { Sighting, lowest_rate, one_rpm }
 import ./words
 
 pub view Replay(reading: Reading, has_chalk: Bool) {
-  var memory = StandMemory {}
+  var wheel = Replayed()
   var ms = 0
   var true_angle = 0.0
 
@@ -22,25 +22,20 @@ pub view Replay(reading: Reading, has_chalk: Bool) {
     else Sighting { speed: 0, spokes: reading.spokes, rate: lowest_rate }
 
   task turn {
-    var last_frame = await Window.next_frame(), was_lit = @is_lit
+    var last_frame = await Window.next_frame()
     loop {
       now = await Window.next_frame()
       step = frame_ms(last_frame, now)
       last_frame = now
       @ms += step
-
-      // Going to and fro over the end of a visit would make sharp spokes blink.
-      is_back = @is_lit and not was_lit and not @memory.glimpses.is_empty()
-      was_lit = @is_lit
-      @memory.advance(@sighting, @is_lit, Frame.unhurried(step))
-      if is_back { @memory.soften() }
+      @wheel.advance(@sighting, @is_lit, step)
       @true_angle += gauge_turn(reading, step)
     }
   }
 
   fn paint_seen(canvas: HTMLCanvasElement) {
     await paint_each_frame(canvas, (pen, size, _) => {
-      look = @memory.turning_look()
+      look = @wheel.look()
       flywheel.draw_close_up(pen, size, look.brightness(), @ms, () => {
         flywheel.draw_spokes(pen, reading.spokes, look, look.brightness())
       })

@@ -1,8 +1,8 @@
 // What goes wrong on a stand. The origin is at the wheel's axle.
 import browser
 import math { pi }
+import ../rules/screen/fall { fall_ms }
 import ../rules/screen/look { Look }
-import ../rules/screen/scene { fall_ms }
 import ../rules/strobe { Spokes }
 import ../rules/wheel { Shake, breaking_shake }
 import ./flywheel

@@ -103,7 +103,7 @@ test "a second and a half after any changes, spokes are as sharp as their pace a
       var stand = copy before
       for frame in 1..=3000 / ms {
         stand.advance(going(tenths), true, Frame.unhurried(ms))
-        if (frame + 1) * ms > 1500 { expect stand.softness == softness }
+        if (frame + 1) * ms > 1500 { expect stand.softening.level() == softness }
       }
     }
   }
@@ -126,9 +126,9 @@ test "half-soft spokes soften if they slow sharply, and don't if they ease off" 
   (after, softness) = each((3, 400), (19, 400), (21, 184))
   var stand = StandMemory {}
   for _ in 0..100 { stand.advance(going(25), true, Frame.unhurried(16)) }
-  expect stand.softness == 200
+  expect stand.softening.level() == 200
   stand.advance(going(after), true, Frame.unhurried(16))
-  expect stand.softness == softness
+  expect stand.softening.level() == softness
 }
 
 test "a belt that slips under the lamp makes no flashes" {
@@ -160,7 +160,10 @@ test "carrying the lamp on makes no flashes in the close-up, which then clears" 
     mill.carry_lamp(frame / 38)
     _ = scene.advance(mill, 40)
     lit = scene.stands[mill.lamp.stand]
-    if frame % 38 == 37 { expect scene.close_up_look(lit).softness == lit.softness }
+    if frame % 38 == 37 {
+      expect scene.close_up_look(lit).softness == lit.softening.level()
+    }
+
     scene
   })
 
@@ -180,7 +183,8 @@ test "the close-up remembers the wheel that it has left, even if that one then r
     for _ in 0..frames { _ = scene.advance(mill, 40) }
   }
 
-  expect scene.stands[2].softness == 0 and scene.close_up_look(scene.stands[2]).softness == fade_ms
+  expect scene.stands[2].softening.level() == 0
+    and scene.close_up_look(scene.stands[2]).softness == fade_ms
 }
 
 test "spokes that are gently trimmed stay sharp, even past a standstill and back" {
@@ -190,7 +194,7 @@ test "spokes that are gently trimmed stay sharp, even past a standstill and back
   for tenths in List.filled(8, 8) + [6, 4, 2, 0, -2, 0, 2, 0, 0, 0, 0] {
     for _ in 0..25 {
       stand.advance(going(way * tenths), true, Frame.unhurried(10))
-      expect stand.softness == 0
+      expect stand.softening.level() == 0
     }
   }
 }

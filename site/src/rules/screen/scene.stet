@@ -4,47 +4,21 @@ import ../strobe { Sighting }
 import ./fade { Level, fade, fade_ms, faded, is_gentle }
 import ./frame { Frame, FrameMs, Pace, is_too_fast, most_mill_ms, whole_gap }
 import ./look { Look }
+import ./softening { CloseUpSoftening, Softening, sharpens_when_steady, softens_in_time }
 import ./spin { Spin, shortest_way }
-import ./unrest { Glimpse, is_lively, is_restless, most_sharp_spokes, second_ms }
 
 // A signed wheel melts into a blur, which then fades away, and the next comes the other way round.
 // Each half takes as long as any other fade, so that the two never add up to a faster one.
 const fully_present = 2 * fade_ms
 pub type Presence = Int where 0 <= it <= fully_present
 
-// A loose wheel takes this long to fall to the bench.
-pub const fall_ms = 900
-
 // What the screen remembers of one stand from frame to frame.
 pub data StandMemory {
   spin: Spin = Spin {},
   light: Level = 0,
-  // Spokes that go by quickly melt into a haze, or each one would be a flash.
-  softness: Level = 0,
-  // Once they have had to soften, they rest for a second, so no flash from before can add to more.
-  rest_ms: Int where 0 <= it <= second_ms = 0,
-  // What has been seen of them in the last second, since their latest rest began.
-  glimpses: List<Glimpse> = [],
+  softening: Softening = Softening(),
   ms_since_loose: Size = 0,
   presence: Presence = fully_present,
-}
-
-// Whether spokes are fully soft if three or more go by in a real second at this pace. They soften
-// only all at once, and if they showed, they then stay so for a second. They sharpen gently.
-spec fn softens_in_time(
-  was: StandMemory,
-  now: StandMemory,
-  seen: Sighting,
-  ms: Int,
-  pace: Int,
-) -> Bool {
-  if seen.spoke_drift().abs() * pace >= 3 * 60 * 1000 and now.softness < fade_ms { return false }
-  if now.softness > was.softness {
-    return now.softness == fade_ms and (now.spoke_light() == 0 or now.rest_ms == 1000)
-  }
-
-  now.rest_ms >= was.rest_ms - ms
-    and now.softness >= if was.rest_ms > 0 { was.softness } else { faded(was.softness, false, ms) }
 }
 
 pub fn StandMemory.advance(edit self, sighting: Sighting, is_lit: Bool, frame: Frame) {
@@ -52,43 +26,13 @@ pub fn StandMemory.advance(edit self, sighting: Sighting, is_lit: Bool, frame: F
   claim if is_lit { @light >= old @light } else { @light <= old @light }
   claim is_gentle(old @light, @light, frame.ms)
 
-  claim softens_in_time(old self, self, sighting, frame.ms, frame.pace)
-
-  // A rest runs out, and then they sharpen, if they've kept to one pace of two a second or fewer.
   spec drift = sighting.spoke_drift() * frame.pace
-  claim if drift.abs() <= 2 * 60 * 1000 and every seen in old @glimpses { seen.drift == drift } {
-    @rest_ms == max(old @rest_ms - frame.ms, 0)
-      and (old @rest_ms > 0 or @softness == faded(old @softness, false, frame.ms))
-  }
+  claim softens_in_time(old @softening, @softening, drift, @spoke_light(), frame.ms)
+  claim sharpens_when_steady(old @softening, @softening, drift, frame.ms)
 
   @spin.advance(sighting, frame)
   @light = fade(@light, is_lit, frame.ms)
-  @soften_or_sharpen(sighting.spoke_drift() * frame.pace, frame.ms)
-}
-
-fn StandMemory.soften_or_sharpen(edit self, drift: Int, ms: FrameMs) {
-  due = (drift.abs() * 1000 * fade_ms / whole_gap - most_sharp_spokes * fade_ms).clamp(0, fade_ms)
-  for edit glimpse in @glimpses { glimpse.ms_ago += ms }
-  @glimpses.retain(glimpse => glimpse.ms_ago <= second_ms)
-  if @spoke_light() > 0 and due < fade_ms {
-    @glimpses.push(Glimpse { drift, is_emerging: @softness > due or @spoke_light() < fade_ms })
-  }
-
-  if due > @softness or is_restless(@glimpses) {
-    @soften()
-  } else if @rest_ms > 0 {
-    @rest_ms = max(@rest_ms - ms, 0)
-  } else {
-    @softness = max(@softness - ms, due)
-  }
-}
-
-// This can't be a fade, in which the spokes would go on flashing.
-pub fn StandMemory.soften(edit self) {
-  @softness = fade_ms
-  if @spoke_light() == 0 { return }
-  @rest_ms = second_ms
-  @glimpses.clear()
+  @softening.advance(sighting.spoke_drift() * frame.pace, @spoke_light(), frame.ms)
 }
 
 // How solid a wheel is, as it comes or goes.
@@ -112,29 +56,20 @@ fn come_or_go(presence: Presence, is_there: Bool, ms: FrameMs) -> Presence {
 // A loose wheel has stopped, so it needs no lamp to show its spokes. They fade in as it falls.
 fn StandMemory.wheel_light(self) -> Level { max(@light, min(@ms_since_loose, fade_ms)) }
 
-// A falling wheel's spokes sweep past each point, so they're soft until it has landed.
-fn StandMemory.wheel_softness(self) -> Level {
-  claim if 0 < @ms_since_loose <= fall_ms { result == fade_ms }
-
-  if @ms_since_loose == 0 { return @softness }
-  (fall_ms + fade_ms - @ms_since_loose).clamp(0, fade_ms)
-}
-
 // A turning wheel, as it's painted on the floor.
 pub fn StandMemory.turning_look(self) -> Look {
-  Look { spin: @spin, light: @spoke_light(), softness: @softness }
+  Look { spin: @spin, light: @spoke_light(), softness: @softening.level() }
 }
 
 pub fn StandMemory.loose_look(self) -> Look {
-  Look { spin: @spin, light: @wheel_light(), softness: @wheel_softness() }
+  Look { spin: @spin, light: @wheel_light(), softness: @softening.level_in_fall(@ms_since_loose) }
 }
 
 pub type Scene {
   pub readonly stands: List<StandMemory>,
   pub readonly close_up_light: Level = fade_ms,
   pub readonly close_up_presence: Presence = fully_present,
-  // How long the close-up's own haze has left, of which the last part is a fade.
-  close_up_haze_ms: Size = 0,
+  close_up_softening: CloseUpSoftening = CloseUpSoftening(),
   pub readonly ms: Size = 0,
   pub readonly mill_ms: Size = 0,
 }
@@ -150,19 +85,8 @@ pub fn Scene.close_up_spoke_light(self, memory: StandMemory) -> Level {
 
 // A stand's spokes as the close-up shows them.
 pub fn Scene.close_up_look(self, memory: StandMemory) -> Look {
-  softness = max(memory.softness, min(@close_up_haze_ms, fade_ms))
+  softness = @close_up_softening.level_of(memory.softening)
   Look { spin: memory.spin, light: @close_up_spoke_light(memory), softness }
-}
-
-// As the lamp moves on, two wheels' spokes cross the same points of the close-up, and their flashes
-// add up. The first wheel counts for a second after the lamp has left it, its fade included.
-fn is_close_up_crowded(stands: [StandMemory]) -> Bool {
-  moving = stands.count(memory => {
-    memory.rest_ms > 0
-      or memory.glimpses.any(it => it.drift != 0 and it.ms_ago <= second_ms - fade_ms)
-  })
-
-  moving > 1 and stands.any(memory => memory.rest_ms > 0 or is_lively(memory.glimpses))
 }
 
 // The next frame at this pace, or as near to it as the spokes that can be seen allow.
@@ -198,7 +122,13 @@ pub fn Scene.advance(edit self, mill: Mill, ms: FrameMs, pace: Pace = 1) -> Size
     seen = Sighting { speed: stay.wheel.speed, spokes: stay.wheel.spokes, rate }
     (was, now) = ((old @stands)[stand], @stands[stand])
     now.spin.phase == (was.spin.phase + seen.spoke_drift() * result).floor_mod(whole_gap)
-      and softens_in_time(was, now, seen, ms, pace)
+      and softens_in_time(
+        was.softening,
+        now.softening,
+        seen.spoke_drift() * pace,
+        now.spoke_light(),
+        ms,
+      )
   }
 
   // The eye follows that very motion. Only in a hurry, and where no spokes showed, can it be more
@@ -264,7 +194,7 @@ pub fn Scene.advance(edit self, mill: Mill, ms: FrameMs, pace: Pace = 1) -> Size
     is_gentle(was.light, @stands[stand].light, ms)
       and is_gentle(was.spin.smear, @stands[stand].spin.smear, ms)
       and is_gentle(was.wheel_light(), @stands[stand].wheel_light(), ms)
-      and @stands[stand].wheel_softness() >= faded(was.wheel_softness(), false, ms)
+      and @stands[stand].loose_look().softness >= faded(was.loose_look().softness, false, ms)
   }
 
   frame = @frame(mill, ms, pace)
@@ -278,10 +208,6 @@ pub fn Scene.advance(edit self, mill: Mill, ms: FrameMs, pace: Pace = 1) -> Size
     if mill.wheel(stand).is_loose() { memory.ms_since_loose += ms }
   }
 
-  // Like a wheel's, the close-up's haze lasts for at least a second once it has come.
-  least_haze_ms = if @close_up_haze_ms < fade_ms { second_ms + fade_ms } else { fade_ms }
-  @close_up_haze_ms =
-    max(@close_up_haze_ms - ms, if is_close_up_crowded(@stands) { least_haze_ms } else { 0 })
-
+  @close_up_softening.advance(@stands.map(it => it.softening), ms)
   frame.mill_ms
 }

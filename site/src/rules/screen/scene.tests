@@ -70,18 +70,18 @@ test "a hurry moves the spokes and the belts four times as far, but no fade" {
 
   // The first wheel seems to make two turns a minute, and has four spokes.
   expect scene.stands[0].spin.phase == whole_gap * 8 * 800 / 60_000
-    and scene.stands[0].softness == 0
+    and scene.stands[0].softening.level() == 0
 }
 
 test "spokes that a hurry makes fast are soft at once, so it doesn't wait for them" {
   // Two of the third wheel's spokes go by in each second of the shift.
   (seen, mill) = watching(2, 720)
   var scene = seen
-  expect scene.stands[2].softness == 0
-  expect hurry(edit scene, mill, 1, 40) == [160] and scene.stands[2].softness == fade_ms
+  expect scene.stands[2].softening.level() == 0
+  expect hurry(edit scene, mill, 1, 40) == [160] and scene.stands[2].softening.level() == fade_ms
   expect hurry(edit scene, mill, 25, 40) == List.filled(25, 160)
   for _ in 0..10 { expect scene.advance(mill, 40) == 40 }
-  expect scene.stands[2].softness == 0
+  expect scene.stands[2].softening.level() == 0
 }
 
 test "a frame is cut short just if it would move the lit spokes over two fifths of a gap" {
