@@ -7,7 +7,7 @@ import ./paint/pen { dim, paint_each_frame }
 import ./presses
 import ./rules/motion { Motion, motion_of }
 import ./rules/screen/fade { fade_ms, fraction }
-import ./rules/screen/scene { solidity }
+import ./rules/screen/presence { solidity }
 import ./rules/strobe { lowest_rate }
 import ./rules/wheel { tightest_brake, tolerance_rpm }
 
@@ -36,18 +36,18 @@ fn paint(canvas: HTMLCanvasElement) {
   await paint_each_frame(canvas, (pen, width, height) => {
     // When the lamp moves, the close-up stays lit, and one wheel's spokes fade into the next one's.
     // A blur makes up for the spokes of a wheel that's coming or going.
-    missing = game.scene.stands.sum(it => it.light - game.scene.close_up_spoke_light(it))
+    missing = game.scene.stands.sum(it => it.light - game.scene.close_up.spoke_light(it))
     light = 1.0 - F64(missing) / F64(fade_ms)
     flywheel.draw_close_up(pen, width, light, game.scene.mill_ms, () => {
       for stand, memory in game.scene.stands {
         // Half the opacity gives far less than half the light, so a straight fade would dip.
-        look = game.scene.close_up_look(memory)
+        look = game.scene.close_up.look_of(memory)
         flywheel.draw_spokes(pen, game.mill.wheel(stand).spokes, look, look.brightness().pow(0.6))
       }
     })
 
-    dim(pen, width, height, 0.2 + 0.8 * F64(game.scene.close_up_light) / F64(fade_ms))
-    dim(pen, width, height, fraction(solidity(game.scene.close_up_presence)))
+    dim(pen, width, height, 0.2 + 0.8 * F64(game.scene.close_up.light) / F64(fade_ms))
+    dim(pen, width, height, fraction(solidity(game.scene.close_up.presence)))
   })
 }
 

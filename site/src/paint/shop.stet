@@ -2,7 +2,8 @@
 import browser
 import ../rules/mill { Mill }
 import ../rules/screen/fade { fraction }
-import ../rules/screen/scene { Scene, solidity }
+import ../rules/screen/presence { solidity }
+import ../rules/screen/scene { Scene }
 import ./flywheel
 import ./pen { Pen, Point, glow, place }
 import ./room { Room }

@@ -1,7 +1,7 @@
 // What goes wrong on a stand. The origin is at the wheel's axle.
 import browser
 import math { pi }
-import ../rules/screen/fall { fall_ms }
+import ../rules/screen/fall { fraction_fallen }
 import ../rules/screen/look { Look }
 import ../rules/strobe { Spokes }
 import ../rules/wheel { Shake, breaking_shake }
@@ -26,7 +26,7 @@ pub fn draw_dust(pen: Pen, from: Point, ms: Int) {
 
 // A loose wheel hops off its axle, and topples flat on the bench.
 pub fn draw_fallen(pen: Pen, spokes: Spokes, look: Look, ms_since_loose: Size) {
-  fallen = min(F64(ms_since_loose) / F64(fall_ms), 1.0)
+  fallen = fraction_fallen(ms_since_loose)
   pen.save()
   pen.translate(-6.0 * fallen, (axle_height - 19.0) * fallen * fallen - 26.0 * (pi * fallen).sin())
   pen.rotate(0.5 * (pi * fallen).sin() - 0.1 * fallen)

@@ -6,7 +6,8 @@ import ../strobe { Rate, Sighting }
 import ./fade { fade_ms }
 import ./frame { Frame, FrameMs, whole_gap }
 import ./look { Look }
-import ./scene { Scene, StandMemory }
+import ./memory { StandMemory }
+import ./scene { Scene }
 
 // How many times a level swings by 0.1 and back.
 pub fn flashes(levels: [F64]) -> Int {
@@ -149,7 +150,7 @@ test "a belt that slips under the lamp makes no flashes" {
 
 // The close-up has all the stands' spokes, one over another.
 fn close_up_luminance(scene: Scene, point: F64) -> F64 {
-  0.2 + scene.stands.sum(stand => luminance(scene.close_up_look(stand), point, 0.1) - 0.2)
+  0.2 + scene.stands.sum(stand => luminance(scene.close_up.look_of(stand), point, 0.1) - 0.2)
 }
 
 test "carrying the lamp on makes no flashes in the close-up, which then clears" (rate: Rate) {
@@ -161,7 +162,7 @@ test "carrying the lamp on makes no flashes in the close-up, which then clears" 
     _ = scene.advance(mill, 40)
     lit = scene.stands[mill.lamp.stand]
     if frame % 38 == 37 {
-      expect scene.close_up_look(lit).softness == lit.softening.level()
+      expect scene.close_up.look_of(lit).softness == lit.softening.level()
     }
 
     scene
@@ -184,7 +185,7 @@ test "the close-up remembers the wheel that it has left, even if that one then r
   }
 
   expect scene.stands[2].softening.level() == 0
-    and scene.close_up_look(scene.stands[2]).softness == fade_ms
+    and scene.close_up.look_of(scene.stands[2]).softness == fade_ms
 }
 
 test "spokes that are gently trimmed stay sharp, even past a standstill and back" {

@@ -1,92 +1,23 @@
 // What the screen shows from one frame to the next.
 import ../mill { Mill }
 import ../strobe { Sighting }
-import ./fade { Level, fade, fade_ms, faded, is_gentle }
+import ./close_up { CloseUp }
+import ./fade { faded, is_gentle }
 import ./frame { Frame, FrameMs, Pace, is_too_fast, most_mill_ms, whole_gap }
-import ./look { Look }
-import ./softening { CloseUpSoftening, Softening, sharpens_when_steady, softens_in_time }
-import ./spin { Spin, shortest_way }
-
-// A signed wheel melts into a blur, which then fades away, and the next comes the other way round.
-// Each half takes as long as any other fade, so that the two never add up to a faster one.
-const fully_present = 2 * fade_ms
-pub type Presence = Int where 0 <= it <= fully_present
-
-// What the screen remembers of one stand from frame to frame.
-pub data StandMemory {
-  spin: Spin = Spin {},
-  light: Level = 0,
-  softening: Softening = Softening(),
-  ms_since_loose: Size = 0,
-  presence: Presence = fully_present,
-}
-
-pub fn StandMemory.advance(edit self, sighting: Sighting, is_lit: Bool, frame: Frame) {
-  // The light never dips while the lamp is there, never rises while it's away, and never jumps.
-  claim if is_lit { @light >= old @light } else { @light <= old @light }
-  claim is_gentle(old @light, @light, frame.ms)
-
-  spec drift = sighting.spoke_drift() * frame.pace
-  claim softens_in_time(old @softening, @softening, drift, @spoke_light(), frame.ms)
-  claim sharpens_when_steady(old @softening, @softening, drift, frame.ms)
-
-  @spin.advance(sighting, frame)
-  @light = fade(@light, is_lit, frame.ms)
-  @softening.advance(sighting.spoke_drift() * frame.pace, @spoke_light(), frame.ms)
-}
-
-// How solid a wheel is, as it comes or goes.
-pub fn solidity(presence: Presence) -> Level { min(presence, fade_ms) }
-
-fn most_spoke_light(presence: Presence) -> Level { max(presence - fade_ms, 0) }
-
-// How much of the stand's light shows a turning wheel's spokes.
-pub fn StandMemory.spoke_light(self) -> Level { min(@light, most_spoke_light(@presence)) }
-
-fn StandMemory.come_or_go(edit self, is_there: Bool, ms: FrameMs) {
-  // A wheel that's signed in the dark is a blur already, and the lamp can't bring its spokes back.
-  @presence =
-    come_or_go(if is_there { @presence } else { min(@presence, fade_ms + @light) }, is_there, ms)
-}
-
-fn come_or_go(presence: Presence, is_there: Bool, ms: FrameMs) -> Presence {
-  (presence + if is_there { ms } else { -ms }).clamp(0, fully_present)
-}
-
-// A loose wheel has stopped, so it needs no lamp to show its spokes. They fade in as it falls.
-fn StandMemory.wheel_light(self) -> Level { max(@light, min(@ms_since_loose, fade_ms)) }
-
-// A turning wheel, as it's painted on the floor.
-pub fn StandMemory.turning_look(self) -> Look {
-  Look { spin: @spin, light: @spoke_light(), softness: @softening.level() }
-}
-
-pub fn StandMemory.loose_look(self) -> Look {
-  Look { spin: @spin, light: @wheel_light(), softness: @softening.level_in_fall(@ms_since_loose) }
-}
+import ./memory { StandMemory }
+import ./presence { solidity }
+import ./softening { softens_in_time }
+import ./spin { shortest_way }
 
 pub type Scene {
   pub readonly stands: List<StandMemory>,
-  pub readonly close_up_light: Level = fade_ms,
-  pub readonly close_up_presence: Presence = fully_present,
-  close_up_softening: CloseUpSoftening = CloseUpSoftening(),
+  pub readonly close_up: CloseUp = CloseUp(),
   pub readonly ms: Size = 0,
   pub readonly mill_ms: Size = 0,
 }
 
 pub fn Scene.new(mill: Mill) -> Scene {
   Scene { stands: List.filled(mill.stands.size, StandMemory {}) }
-}
-
-// How brightly a stand's spokes show in the close-up, which comes and goes as a wheel does.
-pub fn Scene.close_up_spoke_light(self, memory: StandMemory) -> Level {
-  min(memory.spoke_light(), most_spoke_light(@close_up_presence))
-}
-
-// A stand's spokes as the close-up shows them.
-pub fn Scene.close_up_look(self, memory: StandMemory) -> Look {
-  softness = @close_up_softening.level_of(memory.softening)
-  Look { spin: memory.spin, light: @close_up_spoke_light(memory), softness }
 }
 
 // The next frame at this pace, or as near to it as the spokes that can be seen allow.
@@ -178,36 +109,34 @@ pub fn Scene.advance(edit self, mill: Mill, ms: FrameMs, pace: Pace = 1) -> Size
   }
 
   // The close-up dims while the lamp is on a loose wheel, and otherwise comes back up.
-  claim @close_up_light
-    == faded(old @close_up_light, not mill.wheel(mill.lamp.stand).is_loose(), ms)
+  claim @close_up.light
+    == faded(old @close_up.light, not mill.wheel(mill.lamp.stand).is_loose(), ms)
 
   // Whatever has happened in the mill, no light goes between dark and full in under 0.4 seconds.
-  claim is_gentle(old @close_up_light, @close_up_light, ms)
-  claim is_gentle(solidity(old @close_up_presence), solidity(@close_up_presence), ms)
+  claim is_gentle(old @close_up.light, @close_up.light, ms)
+  claim is_gentle(solidity(old @close_up.presence), solidity(@close_up.presence), ms)
   claim every stand, was in old @stands {
     is_gentle(solidity(was.presence), solidity(@stands[stand].presence), ms)
       and is_gentle(was.spoke_light(), @stands[stand].spoke_light(), ms)
-      and is_gentle((old self).close_up_spoke_light(was), @close_up_spoke_light(@stands[stand]), ms)
+      and is_gentle((old @close_up).spoke_light(was), @close_up.spoke_light(@stands[stand]), ms)
   }
 
   claim every stand, was in old @stands {
     is_gentle(was.light, @stands[stand].light, ms)
       and is_gentle(was.spin.smear, @stands[stand].spin.smear, ms)
-      and is_gentle(was.wheel_light(), @stands[stand].wheel_light(), ms)
+      and is_gentle(was.loose_look().light, @stands[stand].loose_look().light, ms)
       and @stands[stand].loose_look().softness >= faded(was.loose_look().softness, false, ms)
   }
 
   frame = @frame(mill, ms, pace)
   @ms += ms
   @mill_ms += frame.mill_ms
-  @close_up_light = fade(@close_up_light, not mill.lit_wheel().is_loose(), ms)
-  @close_up_presence = come_or_go(@close_up_presence, not mill.lit_stand().is_empty(), ms)
   for stand, edit memory in @stands {
     memory.come_or_go(not mill.stands[stand].is_empty(), ms)
     memory.advance(mill.sighting(stand), stand == mill.lamp.stand, frame)
     if mill.wheel(stand).is_loose() { memory.ms_since_loose += ms }
   }
 
-  @close_up_softening.advance(@stands.map(it => it.softening), ms)
+  @close_up.advance(mill.lit_stand(), @stands, ms)
   frame.mill_ms
 }

@@ -1,6 +1,6 @@
 import ../shifts { Shift }
 import ../stand { run_until }
-import ./fade { fraction }
+import ./fade { fade_ms, fraction }
 import ./frame { hurried_pace }
 
 test "a second of frames moves the spokes by a second's apparent motion" {
