@@ -75,8 +75,10 @@ view Summary() {
 
 view Findings(charted: Int, on.choose: Int) {
   live is_piecework = game.mill.is_piecework
+
+  // "Wheel" shows a name but sorts by the index, so that 1-10 comes after 1-9.
   live columns = [
-    column("wheel", "Wheel"),
+    column("index", "Wheel"),
     column("posted", "Posted"),
     column("speed", "True"),
     column("fooled", "Fooled"),
@@ -98,11 +100,11 @@ view Findings(charted: Int, on.choose: Int) {
   >
     view cell(row, field) {
       match field {
-        "wheel" => <button
+        "index" => <button
           class="plain row-link"
           aria-label="Chart wheel {row.name}"
-          aria-current={if row.wheel == charted + 1 { "true" } else { none }}
-          on.click={on.choose(row.wheel - 1)}
+          aria-current={if row.index == charted { "true" } else { none }}
+          on.click={on.choose(row.index)}
         >
           "{row.name}"
         </button>

@@ -12,10 +12,10 @@ pub table Verdict | label: Str {
   loose           | "Loose"
 }
 
-// One row of the sheet. `wheel` is its place there, from 1, and its times are in seconds. Only
-// Piecework shows `signed` and `pay`.
+// One row of the sheet. `index` is its place there before any sorting, which is also its trace's.
+// Its times are in seconds. Only Piecework shows `signed` and `pay`.
 pub data Finding {
-  wheel: Int,
+  index: Int,
   name: Text,
   posted: Int,
   speed: Int,
@@ -41,7 +41,7 @@ pub fn sheet(traces: [Trace]) -> List<Finding> {
   // Each row is about its own wheel, and judges it on its true speed alone.
   claim every index, row in result {
     wheel = traces[index].stay.wheel
-    row.wheel == index + 1
+    row.index == index
       and row.name == traces[index].name
       and row.posted == wheel.posted_rpm
       and row.verdict == deserved(wheel.posted_rpm, wheel.speed)
@@ -93,7 +93,7 @@ pub proof fn the_rows_add_up(traces: [Trace]) {
 
 fn finding(index: Int, trace: Trace) -> Finding {
   Finding {
-    wheel: index + 1,
+    index,
     name: trace.name,
     posted: trace.stay.wheel.posted_rpm,
     speed: rounded_speed(trace.stay.wheel),
