@@ -6,6 +6,7 @@
   --font-heading: "Iowan Old Style", "Palatino Linotype", Palatino, "Liberation Serif", serif;
   --radius: 6px;
   --brass: #f2c879;
+  --ink-on-brass: #1d1508;
   --truth: #6fd3c7;
   --alarm: #ff8a72;
   --faint: #a39c8d;
@@ -35,7 +36,7 @@ button { touch-action: manipulation }
 .masthead h1 { margin-right: auto; color: var(--brass); font-size: 1.6rem; white-space: nowrap }
 [role="timer"] { font-size: 1.5rem; font-weight: bold }
 [role="timer"].late { color: var(--alarm) }
-.hurry[aria-pressed="true"] { border-color: transparent; background: var(--brass); color: #1d1508; forced-color-adjust: none }
+.hurry[aria-pressed="true"] { border-color: transparent; background: var(--brass); color: var(--ink-on-brass); forced-color-adjust: none }
 
 .workshop {
   display: grid;

@@ -32,7 +32,7 @@ input[type="range"] { width: 100%; min-width: 0; margin: 0 }
 .buttons { display: grid; grid-auto-flow: column; grid-auto-columns: 1fr; gap: 5px }
 .buttons button { min-height: 40px; padding-inline: 0; font-size: 0.8rem; white-space: nowrap }
 .chalk button { border: 1px dashed #8b9391; background: #1b2523; font: italic bold 1.2rem var(--font-heading) }
-.chalk button[aria-pressed="true"] { border-color: transparent; background: var(--brass); color: #1d1508 }
+.chalk button[aria-pressed="true"] { border-color: transparent; background: var(--brass); color: var(--ink-on-brass) }
 
 /* The close-up gives up the room that this button takes. */
 .controls:has(.sign-off) { --signing: 52px }

@@ -1,7 +1,7 @@
 .hindsight { display: grid; grid-template-columns: minmax(0, 1fr); gap: 8px }
 header, .zooms { display: flex; flex-wrap: wrap; gap: 6px; align-items: center }
 h3 { margin-right: auto; font-size: 1.25rem }
-.zooms [aria-pressed="true"] { background: var(--brass); color: #1d1508 }
+.zooms [aria-pressed="true"] { background: var(--brass); color: var(--ink-on-brass) }
 
 canvas {
   width: 100%;
@@ -29,16 +29,14 @@ canvas {
 .legend li::before { content: ""; width: 16px; height: 12px }
 .legend .truth::before { height: 4px; background: var(--truth) }
 .legend .seen::before { width: 7px; height: 7px; border-radius: 50%; background: var(--brass) }
-.legend .visit::before { background: rgb(242 200 121 / 0.16) }
-.legend .fooled::before { background: rgb(255 92 66 / 0.45) }
-.legend .passing::before { background: rgb(130 210 130 / 0.25) }
+
+/* The bands' colors come from `Band`, in paint/chart.stet. */
+.legend .band::before { background: var(--swatch) }
 
 /* In a high-contrast theme, the legend keeps the chart's panel too. A band's swatch is then just as
    faint as paint/chart.stet draws the band, and has an edge. A false standstill lies over a visit. */
 @media (forced-colors: active) {
   .legend { padding: 4px; background: var(--panel); color: #fff; forced-color-adjust: none }
-  .legend :is(.visit, .fooled, .passing)::before { outline: 1px solid var(--faint) }
-  .legend .visit::before { background: rgb(242 200 121 / 0.09) }
-  .legend .fooled::before { background: linear-gradient(rgb(255 92 66 / 0.35) 0 0), rgb(242 200 121 / 0.09) }
-  .legend .passing::before { background: rgb(130 210 130 / 0.2) }
+  .legend .band::before { background: var(--band); outline: 1px solid var(--faint) }
+  .legend .fooled::before { background: linear-gradient(var(--band) 0 0), var(--visit-band) }
 }

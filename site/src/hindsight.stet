@@ -1,7 +1,7 @@
 // The chart of one wheel, with a cursor that picks a moment to explain.
 import browser
 import ./game
-import ./paint/chart
+import ./paint/chart { Band }
 import ./paint/pen { paint_each_frame }
 import ./replay { Replay }
 import ./rules/mill { entries_a_second }
@@ -107,11 +107,21 @@ view Zooms(trace: Trace, chosen: Span?, on.choose: Span?) {
 }
 
 view Legend() {
-  <ul class="legend">
+  <ul class="legend" style.--visit-band="rgb({Band.visit.rgb} / {Band.visit.opacity})">
     <li class="truth">"True speed, above or below posted"</li>
     <li class="seen">"Motion you saw"</li>
-    <li class="visit">"Visit: the lamp was on it"</li>
-    <li class="fooled">"False standstill"</li>
-    <li class="passing">"Passing range"</li>
+    <BandKey band={:visit} label="Visit: the lamp was on it"/>
+    <BandKey band={:fooled} label="False standstill"/>
+    <BandKey band={:passing} label="Passing range"/>
   </ul>
+}
+
+view BandKey(band: Band, label: Str) {
+  <li
+    class="band {band.name}"
+    style.--swatch="rgb({band.rgb} / {band.swatch_opacity})"
+    style.--band="rgb({band.rgb} / {band.opacity})"
+  >
+    {label}
+  </li>
 }

@@ -22,6 +22,6 @@ small { margin-top: auto; color: var(--faint) }
 .shift span { color: var(--faint); font-size: 0.8rem }
 .about { grid-column: 1 / -1 }
 .shift:hover { border-color: var(--brass) }
-.suggested { background: var(--brass); color: #1d1508 }
+.suggested { background: var(--brass); color: var(--ink-on-brass) }
 .suggested span { color: #43330f }
 .shift .perfect { color: var(--truth); font-weight: bold }

@@ -1,4 +1,10 @@
-.report { display: grid; grid-template-columns: minmax(0, 1fr) 400px; gap: 14px; align-items: start }
+.report {
+  --verdict-gap: 22px;
+  display: grid;
+  grid-template-columns: minmax(0, 1fr) 400px;
+  gap: 14px;
+  align-items: start;
+}
 
 header {
   display: flex;
@@ -17,10 +23,12 @@ hgroup p { color: var(--faint) }
 .sheet h3 { font-size: 1.25rem }
 .sheet p { margin-bottom: 8px; color: var(--faint) }
 .sheet :global(:is(th, td)) { padding-inline: 0 }
-.sheet :global(:is(th, td):nth-child(5)) { padding-left: 22px }
 .sheet :global(tr:not(:hover, :has([aria-current]))) { --row-background: var(--panel) }
 .sheet :global(thead th) { background: var(--panel) }
 .fell { display: block; padding-left: 6px; line-height: 1.1; white-space: normal }
+
+/* The verdict starts at its cell's left, just where the figure before it ends, so it needs a gap. */
+.sheet :global(:is(td.verdict, th:has(.verdict))) { padding-left: var(--verdict-gap) }
 
 .piecework { grid-template-columns: minmax(0, 1fr) 480px }
 .piecework :global(.findings) { max-height: max(280px, 100dvh - 240px) }
@@ -32,15 +40,15 @@ hgroup p { color: var(--faint) }
 
 /* Seven columns fit a phone in smaller type, and with an arrow only on a column that's sorted. */
 @media (width < 500px) {
+  .piecework { --verdict-gap: 12px }
   .piecework .sheet :global(:is(th, td, th button, .badge)) { font-size: min(0.8rem, 3.3vw) }
-  .piecework .sheet :global(th + th) { padding-left: 1.2vw }
-  .piecework .sheet :global(:is(th, td):nth-child(5)) { padding-left: 12px }
+  .piecework .sheet :global(th + th:not(:has(.verdict))) { padding-left: 1.2vw }
   .piecework .sheet :global(th:not([aria-sort$="ending"]) svg) { display: none }
 }
 
 /* On the narrowest phones, five columns need some of that too, and seven need more. */
 @media (width < 360px) {
+  .report { --verdict-gap: 16px }
+  .piecework { --verdict-gap: 9px }
   .sheet :global(th:not([aria-sort$="ending"]) svg) { display: none }
-  .sheet :global(:is(th, td):nth-child(5)) { padding-left: 16px }
-  .piecework .sheet :global(:is(th, td):nth-child(5)) { padding-left: 9px }
 }

@@ -82,7 +82,7 @@ view Findings(charted: Int, on.choose: Int) {
     column("posted", "Posted"),
     column("speed", "True"),
     column("fooled", "Fooled"),
-    column("verdict", "Verdict"),
+    column("verdict", "Verdict", cell_class: "verdict"),
     column("signed", "Signed", hidden: not @is_piecework),
     column("pay", "Pay", hidden: not @is_piecework),
   ]
@@ -98,6 +98,10 @@ view Findings(charted: Int, on.choose: Int) {
     cards={false}
     class="findings"
   >
+    // A header gets its cells' class too, on its button.
+    view header(index, heading) {
+      <data_table.Header table={@table} index={index} column={heading} class={heading.cell_class}/>
+    }
     view cell(row, field) {
       match field {
         "index" => <button

@@ -19,6 +19,16 @@ const seen_color = "#f2c879"
 const alarm_color = "#ff8a72"
 const label_color = "#a39c8d"
 
+// A band is faint, so that the lines show over it. Its swatch in the legend is too small a patch to
+// be made out like that, so that's a little stronger.
+pub table Band | rgb: Literal  | opacity: F64 | swatch_opacity: F64 {
+  visit        | "242 200 121" | 0.09         | 0.16
+  fooled       | "255 92 66"   | 0.35         | 0.45
+  passing      | "130 210 130" | 0.2          | 0.25
+}
+
+fn Band.color(self) -> Text { "rgb({@rgb} / {@opacity})" }
+
 // The plot shows the ticks from `start` to `end`, and speeds of up to `reach_rpm` either way.
 type Plot { width: F64, height: F64, start: Int, end: Int, reach_rpm: Int }
 
@@ -70,8 +80,8 @@ pub fn draw(pen: Pen, width: F64, height: F64, trace: Trace, window: Span, curso
   pen.begin_path()
   pen.rect(left, 0, width - left - right, height)
   pen.clip()
-  for span in trace.visits() { plot.shade(pen, trace, span, "rgb(242 200 121 / 0.09)") }
-  for span in trace.false_standstills() { plot.shade(pen, trace, span, "rgb(255 92 66 / 0.35)") }
+  for span in trace.visits() { plot.shade(pen, trace, span, :visit) }
+  for span in trace.false_standstills() { plot.shade(pen, trace, span, :fooled) }
   plot.draw_events(pen, trace)
   plot.draw_truth(pen, trace)
   plot.draw_seen(pen, trace)
@@ -89,8 +99,8 @@ fn label(pen: Pen, text: Str, at: Point, align: CanvasTextAlign, color: Str = la
 }
 
 fn Plot.draw_speed_axis(self, pen: Pen) {
-  band = @y(-tolerance) - @y(tolerance)
-  block(pen, (left, @y(tolerance)), @width - left - right, band, "rgb(130 210 130 / 0.2)")
+  height = @y(-tolerance) - @y(tolerance)
+  block(pen, (left, @y(tolerance)), @width - left - right, height, Band.passing.color())
   for step in -2..=2 {
     rpm = step * @reach_rpm / 2
     y = @y(rpm * one_rpm)
@@ -111,11 +121,11 @@ fn Plot.draw_time_axis(self, pen: Pen) {
   }
 }
 
-fn Plot.shade(self, pen: Pen, trace: Trace, span: Span, color: Str) {
+fn Plot.shade(self, pen: Pen, trace: Trace, span: Span, band: Band) {
   half_step = (@x(ticks_an_entry) - @x(0)) / 2.0
   from = @x(trace.tick_of(span.first))
   across = @x(trace.tick_of(span.last) + ticks_an_entry) - from
-  block(pen, (from - half_step, top), across, @height - top - bottom, color)
+  block(pen, (from - half_step, top), across, @height - top - bottom, band.color())
 }
 
 fn Plot.draw_events(self, pen: Pen, trace: Trace) {
