@@ -6,7 +6,7 @@ import ./playing {
   Dealt, about_to_collapse, clock_out, fooled_by_wheel_3, peek_at_deal, start_shift,
 }
 import ./rules/chalk
-import ./rules/screen/flashes { flashes }
+import ./rules/helpers { flashes }
 import ./rules/shifts { Shift }
 
 with test_tabs

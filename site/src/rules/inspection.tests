@@ -1,7 +1,7 @@
 import ../words
+import ./helpers { drag_at_stand_4, piecework, run_until, sign }
 import ./mill { Mill }
 import ./review { trace_of, traces_of }
-import ./stand { drag_at_stand_4, piecework, run_until, sign }
 
 // The figure and the verdict of a wheel that the whistle catches a second after it was braked.
 fn caught_settling(off_by_rpm: Int, notches: Int) -> Text {

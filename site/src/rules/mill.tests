@@ -1,17 +1,13 @@
+import ./helpers { drag_at_stand_4, piecework, run_for, run_until, sign, sound }
 import ./inspection
 import ./review { traces_of }
 import ./shifts { Shift }
-import ./stand { drag_at_stand_4, piecework, run_until, sign, sound }
 import ./wheel { shake_percent }
 
 // The first wheel runs 10 fast, and the second is sound until its belt slips.
-pub fn small_mill() -> Mill {
+fn small_mill() -> Mill {
   slip = Fault { second: 5, stand: 1, cause: :belt_slips, rpm: 50 }
   Mill([Wheel(720, 4, 10, 5), Wheel(600, 12, 0, 5)], [slip], 900, 20)
-}
-
-pub fn run_for(edit mill: Mill, seconds: Int) {
-  for _ in 0..seconds * ticks_a_second { mill.tick() }
 }
 
 fn speeds(mill: Mill) -> List<Int> { mill.wheels().map(wheel => Int(wheel.speed)) }

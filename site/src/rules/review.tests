@@ -1,4 +1,4 @@
-import ./stand { piecework, run_until, sign }
+import ./helpers { piecework, run_for, run_until, sign }
 import ./wheel { ticks_a_second }
 
 fn story_at(rpm: Int, rate: Rate?) -> Story {
@@ -15,19 +15,20 @@ test "each moment gets the right story" {
   expect story_at(640, 600) == :miscounted and story_at(654, 600) == :miscounted
 }
 
-fn watch(edit mill: Mill, stand: Int, rate: Int, seconds: Int) {
+// Carries the lamp to a stand, sets its rate, and stays there.
+fn pay_visit(edit mill: Mill, stand: Int, rate: Int, seconds: Int) {
   mill.carry_lamp(stand)
   mill.set_rate(rate)
-  for _ in 0..seconds * ticks_a_second { mill.tick() }
+  run_for(edit mill, seconds)
 }
 
 test "a trace has each visit and each false standstill of its own wheel" {
   var mill = Mill([Wheel(720, 4, 0, 1), Wheel(600, 12, 50, 1), Wheel(900, 6, 0, 1)], [], 900, 30)
-  watch(edit mill, 0, 720, 2)
-  watch(edit mill, 1, 600, 1)
-  watch(edit mill, 1, 900, 2)
-  watch(edit mill, 0, 720, 5)
-  watch(edit mill, 1, 600, 4)
+  pay_visit(edit mill, 0, 720, 2)
+  pay_visit(edit mill, 1, 600, 1)
+  pay_visit(edit mill, 1, 900, 2)
+  pay_visit(edit mill, 0, 720, 5)
+  pay_visit(edit mill, 1, 600, 4)
   mill.clock_out()
 
   trace = trace_of(mill, 1)
@@ -41,7 +42,7 @@ test "a trace has each visit and each false standstill of its own wheel" {
 test "a wheel that has fallen fools nobody, and suffers no more faults" {
   late = Fault { second: 110, stand: 0, cause: :belt_slips, rpm: 20 }
   var mill = Mill([Wheel(720, 18, 40, 5)], [late], 900, 120)
-  watch(edit mill, 0, 720, 120)
+  pay_visit(edit mill, 0, 720, 120)
   trace = trace_of(mill, 0)
   expect trace.seconds_fooled() == 100 and trace.faults.is_empty()
 }

@@ -1,9 +1,6 @@
-import ./strobe { Sighting, one_rpm }
-import ./wheel { neutral_brake, ticks_a_second, tolerance }
-
-fn seen(rpm: Int, spokes: Spokes, rate: Rate) -> Int {
-  Sighting { speed: rpm * one_rpm, spokes, rate }.apparent_speed()
-}
+import ./helpers { run_for, seen }
+import ./strobe { one_rpm }
+import ./wheel { neutral_brake, tolerance }
 
 test "no failing speed that a wheel can settle at looks right at all of its chalk marks" {
   top_rate = each(Shift.all).top_rate
@@ -53,10 +50,6 @@ test "a wheel's spokes don't give away whether it starts sound" {
   expect alike.any(wheel => wheel.passes()) and alike.any(wheel => not wheel.passes())
 }
 
-fn spend(edit mill: Mill, seconds: Int) {
-  for _ in 0..seconds * ticks_a_second { mill.tick() }
-}
-
 // Finds the error that best explains what the lamp shows at each chalk mark.
 fn judge_error(edit mill: Mill) -> Int {
   (posted_rpm, spokes) = (mill.lit_wheel().posted_rpm, mill.lit_wheel().spokes)
@@ -77,15 +70,15 @@ test "a player who goes by the shake and the lamp, at ten seconds a wheel, saves
   var mill = shift.deal(each(0..12))
   while not mill.is_over() {
     before = mill.wheels().map(wheel => wheel.shake)
-    spend(edit mill, 1)
+    run_for(edit mill, 1)
     stands = List.filled_by(shift.wheels, stand => stand)
     worsening = stands.filter(stand => mill.wheel(stand).shake > before[stand])
     worst = worsening.max_by(stand => mill.wheel(stand).shake) else continue
     mill.carry_lamp(worst)
-    spend(edit mill, 8)
+    run_for(edit mill, 8)
     error = judge_error(edit mill)
     mill.set_brake(mill.lit_wheel().brake + error)
-    spend(edit mill, 1)
+    run_for(edit mill, 1)
   }
 
   expect mill.passed() == shift.wheels
@@ -129,7 +122,7 @@ fn arrivals(take mill: Mill, stands: [Int]) -> List<List<Wheel>> {
   for stand in stands {
     mill.carry_lamp(stand)
     mill.sign_off()
-    spend(edit mill, 3)
+    run_for(edit mill, 3)
     arrived[stand].push(mill.lit_wheel())
   }
 
@@ -138,7 +131,7 @@ fn arrivals(take mill: Mill, stands: [Int]) -> List<List<Wheel>> {
 
 test "a seed gives each stand the same queue, however it's played" (seed: u16) {
   var late = Shift.piecework.deal(seed)
-  spend(edit late, 10)
+  run_for(edit late, 10)
   (first, second) =
     (arrivals(Shift.piecework.deal(seed), [0, 0, 0, 1, 1]), arrivals(late, [1, 1, 0, 0, 0]))
 

@@ -1,26 +1,7 @@
-import ./mill { Fault, Mill }
+import ./helpers { drag_at_stand_4, piecework, run_until, sign, sound }
+import ./mill { Mill }
 import ./strobe { Sighting }
 import ./wheel { shake_percent }
-
-pub fn sound() -> Wheel { Wheel(900, 10, 0, 3) }
-
-// A shift of Piecework that begins with these wheels, and in which every other one is sound.
-pub fn piecework(first: [Wheel], faults: List<Fault> = []) -> Mill {
-  wheels = List.filled_by(6, stand => first.get(stand) else sound())
-  Mill(wheels, faults, 1000, 300, queues: List.filled(6, List.filled(100, sound())))
-}
-
-// Runs on until so many seconds and ticks from the start of the shift.
-pub fn run_until(edit mill: Mill, second: Int, ticks: Int = 0) {
-  while mill.ticks < second * ticks_a_second + ticks { mill.tick() }
-}
-
-pub fn sign(edit mill: Mill, stand: Int) {
-  mill.carry_lamp(stand)
-  mill.sign_off()
-}
-
-pub const drag_at_stand_4 = Fault { second: 30, stand: 3, cause: :bearing_drags, rpm: 40 }
 
 test "a signed stand is empty for three seconds, and then has a fresh wheel" {
   var mill = piecework([])

@@ -1,6 +1,4 @@
-fn seen(rpm: Int, spokes: Spokes, rate: Rate) -> Int {
-  Sighting { speed: rpm * one_rpm, spokes, rate }.apparent_speed()
-}
+import ./helpers { seen }
 
 test "a wheel stands, creeps forward or runs backward near the lamp's rate" {
   expect seen(600, 4, 600) == 0

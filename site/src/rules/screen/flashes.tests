@@ -1,6 +1,7 @@
 // However their motion changes, spokes don't flash, and they look as usual once it's steady. These
 // draw far more changes than a test of the pixels has time for, and judge them by a plain model.
 import random { Rng }
+import ../helpers { flashes }
 import ../shifts { Shift }
 import ../strobe { Rate, Sighting }
 import ./fade { fade_ms }
@@ -8,26 +9,6 @@ import ./frame { Frame, FrameMs, whole_gap }
 import ./look { Look }
 import ./memory { StandMemory }
 import ./scene { Scene }
-
-// How many times a level swings by 0.1 and back.
-pub fn flashes(levels: [F64]) -> Int {
-  var swings = 0, way = 0, low = levels[0], high = levels[0]
-  for level in levels {
-    low = min(low, level)
-    high = max(high, level)
-    has_risen = way <= 0 and level - low >= 0.1
-    if has_risen or (way >= 0 and high - level >= 0.1) {
-      swings += 1
-      way = if has_risen { 1 } else { -1 }
-      low = level
-      high = level
-    }
-  }
-
-  swings / 2
-}
-
-expect flashes([0.0, 0.2, 0.6, 0.3, 0.35, 0.0, 0.15, 0.1, 0.0, 0.5]) == 2
 
 // The luminance of a point that's so far through a gap. A sharp spoke is bright on dark, with a
 // glint along it and edges that fade out at `reach`. Its smear dims it. A haze or a blur is

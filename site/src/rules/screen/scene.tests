@@ -1,5 +1,5 @@
+import ../helpers { run_until }
 import ../shifts { Shift }
-import ../stand { run_until }
 import ./fade { fade_ms, fraction }
 import ./frame { hurried_pace }
 
@@ -52,7 +52,7 @@ fn hurry(edit scene: Scene, mill: Mill, frames: Size, ms: FrameMs) -> List<Int> 
 }
 
 // The apprentice's shift, with the lamp settled on a wheel.
-fn watching(stand: Size, rate: Int) -> (Scene, Mill) {
+fn settled_scene(stand: Size, rate: Int) -> (Scene, Mill) {
   var mill = Shift.apprentice.deal(0)
   mill.carry_lamp(stand)
   mill.set_rate(rate)
@@ -75,7 +75,7 @@ test "a hurry moves the spokes and the belts four times as far, but no fade" {
 
 test "spokes that a hurry makes fast are soft at once, so it doesn't wait for them" {
   // Two of the third wheel's spokes go by in each second of the shift.
-  (seen, mill) = watching(2, 720)
+  (seen, mill) = settled_scene(2, 720)
   var scene = seen
   expect scene.stands[2].softening.level() == 0
   expect hurry(edit scene, mill, 1, 40) == [160] and scene.stands[2].softening.level() == fade_ms
@@ -86,7 +86,7 @@ test "spokes that a hurry makes fast are soft at once, so it doesn't wait for th
 
 test "a frame is cut short just if it would move the lit spokes over two fifths of a gap" {
   // Five of the third wheel's spokes go by in each second of the shift.
-  (seen, mill) = watching(2, 900)
+  (seen, mill) = settled_scene(2, 900)
   var scene = seen
   expect [0, 16, 20, 21, 24, 25, 40].flat_map(ms => hurry(edit scene, mill, 1, ms))
     == [0, 64, 80, 80, 80, 80, 80]
@@ -94,7 +94,7 @@ test "a frame is cut short just if it would move the lit spokes over two fifths 
 
 test "spokes that race in the dark don't slow a hurry" {
   // The first wheel stands still, and over four of the third's spokes go by in a second.
-  (seen, mill) = watching(0, 732)
+  (seen, mill) = settled_scene(0, 732)
   var scene = seen
   expect mill.sighting(2).spoke_drift().abs() > 4 * whole_gap / 1000
   expect hurry(edit scene, mill, 10, 40) == List.filled(10, 160)
