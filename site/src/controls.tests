@@ -1,5 +1,5 @@
 import test_tabs { BrowserTab, css, wait }
-import ./playing { start_shift, text_of }
+import ./playing { settings, start_shift, text_of }
 
 with test_tabs
 
@@ -113,11 +113,6 @@ test "whatever is typed, and however the box is left, it then gives the lamp's r
   }
 
   expect tab.value("Lamp rate") == "1200"
-}
-
-fn settings(tab: BrowserTab) -> List<Text> {
-  fields = ["Flashes a minute", "Lamp rate", "Brake notches"].map(label => tab.value(label))
-  fields + [text_of(tab, ".close-up h2, .notches")]
 }
 
 test "a press or a drag that began before a pause moves nothing during it" {

@@ -1,6 +1,6 @@
 // The dial and the brake move only when the player reaches for them.
 import test_tabs { BoundingBox, BrowserTab, css, open_blank_tab, wait }
-import ./playing { start_shift, text_of }
+import ./playing { abandoning, settings, start_shift, text_of }
 
 with test_tabs
 
@@ -41,13 +41,7 @@ fn press(tab: BrowserTab, spot: Spot, is_touch: Bool, held: Duration = 40ms, sli
   }
 }
 
-// What the lamp's box and slider show, and then the brake's figure and slider.
-fn settings(tab: BrowserTab) -> List<Text> {
-  rates = ["Flashes a minute", "Lamp rate"].map(label => tab.value(label))
-  rates + [text_of(tab, ".notches"), tab.value("Brake notches")]
-}
-
-const untouched: List<Text> = ["437", "437", "120", "120"]
+const untouched: List<Text> = ["Wheel 1", "437", "437", "120", "120"]
 
 test "a double tap on Back to work leaves the brake alone, and a later tap moves it" {
   set_time_limit(2m)
@@ -62,7 +56,7 @@ test "a double tap on Back to work leaves the brake alone, and a later tap moves
   wait(840ms)
   expect tab.count(css("dialog")) == 0 and settings(tab) == untouched
   press(tab, spot, true)
-  expect settings(tab) == ["437", "437", "152", "152"]
+  expect settings(tab) == ["Wheel 1", "437", "437", "152", "152"]
 }
 
 test "a double click on a shift leaves the dial and the brake alone, and a later click doesn't" {
@@ -101,8 +95,8 @@ fn shared_spot(a: BoundingBox, b: BoundingBox) -> Spot? {
 const ways_in: List<List<Text>> = [
   ["Pause & help", "Back to work"],
   ["Clock out", "Keep working"],
-  ["Pause & help", "Abandon shift", "Abandon it", "The old lamp"],
-  ["Pause & help", "Abandon shift", "Abandon it", "Night shift"],
+  abandoning + ["The old lamp"],
+  abandoning + ["Night shift"],
   ["Clock out", "Go to inspection", "Same wheels again"],
 ]
 
@@ -129,7 +123,7 @@ test "whichever control is under a way into a shift, a double press moves nothin
         press(tab, spot, is_touch, held: held, slip: slip)
         expect settings(tab) == untouched
         tab.press("d")
-        expect settings(tab) == ["437", "437", "121", "121"]
+        expect settings(tab) == ["Wheel 1", "437", "437", "121", "121"]
         tab.press("a")
         tried += 1
       }

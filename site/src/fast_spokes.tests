@@ -3,7 +3,8 @@ import math { tau }
 import test_tabs { BrowserTab, css, open_tab, wait }
 import ./pixels { Circle, filling, luminance, on_the_floor }
 import ./playing {
-  Dealt, about_to_collapse, clock_out, fooled_by_wheel_3, peek_at_deal, start_shift,
+  Dealt, abandon_shift, about_to_collapse, clock_out, fooled_by_wheel_3, peek_at_deal,
+  spokes_a_minute, start_shift,
 }
 import ./rules/chalk
 import ./rules/helpers { flashes }
@@ -146,12 +147,6 @@ test "two spokes a second or fewer are bright and sharp, even just after fast on
   expect tab.has_text(css("tr", showing: "650"), "Too fast")
 }
 
-// How many spokes seem to go by in a minute. Backward is negative.
-fn spokes_a_minute(dealt: Dealt, rate: Int) -> Int {
-  ahead = dealt.rpm * dealt.spokes % rate
-  if 2 * ahead <= rate { ahead } else { ahead - rate }
-}
-
 fn rpm_due(dealt: Dealt, rate: Int) -> F64 { F64(spokes_a_minute(dealt, rate)) / F64(dealt.spokes) }
 
 test "any number of fast spokes are faint, wherever they're drawn, on a desk or on a phone" {
@@ -184,16 +179,15 @@ test "fast spokes are faint on the first screen" {
   tab = open_tab("/")
   tab.set_frame_rate(25)
   if each(false, true) {
-    for button in ["The apprentice", "Hurry", "Pause & help", "Abandon shift", "Abandon it"] {
-      tab.click(button)
-    }
+    for button in ["The apprentice", "Hurry"] { tab.click(button) }
+    abandon_shift(tab)
   }
 
   // It shows this deal, and tunes the lamp to each wheel's highest mark.
   shown = Shift.dozen.deal(7)
   var fast_wheels = 0
   for stand, wheel in shown.wheels() {
-    dealt = Dealt { rpm: wheel.speed / 1000, spokes: wheel.spokes }
+    dealt = Dealt { posted: wheel.posted_rpm, rpm: wheel.speed / 1000, spokes: wheel.spokes }
     rate =
       chalk.marks(wheel.posted_rpm, wheel.spokes, shown.top_rate).max() else panic("it has marks")
     if spokes_a_minute(dealt, rate).abs() <= 180 { continue }

@@ -1,7 +1,8 @@
 // Hurrying through a quiet spell, from the controls. Waits are in real time.
 import test_tabs { BrowserTab, css, open_blank_tab, open_tab, role, wait }
 import ./playing {
-  clock_out, is_hurried, peek_at_queue, set_error, shake_of, start_long_shift, text_of, time_left,
+  abandon_shift, clock_out, is_hurried, peek_at_queue, set_error, shake_of, sheet_rows,
+  start_long_shift, text_of, time_left,
 }
 import ./words
 
@@ -26,7 +27,7 @@ test "one press runs the clock four times as fast, another stops that, and the r
   }
 
   clock_out(tab)
-  expect tab.texts(css("tbody tr:has(.badge)"))[2] == "3 600 650 50 s Too fast"
+  expect sheet_rows(tab)[2] == "3 600 650 50 s Too fast"
 }
 
 test "a hurry eases off just enough for spokes that race, on a slow screen too" {
@@ -65,10 +66,8 @@ test "a held H is one press, a pause or a question leaves Hurry as it was, and a
     expect is_hurried(tab) and time_left(tab) == "3:40"
   }
 
-  for button in ["Pause & help", "Abandon shift", "Abandon it", "The full dozen"] {
-    tab.click(button)
-  }
-
+  abandon_shift(tab)
+  tab.click("The full dozen")
   wait(1100ms)
   expect not is_hurried(tab) and time_left(tab) == "3:59"
 }
@@ -129,7 +128,7 @@ test "the clock and its buttons are in view, in one row and apart, on a phone or
 // The report's summary and rows, and then each wheel's chart and replay in words.
 fn read_report(tab: BrowserTab) -> List<Text> {
   tab.resize(1280, 800)
-  rows = tab.texts(css("header hgroup, tbody tr:has(.badge)"))
+  rows = tab.texts(css("header hgroup")) + sheet_rows(tab)
   charts = List.filled_by(tab.count(css(".badge")), index => {
     tab.click("Chart wheel {index + 1}")
     "{tab.name_of(css("#chart"))} {text_of(tab, ".replay")}"
@@ -160,7 +159,7 @@ test "a hurried shift takes a minute, counts toward the best, and has an unhurri
   expect hurried[0].starts_with("2 of 3 wheels passed") and hurried[3] == "3 600 650 240 s Too fast"
   tab.click("Same wheels again")
   expect not is_hurried(tab)
-  for button in ["Pause & help", "Abandon shift", "Abandon it"] { tab.click(button) }
+  abandon_shift(tab)
   expect text_of(tab, ".best") == "Best: 2 of 3"
   tab.click("The apprentice")
   expect mend_two_wheels(tab, false) == hurried
@@ -207,8 +206,8 @@ test "Hurry turns itself off in just the frames that bring a noise or a fall, ev
 test "in Piecework, a hurry goes on through a reading and a signing, and brings the next wheel sooner" {
   set_time_limit(5m)
   tab = start_long_shift("Piecework")
-  piece = peek_at_queue(tab, 1)[0]
-  set_error(tab, piece, if piece.rpm < piece.posted { -80 } else { 80 })
+  dealt = peek_at_queue(tab, 1)[0]
+  set_error(tab, dealt, if dealt.rpm < dealt.posted { -80 } else { 80 })
 
   // A wheel that is signed as it comes shows no spokes to slow the hurry. No fault is before 0:25.
   tab.click("Wheel 5-1")

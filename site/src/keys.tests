@@ -1,5 +1,5 @@
 import test_tabs { css, role, wait }
-import ./playing { clock_out, start_shift, text_of }
+import ./playing { abandon_shift, clock_out, start_shift, text_of }
 
 with test_tabs
 
@@ -42,9 +42,7 @@ test "a pause stops the clock and the keys, and the shift can be resumed or aban
   tab.press(each("p", "escape", "enter"))
   wait(1500ms)
   expect tab.texts(role(:timer)) == ["3:59"] and text_of(tab, ".notches") == "120"
-  tab.click("Pause & help")
-  tab.click("Abandon shift")
-  tab.click("Abandon it")
+  abandon_shift(tab)
   expect tab.count(css(".shift")) == 6
 }
 

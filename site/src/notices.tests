@@ -1,5 +1,5 @@
 import test_tabs { BrowserTab, css, wait }
-import ./playing { about_to_collapse, clock_out }
+import ./playing { abandon_shift, about_to_collapse, clock_out }
 
 with test_tabs
 
@@ -51,9 +51,7 @@ test "however many wheels fall, each is announced, nothing's covered, and no not
     }
   }
 
-  tab.click("Pause & help")
-  tab.click("Abandon shift")
-  tab.click("Abandon it")
+  abandon_shift(tab)
   expect not tab.has_text(css("body"), "shaken loose")
   tab.click("The full dozen")
   wait(1s)

@@ -1,14 +1,8 @@
 // Whole shifts of Piecework, read back from the report.
 import test_tabs { BrowserTab, css, wait }
-import ./playing { clock_out, start_long_shift, text_of }
+import ./playing { clock_out, sheet_column, sheet_rows, start_long_shift, text_of }
 
 with test_tabs
-
-fn rows(tab: BrowserTab) -> List<Text> { tab.texts(css("tbody tr:has(.badge)")) }
-
-fn column(tab: BrowserTab, number: Int) -> List<Text> {
-  tab.texts(css("tbody tr:has(.badge) > :nth-child({number})"))
-}
 
 fn figure(text: Str) -> Int { text.replace("−", "-").to_int() else panic("it's a number") }
 
@@ -24,7 +18,7 @@ test "the report leads with the pay, and has a row for each wheel with its signi
   tab = start_long_shift("Piecework")
   for stand in 1..=2 { sign_at(tab, stand) }
   clock_out(tab)
-  (posted, speeds) = (column(tab, 2).map(figure), column(tab, 3))
+  (posted, speeds) = (sheet_column(tab, 2).map(figure), sheet_column(tab, 3))
   tab.click("Same wheels again")
 
   // Wheel 1-1 is mended, and 2-1 is set to run 80 fast.
@@ -37,14 +31,15 @@ test "the report leads with the pay, and has a row for each wheel with its signi
   }
 
   clock_out(tab)
-  expect column(tab, 1) == ["1-1", "1-2", "2-1", "2-2", "3-1", "4-1", "5-1", "6-1"]
-  expect rows(tab)[0].starts_with("1-1 {posted[0]} {posted[0]} ")
-  expect rows(tab)[2].starts_with("2-1 {posted[2]} {posted[2] + 80} ")
-  expect rows(tab)[0].ends_with(" Passed 0:05 +1") and rows(tab)[2].ends_with(" Too fast 0:10 −2")
+  expect sheet_column(tab, 1) == ["1-1", "1-2", "2-1", "2-2", "3-1", "4-1", "5-1", "6-1"]
+  expect sheet_rows(tab)[0].starts_with("1-1 {posted[0]} {posted[0]} ")
+  expect sheet_rows(tab)[2].starts_with("2-1 {posted[2]} {posted[2] + 80} ")
+  expect sheet_rows(tab)[0].ends_with(" Passed 0:05 +1")
+    and sheet_rows(tab)[2].ends_with(" Too fast 0:10 −2")
 
   // Of the rest, only those that fell cost anything.
-  fallen = rows(tab).count(row => row.contains("Fell at ") and row.ends_with(" Loose No −2"))
-  expect fallen > 0 and rows(tab).count(row => row.ends_with(" No 0")) == 6 - fallen
+  fallen = sheet_rows(tab).count(row => row.contains("Fell at ") and row.ends_with(" Loose No −2"))
+  expect fallen > 0 and sheet_rows(tab).count(row => row.ends_with(" No 0")) == 6 - fallen
   expect text_of(tab, "h2") == "Pay: −{1 + 2 * fallen} shillings. 1 of 2 signed wheels passed"
   for width in [320, 360, 390, 500, 1000, 1280] {
     tab.resize(width, 800)
@@ -98,8 +93,9 @@ test "600 wheels that are signed as they arrive fill a sheet that adds up, and c
 
   wait(200ms)
   names = List.filled_by(600, at => "{at / 100 + 1}-{at % 100 + 1}")
-  expect column(tab, 1) == names
-  (pay, passed) = (column(tab, 7).sum(figure), column(tab, 5).count(it => it == "Passed"))
+  expect sheet_column(tab, 1) == names
+  (pay, passed) =
+    (sheet_column(tab, 7).sum(figure), sheet_column(tab, 5).count(it => it == "Passed"))
   expect pay == 3 * passed - 1200
   expect text_of(tab, "h2") == "Pay: −{-pay} shillings. {passed} of 600 signed wheels passed"
 
@@ -116,5 +112,5 @@ test "600 wheels that are signed as they arrive fill a sheet that adds up, and c
 
   // Sorting by wheel goes by stand and turn, and not by the spelling.
   for _ in 0..2 { tab.click("Wheel") }
-  expect column(tab, 1) == names.reversed()
+  expect sheet_column(tab, 1) == names.reversed()
 }

@@ -114,18 +114,18 @@ test "each wheel in a queue shows its own spokes and motion, and keeps them as i
   set_time_limit(10m)
   tab = start_shift("Piecework")
   tab.resize(900, 600)
-  for turn, piece in peek_at_queue(tab, 2) {
+  for turn, dealt in peek_at_queue(tab, 2) {
     // One goes forward and the next backward, at between one and two gaps a second.
     way = if turn == 0 { 1 } else { -1 }
     rates = List.filled_by(701, index => 300 + index)
-    drifts = rates.map(rate => (way * piece.rpm * piece.spokes).floor_mod(rate))
+    drifts = rates.map(rate => (way * dealt.rpm * dealt.spokes).floor_mod(rate))
     chosen = drifts.find_where(drift => 60 <= drift <= 120) else panic("some rate suits")
     tab.type("Lamp rate", "{rates[chosen]}")
     wait(840ms)
     circles = [on_the_floor(tab, 1), filling(tab, "#close-up")]
-    expect circles.all(circle => spoke_angles(tab, circle).size == piece.spokes)
+    expect circles.all(circle => spoke_angles(tab, circle).size == dealt.spokes)
     for is_signed in [false, true] {
-      before = circles.map(circle => drawn_phase(tab, circle, piece.spokes))
+      before = circles.map(circle => drawn_phase(tab, circle, dealt.spokes))
       if is_signed {
         tab.press("g")
         tab.press("4")
@@ -133,7 +133,7 @@ test "each wheel in a queue shows its own spokes and motion, and keeps them as i
 
       wait(120ms)
       for at, circle in circles {
-        gaps = (drawn_phase(tab, circle, piece.spokes) - before[at] + 0.5).floor_mod(1.0) - 0.5
+        gaps = (drawn_phase(tab, circle, dealt.spokes) - before[at] + 0.5).floor_mod(1.0) - 0.5
         expect gaps.is_near(F64(way * drifts[chosen]) / 500.0, 0.03)
       }
     }

@@ -28,6 +28,29 @@ pub fn time_left(tab: BrowserTab) -> Text { text_of(tab, "[role=timer]") }
 
 pub fn is_hurried(tab: BrowserTab) -> Bool { tab.attribute("Hurry", "aria-pressed") == "true" }
 
+// The lit wheel's name, what the lamp's box and slider show, and the brake's figure and slider.
+pub fn settings(tab: BrowserTab) -> List<Text> {
+  [
+    text_of(tab, ".close-up h2"), tab.value("Flashes a minute"), tab.value("Lamp rate"),
+    text_of(tab, ".notches"), tab.value("Brake notches"),
+  ]
+}
+
+const sheet_row = "tbody tr:has(.badge)"
+
+pub fn sheet_rows(tab: BrowserTab) -> List<Text> { tab.texts(css(sheet_row)) }
+
+// The columns are numbered from 1.
+pub fn sheet_column(tab: BrowserTab, number: Int) -> List<Text> {
+  tab.texts(css("{sheet_row} > :nth-child({number})"))
+}
+
+pub const abandoning: List<Text> = ["Pause & help", "Abandon shift", "Abandon it"]
+
+pub fn abandon_shift(tab: BrowserTab) {
+  for button in abandoning { tab.click(button) }
+}
+
 pub fn clock_out(tab: BrowserTab) {
   tab.click("Clock out")
   tab.click("Go to inspection")
@@ -46,7 +69,14 @@ pub fn fooled_by_wheel_3() -> BrowserTab {
   tab
 }
 
-pub data Dealt { rpm: Int, spokes: Int }
+// A wheel as it reached its stand. `rpm` is its true speed.
+pub data Dealt { posted: Int, rpm: Int, spokes: Int }
+
+// How many spokes seem to go by in a minute. Backward is negative.
+pub fn spokes_a_minute(dealt: Dealt, rate: Int) -> Int {
+  ahead = dealt.rpm * dealt.spokes % rate
+  if 2 * ahead <= rate { ahead } else { ahead - rate }
+}
 
 fn numbers_in(text: Str) -> List<Int> { text.split(' ').list().filter_map(word => word.to_int()) }
 
@@ -60,7 +90,8 @@ pub fn peek_at_deal(tab: BrowserTab) -> List<Dealt> {
     tab.type("Moment", "0")
     truth = text_of(tab, ".truth b")
     error = if truth == "dead on" { 0 } else { numbers_in(truth)[0] }
-    Dealt { rpm: if truth.ends_with("slow") { posted - error } else { posted + error }, spokes }
+    rpm = if truth.ends_with("slow") { posted - error } else { posted + error }
+    Dealt { posted, rpm, spokes }
   })
 
   tab.click("Same wheels again")
@@ -81,10 +112,8 @@ pub fn about_to_collapse() -> BrowserTab {
   tab
 }
 
-pub data Piece { posted: Int, rpm: Int, spokes: Int }
-
 // Learns the first wheels of Piecework's first stand from the report, and then begins it again.
-pub fn peek_at_queue(tab: BrowserTab, count: Size) -> List<Piece> {
+pub fn peek_at_queue(tab: BrowserTab, count: Size) -> List<Dealt> {
   spokes = List.filled_by(count, _ => {
     plate = numbers_in(text_of(tab, ".close-up hgroup p"))
     tab.press("g")
@@ -93,12 +122,12 @@ pub fn peek_at_queue(tab: BrowserTab, count: Size) -> List<Piece> {
   })
 
   clock_out(tab)
-  rows = tab.texts(css("tbody tr:has(.badge)")).map(row => numbers_in(row))
+  rows = sheet_rows(tab).map(row => numbers_in(row))
   tab.click("Same wheels again")
-  List.filled_by(count, at => Piece { posted: rows[at][0], rpm: rows[at][1], spokes: spokes[at] })
+  List.filled_by(count, at => Dealt { posted: rows[at][0], rpm: rows[at][1], spokes: spokes[at] })
 }
 
 // Sets the brake so that the lit wheel will run so much faster than its posted speed.
-pub fn set_error(tab: BrowserTab, piece: Piece, rpm: Int) {
-  tab.type("Brake notches", "{120 + piece.rpm - piece.posted - rpm}")
+pub fn set_error(tab: BrowserTab, dealt: Dealt, rpm: Int) {
+  tab.type("Brake notches", "{120 + dealt.rpm - dealt.posted - rpm}")
 }

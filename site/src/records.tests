@@ -1,6 +1,6 @@
 import json
 import test_tabs { css, open_tab, wait }
-import ./playing { clock_out, start_shift, text_of }
+import ./playing { abandon_shift, clock_out, start_shift, text_of }
 
 with test_tabs
 
@@ -71,9 +71,7 @@ test "the best pay outlasts a worse one, an abandoned shift and a reload" {
     tab.click("Same wheels again")
   }
 
-  tab.click("Pause & help")
-  tab.click("Abandon shift")
-  tab.click("Abandon it")
+  abandon_shift(tab)
   expect tab.texts(css(".plate b"))[0] == "1"
   tab.reload()
   expect text_of(tab, ".best") == "Best: 3 of 3 | Best: −12 shillings"

@@ -1,5 +1,7 @@
 import test_tabs { css, role, wait }
-import ./playing { clock_out, peek_at_deal, shake_of, start_long_shift, start_shift, text_of }
+import ./playing {
+  clock_out, peek_at_deal, shake_of, sheet_rows, start_long_shift, start_shift, text_of,
+}
 
 with test_tabs
 
@@ -14,7 +16,7 @@ test "the inspector goes by true speeds, whatever the lamp showed" {
   clock_out(tab)
   expect tab.is_visible("1 of 3 wheels passed")
   expect tab.is_visible("The apprentice. You watched for 3 s, and saw a false standstill for 3 s.")
-  expect tab.texts(css("tbody tr:has(.badge)"))
+  expect sheet_rows(tab)
     == ["1 720 722 0 s Passed", "2 900 877 0 s Too slow", "3 600 650 3 s Too fast"]
 }
 
@@ -99,12 +101,12 @@ test "a loose wheel's row says when it fell, and still fits a phone" {
   set_time_limit(2m)
   tab = start_shift("Morning shift")
   dealt = peek_at_deal(tab)
-  posted = text_of(tab, "#plate-0 .posted").cut(' ').0.to_int() else panic("it's a number")
+  posted = dealt[0].posted
 
   // 100 rpm or more from its posted speed, a wheel lasts a little over 104 seconds.
   tab.type("Brake notches", if dealt[0].rpm > posted { "0" } else { "240" })
   clock_out(tab)
-  expect tab.texts(css("tbody tr:has(.badge)"))[0] == "1 {posted} Fell at 1:44 0 s Loose"
+  expect sheet_rows(tab)[0] == "1 {posted} Fell at 1:44 0 s Loose"
   for width in [1280, 360] {
     tab.resize(width, 800)
     expect not tab.overflows_horizontally(css("html, .findings"))

@@ -1,7 +1,9 @@
 // Piecework shows the shake late, and a signed wheel's verdict not at all.
 import test_tabs { BrowserTab, becomes_true, css, wait }
 import ./pixels { filling, on_the_floor }
-import ./playing { clock_out, peek_at_queue, set_error, shake_of, start_long_shift, text_of }
+import ./playing {
+  clock_out, peek_at_queue, set_error, shake_of, sheet_rows, start_long_shift, text_of,
+}
 
 with test_tabs
 
@@ -21,8 +23,8 @@ fn jiggles(tab: BrowserTab) -> Bool {
 test "a bar, its color and the jiggle show the latest reading, and a fall shows at once" {
   set_time_limit(10m)
   tab = start_long_shift("Piecework")
-  piece = peek_at_queue(tab, 1)[0]
-  set_error(tab, piece, if piece.rpm < piece.posted { -80 } else { 80 })
+  dealt = peek_at_queue(tab, 1)[0]
+  set_error(tab, dealt, if dealt.rpm < dealt.posted { -80 } else { 80 })
   tab.click("Wheel 5-1")
   wait(19s)
   expect shake_of(tab, 1) == "Shake 0%" and not jiggles(tab)
@@ -42,21 +44,21 @@ test "a bar, its color and the jiggle show the latest reading, and a fall shows 
   tab.press("g")
   expect tab.is_disabled("Sign off") and text_of(tab, ".seems") == "Shaken loose"
   clock_out(tab)
-  rows = tab.texts(css("tbody tr:has(.badge)"))
+  rows = sheet_rows(tab)
   expect rows.size == 6 and rows[0].contains("Fell at 1:59") and rows[0].ends_with("Loose No −2")
 }
 
 test "signing for a true standstill and for a false one look alike, even at other marks" {
   set_time_limit(10m)
   tab = start_long_shift("Piecework")
-  piece = peek_at_queue(tab, 1)[0]
+  dealt = peek_at_queue(tab, 1)[0]
   marks = tab.texts(css(".chalk button")).filter_map(mark => mark.to_int())
-  rate = marks.last_where(it => it % piece.spokes == 0 and it / piece.spokes <= 110)
+  rate = marks.last_where(it => it % dealt.spokes == 0 and it / dealt.spokes <= 110)
     else panic("every wheel has a trap")
-  trap = rate / piece.spokes * if piece.rpm < piece.posted { -1 } else { 1 }
+  trap = rate / dealt.spokes * if dealt.rpm < dealt.posted { -1 } else { 1 }
 
   films = [(0, "+1"), (trap, "−2")].map(((error, pay)) => {
-    set_error(tab, piece, error)
+    set_error(tab, dealt, error)
 
     // The spokes come to rest wherever they happen to, so the lamp is away until the last moment.
     tab.click("Wheel 5-1")
@@ -77,7 +79,7 @@ test "signing for a true standstill and for a false one look alike, even at othe
     })
 
     clock_out(tab)
-    expect tab.texts(css("tbody tr:has(.badge)"))[0].ends_with(pay)
+    expect sheet_rows(tab)[0].ends_with(pay)
     tab.click("Same wheels again")
     film
   })
