@@ -1,7 +1,9 @@
 // Passing spokes never make a point flash more than three times a second, and can still be seen.
-import math { tau }
 import test_tabs { BrowserTab, css, open_tab, wait }
-import ./pixels { Circle, filling, luminance, on_the_floor }
+import ./pixels {
+  Circle, Film, change_in, filling, film, luminance, luminances, on_the_floor, pattern_in,
+  rpm_shown, spread, widest_swing,
+}
 import ./playing {
   Dealt, abandon_shift, about_to_collapse, clock_out, fooled_by_wheel_3, peek_at_deal,
   spokes_a_minute, start_shift,
@@ -12,70 +14,22 @@ import ./rules/shifts { Shift }
 
 with test_tabs
 
-// The luminance of some points, in each of a run of frames.
-type Film = List<List<F64>>
-
-// Films `points` on each circle, for a little longer than the slowest fast spoke takes to go by.
-fn film(tab: BrowserTab, circles: [Circle], points: Size, frame_ms: Size) -> Film {
-  List.filled_by(350.ceil_div(frame_ms), _ => {
-    wait(1ms * frame_ms)
-    circles.flat_map(circle => circle.colors(tab, points).map(luminance))
-  })
-}
-
-fn spread(levels: [F64]) -> F64 {
-  var low = levels[0], high = levels[0]
-  for level in levels {
-    low = min(low, level)
-    high = max(high, level)
-  }
-
-  high - low
-}
-
-// The most that any one point changes.
-fn widest_swing(frames: Film) -> F64 {
-  var widest = 0.0
-  for point in 0..frames[0].size { widest = max(widest, spread(frames.map(it => it[point]))) }
-  widest
-}
-
-// How strongly so many spokes show round a circle, and how far they are through a gap.
-data Pattern { strength: F64, phase: F64 }
-
-// This goes by what changed in one frame, which leaves out the stand and the lamp's beam.
-fn moving_pattern(frames: Film, frame: Int, spokes: Int) -> Pattern {
-  var x = 0.0, y = 0.0
-  for point, level in frames[frame] {
-    angle = tau * F64(point * spokes) / F64(frames[frame].size)
-    x += (level - frames[frame - 1][point]) * angle.cos()
-    y += (level - frames[frame - 1][point]) * angle.sin()
-  }
-
-  Pattern { strength: x.hypot(y), phase: y.atan2(x) / tau }
-}
-
 fn spokes_shown(frames: Film) -> Int? {
   counts = List.filled_by(frames[0].size / 2, index => index + 1)
-  counts.max_by(spokes => (1000.0 * moving_pattern(frames, 1, spokes).strength).to_int_clamped())
-}
-
-fn rpm_shown(frames: Film, spokes: Int, frame_ms: Int) -> F64 {
-  var gaps = 0.0
-  for frame in 2..frames.size {
-    (was, now) = (moving_pattern(frames, frame - 1, spokes), moving_pattern(frames, frame, spokes))
-    gaps += (now.phase - was.phase + 0.5).floor_mod(1.0) - 0.5
-  }
-
-  60_000.0 * gaps / F64((frames.size - 2) * frame_ms * spokes)
+  counts.max_by(
+    spokes => (1000.0 * pattern_in(change_in(frames, 1), spokes).strength).to_int_clamped()
+  )
 }
 
 fn expect_faint(tab: BrowserTab, wheel: Circle, spokes: Int, rpm: F64, frame_rate: Size = 25) {
   frame_ms = 1000 / frame_rate
-  hub_to_rim = [15.0, 20.0, 28.0, 42.0, 50.0, 58.0].map(units => wheel.at(units))
-  expect widest_swing(film(tab, hub_to_rim, 7, frame_ms)) < 0.1
 
-  halfway = film(tab, [wheel.at(35.0)], 61, frame_ms)
+  // That's a little longer than the slowest fast spoke takes to go by.
+  frames = 350.ceil_div(frame_ms)
+  hub_to_rim = [15.0, 20.0, 28.0, 42.0, 50.0, 58.0].map(units => wheel.at(units))
+  expect widest_swing(film(frames, () => luminances(tab, hub_to_rim, 7), frame_ms: frame_ms)) < 0.1
+
+  halfway = film(frames, () => luminances(tab, [wheel.at(35.0)], 61), frame_ms: frame_ms)
   expect 0.04 <= widest_swing(halfway) < 0.1
   expect halfway.all(frame => spread(frame) >= 0.04)
   expect spokes_shown(halfway) == spokes
@@ -206,9 +160,12 @@ test "sharp spokes don't flash as a hurry takes hold, or as the dial jumps durin
   tab = watching(3, if is_dial { 600 } else { 720 }, frame_rate: 50)
   if is_dial { tab.press("h") }
   circles = [filling(tab, "#close-up").at(35.0)]
-  before = film(tab, circles, 7, 20) + film(tab, circles, 7, 20)
-  if is_dial { tab.click("Chalk mark 900") } else { tab.press("h") }
-  frames = before + film(tab, circles, 7, 20) + film(tab, circles, 7, 20)
+  frames = film(72, () => luminances(tab, circles, 7), frame_ms: 20, act: frame => {
+    if frame == 36 {
+      if is_dial { tab.click("Chalk mark 900") } else { tab.press("h") }
+    }
+  })
+
   expect widest_swing(frames) > 0.1
   for point in 0..7 {
     levels = frames.map(it => it[point])
@@ -233,14 +190,16 @@ test "a second and a half after a sweep, spokes are sharp, and stay so at the ne
   tab.click("Chalk mark 600")
   wait(1500ms)
   halfway = [filling(tab, "#close-up").at(35.0)]
-  expect is_sharp(tab) and widest_swing(film(tab, halfway, 7, 40)) == 0.0
+  expect is_sharp(tab) and widest_swing(film(9, () => luminances(tab, halfway, 7))) == 0.0
   tab.click("Chalk mark 720")
   for _ in 0..6 {
     wait(200ms)
     expect is_sharp(tab)
   }
 
-  expect rpm_shown(film(tab, halfway, 61, 20), 12, 20).is_near(-10.0, 0.5)
+  wait(20ms)
+  frames = film(17, () => luminances(tab, halfway, 61), frame_ms: 20)
+  expect rpm_shown(frames, 12, 20).is_near(-10.0, 0.5)
 }
 
 test "a slow wheel's spokes stay sharp while it's trimmed to a stand" {
@@ -260,11 +219,9 @@ test "spokes don't blink as the replay goes to and fro over the end of a visit" 
   set_time_limit(3m)
   tab = fooled_by_wheel_3()
   wait(600ms)
-  halfway = filling(tab, ".seen canvas").at(35.0)
-  frames = List.filled_by(25, frame => {
+  halfway = [filling(tab, ".seen canvas").at(35.0)]
+  frames = film(25, () => luminances(tab, halfway, 31), act: frame => {
     tab.type("Moment", if frame % 4 < 2 { "38" } else { "4" })
-    wait(40ms)
-    halfway.colors(tab, 31).map(luminance)
   })
 
   expect widest_swing(frames) > 0.1
@@ -319,6 +276,6 @@ test "a falling wheel's spokes don't flash as they sweep by" {
     falling.flat_map(stand => [25.0, 32.0, 39.0].map(it => on_the_floor(tab, stand + 1).at(it)))
 
   // For two thirds of a second, only spokes cross the points on either side of the axle.
-  frames = film(tab, circles, 2, 40) + film(tab, circles, 2, 40)[..7]
+  frames = film(16, () => luminances(tab, circles, 2))
   for point in 0..frames[0].size { expect flashes(frames.map(it => it[point])) < 2 }
 }

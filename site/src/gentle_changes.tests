@@ -1,7 +1,7 @@
 // The screen never flashes, even while the player is busy. These act between every two frames.
 import random
 import test_tabs { BrowserTab, css, wait }
-import ./pixels { Circle, filling, luminance, on_the_floor }
+import ./pixels { Circle, Film, filling, film, luminance, on_the_floor }
 import ./playing { fooled_by_wheel_3, start_shift }
 
 with test_tabs
@@ -10,20 +10,13 @@ with test_tabs
 // is that pace, for one of a second's 25 frames.
 const gentle_step = 3.0 * 0.2 / 25.0
 
-// Acts before each frame, and gives the light round each wheel in every one.
-fn film(tab: BrowserTab, circles: [Circle], frames: Int, act: fn(Int)) -> List<List<F64>> {
-  var lights: List<List<F64>> = [circles.map(circle => light_round(tab, circle))]
-  for frame in 0..frames {
-    act(frame)
-    wait(40ms)
-    lights.push(circles.map(circle => light_round(tab, circle)))
-  }
-
-  lights
+// Acts before each frame, and gives the average luminance round each wheel in every one.
+fn average_lights(tab: BrowserTab, circles: [Circle], frames: Int, act: fn(Int)) -> Film {
+  film(frames, () => circles.map(it => it.colors(tab, 61).sum(luminance) / 61.0), act: act)
 }
 
 // The most that any wheel's light changes between two frames that are so many `apart`.
-fn steepest(lights: [List<F64>], apart: Int = 1) -> F64 {
+fn steepest(lights: Film, apart: Int = 1) -> F64 {
   var most = 0.0
   for frame in apart..lights.size {
     for wheel, light in lights[frame] {
@@ -34,17 +27,13 @@ fn steepest(lights: [List<F64>], apart: Int = 1) -> F64 {
   most
 }
 
-fn light_round(tab: BrowserTab, circle: Circle) -> F64 {
-  circle.colors(tab, 61).sum(luminance) / 61.0
-}
-
 test "dragging the dial doesn't make the wheel flicker" {
   set_time_limit(3m)
   tab = start_shift("The apprentice")
   tab.click("Wheel 3")
   wait(600ms)
   circles = [on_the_floor(tab, 3), filling(tab, "#close-up")]
-  lights = film(tab, circles, 6, frame => tab.type("Lamp rate", "{700 + 40 * frame}"))
+  lights = average_lights(tab, circles, 6, frame => tab.type("Lamp rate", "{700 + 40 * frame}"))
   expect 0.0 < steepest(lights) <= gentle_step
 }
 
@@ -53,7 +42,7 @@ test "hurrying the lamp between few spokes and many doesn't make the close-up fl
   tab = start_shift("The apprentice")
   wait(600ms)
   circles = [filling(tab, "#close-up")]
-  lights = film(tab, circles, 6, frame => tab.click("Wheel {3 - frame % 2 * 2}"))
+  lights = average_lights(tab, circles, 6, frame => tab.click("Wheel {3 - frame % 2 * 2}"))
   expect 0.0 < steepest(lights) <= gentle_step
 }
 
@@ -63,7 +52,7 @@ test "no run of moves with the lamp, the dial and the brake makes a wheel flicke
   wait(600ms)
   var rng = random.new(1)
   circles = [on_the_floor(tab, 1), filling(tab, "#close-up")]
-  lights = film(tab, circles, 40, _ => match rng.below(5) {
+  lights = average_lights(tab, circles, 40, _ => match rng.below(5) {
     0 => tab.click("Wheel {rng.between(1, 12)}")
     1 => tab.type("Lamp rate", "{rng.between(300, 1000)}")
     2 => tab.type("Brake notches", "{rng.between(0, 240)}")
@@ -82,12 +71,12 @@ test "no run of moments makes the replay flicker" {
   wait(600ms)
   var rng = random.new(1)
   circles = [filling(tab, ".seen canvas")]
-  lights = film(tab, circles, 15, _ => tab.type("Moment", "{rng.below(40)}"))
+  lights = average_lights(tab, circles, 15, _ => tab.type("Moment", "{rng.below(40)}"))
   expect 0.0 < steepest(lights) <= gentle_step
 }
 
 // A wheel's two fades can add up in one frame, but not for the four that half a flash takes.
-fn is_gentle(lights: [List<F64>]) -> Bool {
+fn is_gentle(lights: Film) -> Bool {
   0.0 < steepest(lights) <= 2.0 * gentle_step and steepest(lights, apart: 4) <= 4.0 * gentle_step
 }
 
@@ -102,10 +91,10 @@ test "a signed wheel fades right out, and the next fades in, on the floor and in
   tab.click("Wheel 2-1")
   wait(600ms)
   circles = [on_the_floor(tab, 2), filling(tab, "#close-up")]
-  expect is_gentle(film(tab, circles, 21, frame => if frame == 0 { tab.press("g") }))
+  expect is_gentle(average_lights(tab, circles, 21, frame => if frame == 0 { tab.press("g") }))
   expect not circles.any(circle => has_rim(tab, circle))
   wait(2s)
-  expect is_gentle(film(tab, circles, 26, _ => {}))
+  expect is_gentle(average_lights(tab, circles, 26, _ => {}))
   expect circles.all(circle => has_rim(tab, circle))
 }
 
@@ -118,7 +107,7 @@ test "however fast wheels are signed, neither the floor nor the close-up flicker
   // The lamp goes round the stands, signing at each. It does so again as the next wheels arrive.
   frames_a_stand = each(1, 4)
   for _ in 0..2 {
-    expect is_gentle(film(tab, circles, 24, frame => {
+    expect is_gentle(average_lights(tab, circles, 24, frame => {
       if frame % frames_a_stand == 0 {
         tab.press("g")
         tab.click(css("#stand-{(frame / frames_a_stand + 1) % 6}"))
@@ -137,7 +126,9 @@ test "hurrying the lamp between an empty stand and a wheel makes no flicker" {
   for key in ["g", "right"] { tab.press(key) }
   wait(800ms)
   circles = [on_the_floor(tab, 1), filling(tab, "#close-up")]
-  expect is_gentle(film(tab, circles, 24, frame => tab.click(css("#stand-{frame / 4 % 2}"))))
+  expect is_gentle(
+    average_lights(tab, circles, 24, frame => tab.click(css("#stand-{frame / 4 % 2}")))
+  )
 }
 
 test "in a hurry, neither signing wheels as they come nor pressing H over and over makes a flicker" {
@@ -147,5 +138,7 @@ test "in a hurry, neither signing wheels as they come nor pressing H over and ov
   circles = [on_the_floor(tab, 1), filling(tab, "#close-up")]
   tab.press("h")
   (key, frames_apart) = each(("g", 1), ("g", 32), ("h", 1), ("h", 4))
-  expect is_gentle(film(tab, circles, 40, frame => if frame % frames_apart == 0 { tab.press(key) }))
+  expect is_gentle(average_lights(tab, circles, 40, frame => if frame % frames_apart == 0 {
+    tab.press(key)
+  }))
 }

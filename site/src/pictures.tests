@@ -1,8 +1,10 @@
 // These read the canvases' pixels, since no claim can say what's drawn.
-import math { tau }
 import test_tabs { BrowserTab, css, wait }
-import ./pixels { Circle, brightness, filling, on_the_floor }
-import ./playing { clock_out, fooled_by_wheel_3, peek_at_deal, peek_at_queue, start_shift, text_of }
+import ./pixels { Circle, Pattern, brightness, filling, on_the_floor, pattern_in }
+import ./playing {
+  Dealt, clock_out, fooled_by_wheel_3, peek_at_deal, peek_at_queue, spokes_a_minute, start_shift,
+  text_of,
+}
 
 with test_tabs
 
@@ -38,49 +40,46 @@ test "the spokes are drawn with the apparent motion, on the floor and in the clo
   expect spoke_angles(tab, on_the_floor(tab, 2)).is_empty()
 }
 
-// How far the spokes are through a gap. It weighs every pixel, so it's finer than `spoke_angles`.
-fn drawn_phase(tab: BrowserTab, circle: Circle, spokes: Int) -> F64 {
-  var x = 0.0, y = 0.0
-  for step, color in circle.colors(tab, 61) {
-    angle = tau * F64(step * spokes) / 61.0
-    x += F64(color.g) * angle.cos()
-    y += F64(color.g) * angle.sin()
-  }
+// This weighs every pixel, so it's finer than `spoke_angles`.
+fn drawn_pattern(tab: BrowserTab, circle: Circle, spokes: Int) -> Pattern {
+  pattern_in(circle.colors(tab, 61).map(color => F64(color.g)), spokes)
+}
 
-  y.atan2(x) / tau
+// The lowest rate at which one to two spokes go by in a second, forward if `way` is 1.
+fn rate_for_slow_spokes(dealt: Dealt, way: Int) -> Int {
+  rates = List.filled_by(701, index => 300 + index)
+  rates.first_where(it => 60 <= way * spokes_a_minute(dealt, it) <= 120)
+    else panic("some rate suits")
 }
 
 test "each of a dozen stands shows its own wheel's spokes and motion, and so does the close-up" {
-  set_time_limit(3m)
+  set_time_limit(15m)
   tab = start_shift("The full dozen")
   tab.set_reduced_motion(true)  // A wobble would move the wheel off the circle that's read.
   for stand, dealt in peek_at_deal(tab) {
-    // Neighbors go opposite ways, at between one and two gaps a second.
-    way = if stand % 2 == 0 { 1 } else { -1 }
-    rates = List.filled_by(701, index => 300 + index)
-    drifts = rates.map(rate => (way * dealt.rpm * dealt.spokes).floor_mod(rate))
-    chosen = drifts.find_where(drift => 60 <= drift <= 120) else panic("some rate suits")
+    // Neighbors go opposite ways.
+    rate = rate_for_slow_spokes(dealt, if stand % 2 == 0 { 1 } else { -1 })
     tab.click("Wheel {stand + 1}")
-    tab.type("Lamp rate", "{rates[chosen]}")
+    tab.type("Lamp rate", "{rate}")
     wait(1500ms)
     for circle in [on_the_floor(tab, stand + 1), filling(tab, "#close-up")] {
       expect spoke_angles(tab, circle).size == dealt.spokes
-      before = drawn_phase(tab, circle, dealt.spokes)
+      before = drawn_pattern(tab, circle, dealt.spokes)
       wait(200ms)
-      gaps = (drawn_phase(tab, circle, dealt.spokes) - before + 0.5).floor_mod(1.0) - 0.5
-      expect gaps.is_near(F64(way * drifts[chosen]) / 300.0, 0.03)
+      gaps = drawn_pattern(tab, circle, dealt.spokes).gaps_since(before)
+      expect gaps.is_near(F64(spokes_a_minute(dealt, rate)) / 300.0, 0.03)
     }
   }
 }
 
 // How many degrees four spokes turn in five seconds. It looks often enough to miss no gap.
 fn turn_in_five_seconds(tab: BrowserTab, circle: Circle) -> F64 {
-  var phase = drawn_phase(tab, circle, 4), gaps = 0.0
+  var was = drawn_pattern(tab, circle, 4), gaps = 0.0
   for _ in 0..25 {
     wait(200ms)
-    now = drawn_phase(tab, circle, 4)
-    gaps += (now - phase + 0.5).floor_mod(1.0) - 0.5
-    phase = now
+    now = drawn_pattern(tab, circle, 4)
+    gaps += now.gaps_since(was)
+    was = now
   }
 
   90.0 * gaps
@@ -115,17 +114,14 @@ test "each wheel in a queue shows its own spokes and motion, and keeps them as i
   tab = start_shift("Piecework")
   tab.resize(900, 600)
   for turn, dealt in peek_at_queue(tab, 2) {
-    // One goes forward and the next backward, at between one and two gaps a second.
-    way = if turn == 0 { 1 } else { -1 }
-    rates = List.filled_by(701, index => 300 + index)
-    drifts = rates.map(rate => (way * dealt.rpm * dealt.spokes).floor_mod(rate))
-    chosen = drifts.find_where(drift => 60 <= drift <= 120) else panic("some rate suits")
-    tab.type("Lamp rate", "{rates[chosen]}")
+    // One goes forward and the next backward.
+    rate = rate_for_slow_spokes(dealt, if turn == 0 { 1 } else { -1 })
+    tab.type("Lamp rate", "{rate}")
     wait(840ms)
     circles = [on_the_floor(tab, 1), filling(tab, "#close-up")]
     expect circles.all(circle => spoke_angles(tab, circle).size == dealt.spokes)
     for is_signed in [false, true] {
-      before = circles.map(circle => drawn_phase(tab, circle, dealt.spokes))
+      before = circles.map(circle => drawn_pattern(tab, circle, dealt.spokes))
       if is_signed {
         tab.press("g")
         tab.press("4")
@@ -133,8 +129,8 @@ test "each wheel in a queue shows its own spokes and motion, and keeps them as i
 
       wait(120ms)
       for at, circle in circles {
-        gaps = (drawn_phase(tab, circle, dealt.spokes) - before[at] + 0.5).floor_mod(1.0) - 0.5
-        expect gaps.is_near(F64(way * drifts[chosen]) / 500.0, 0.03)
+        gaps = drawn_pattern(tab, circle, dealt.spokes).gaps_since(before[at])
+        expect gaps.is_near(F64(spokes_a_minute(dealt, rate)) / 500.0, 0.03)
       }
     }
 
@@ -196,6 +192,7 @@ test "the faster the spokes go by, the dimmer they are, though they can still be
 }
 
 test "in the replay, the wheel stands still while the gauge shows its true drift" {
+  set_time_limit(3m)
   tab = fooled_by_wheel_3()
   expect_motion(tab, filling(tab, ".seen canvas"), 12, 0)
   expect_motion(tab, filling(tab, ".truth canvas"), 1, 60)

@@ -57,7 +57,7 @@ test "signing for a true standstill and for a false one look alike, even at othe
     else panic("every wheel has a trap")
   trap = rate / dealt.spokes * if dealt.rpm < dealt.posted { -1 } else { 1 }
 
-  films = [(0, "+1"), (trap, "−2")].map(((error, pay)) => {
+  tries = [(0, "+1"), (trap, "−2")].map(((error, pay)) => {
     set_error(tab, dealt, error)
 
     // The spokes come to rest wherever they happen to, so the lamp is away until the last moment.
@@ -70,7 +70,7 @@ test "signing for a true standstill and for a false one look alike, even at othe
 
     // This goes on past the reading at 0:20, and the next wheel's arrival.
     circles = [on_the_floor(tab, 1), filling(tab, "#close-up")]
-    film = List.filled_by(16, frame => {
+    sights = List.filled_by(16, frame => {
       tab.press("{frame % 4 + 1}")
       wait(200ms)
       bars = List.filled_by(6, stand => shake_of(tab, stand + 1))
@@ -81,10 +81,10 @@ test "signing for a true standstill and for a false one look alike, even at othe
     clock_out(tab)
     expect sheet_rows(tab)[0].ends_with(pay)
     tab.click("Same wheels again")
-    film
+    sights
   })
 
-  expect films[0] == films[1]
+  expect tries[0] == tries[1]
 }
 
 test "a fault's noise goes with the wheel that's signed, and isn't on the next one's chart" {

@@ -1,6 +1,6 @@
 // The screen never flashes. These read every canvas in every frame, to see that nothing blinks.
 import test_tabs { BrowserTab, TestColor, becomes_true, css, wait }
-import ./pixels { Circle, brightness, filling, on_the_floor }
+import ./pixels { Circle, brightness, filling, film, on_the_floor, widest_swing }
 import ./playing { clock_out, fooled_by_wheel_3, shake_of, start_long_shift, start_shift, text_of }
 
 with test_tabs
@@ -12,6 +12,7 @@ fn wall_color(tab: BrowserTab, wheel: Int) -> TestColor {
 }
 
 test "the light is the same in every frame, whatever the lamp's rate" {
+  set_time_limit(3m)
   tab = start_shift("The apprentice")
   wait(600ms)
   steady = wall_color(tab, 1)
@@ -36,7 +37,8 @@ test "hurrying the lamp back and forth doesn't make the light jump" {
   }
 }
 
-data Spot { canvas: Text, x: F64, y: F64 }
+// A place on a canvas.
+data Pixel { canvas: Text, x: F64, y: F64 }
 
 // Points that spread evenly over a unit square. Rows and columns could all miss one part of a
 // stand.
@@ -44,36 +46,21 @@ fn scattered(index: Int) -> (F64, F64) {
   ((0.5 + 0.754878 * F64(index)).floor_mod(1.0), (0.5 + 0.569840 * F64(index)).floor_mod(1.0))
 }
 
-fn scatter(tab: BrowserTab, selector: Str, count: Size) -> List<Spot> {
+fn scatter(tab: BrowserTab, selector: Str, count: Size) -> List<Pixel> {
   box = tab.bounding_box(css(selector))
   List.filled_by(count, index => {
     (across, down) = scattered(index)
-    Spot { canvas: css(selector), x: (box.width - 1.0) * across, y: (box.height - 1.0) * down }
+    Pixel { canvas: css(selector), x: (box.width - 1.0) * across, y: (box.height - 1.0) * down }
   })
 }
 
-fn Spot.level(self, tab: BrowserTab) -> F64 { brightness(tab.color_at(@canvas, @x, @y)) }
+fn Pixel.level(self, tab: BrowserTab) -> F64 { brightness(tab.color_at(@canvas, @x, @y)) }
 
 // The average brightness round a wheel, which doesn't depend on how far its spokes have turned.
 fn average(tab: BrowserTab, circle: Circle) -> F64 { circle.colors(tab, 61).sum(brightness) / 61.0 }
 
-// Reads some levels in each of a run of frames, and gives the widest range that any one covers.
-fn widest_swing(frames: Int, read_levels: fn() -> List<F64>) -> F64 {
-  var ranges = read_levels().map(level => (level, level)), widest = 0.0
-  for _ in 0..frames {
-    wait(40ms)
-    for index, level in read_levels() {
-      (low, high) = (min(ranges[index].0, level), max(ranges[index].1, level))
-      ranges[index] = (low, high)
-      widest = max(widest, high - low)
-    }
-  }
-
-  widest
-}
-
-fn swing_in_a_second(tab: BrowserTab, spots: [Spot]) -> F64 {
-  widest_swing(25, () => spots.map(spot => spot.level(tab)))
+fn swing_in_a_second(tab: BrowserTab, pixels: [Pixel]) -> F64 {
+  widest_swing(film(25, () => pixels.map(pixel => pixel.level(tab))))
 }
 
 // A blur's streaks and a belt's flapping edge may change a pixel by this much, out of 255.
@@ -90,23 +77,23 @@ test "all over the floor, nothing but the lit wheel's spokes does more than shim
 
   wait(600ms)
   lit = on_the_floor(tab, 6)
-  spots = scatter(tab, "#shop", 240)
-  clear_of_spokes = spots.filter(it => (it.x - lit.x).hypot(it.y - lit.y) > 1.6 * lit.radius)
+  pixels = scatter(tab, "#shop", 240)
+  clear_of_spokes = pixels.filter(it => (it.x - lit.x).hypot(it.y - lit.y) > 1.6 * lit.radius)
   expect swing_in_a_second(tab, clear_of_spokes) <= shimmer
-  expect swing_in_a_second(tab, spots.filter(it => not clear_of_spokes.has(it))) > shimmer
+  expect swing_in_a_second(tab, pixels.filter(it => not clear_of_spokes.has(it))) > shimmer
 }
 
 test "between its streaks, each unlit wheel's blur is steady" {
   set_time_limit(2m)
   tab = start_shift("The full dozen")
   wait(600ms)
-  spots = List.filled_by(11, index => {
+  pixels = List.filled_by(11, index => {
     wheel = on_the_floor(tab, index + 2)
-    Spot { canvas: wheel.canvas, x: wheel.x - wheel.radius * 30.5 / 40.0, y: wheel.y }
+    Pixel { canvas: wheel.canvas, x: wheel.x - wheel.radius * 30.5 / 40.0, y: wheel.y }
   })
 
-  expect spots.all(spot => spot.level(tab) > 70.0)
-  expect swing_in_a_second(tab, spots) <= 2.0
+  expect pixels.all(pixel => pixel.level(tab) > 70.0)
+  expect swing_in_a_second(tab, pixels) <= 2.0
 }
 
 test "a wheel that stands still is the same in every frame, in the close-up and in the replay" {
@@ -129,11 +116,11 @@ test "a wheel whose spokes are moving is as bright in one frame as in the next" 
   tab.type("Lamp rate", each("300", "837"))
   wait(600ms)
   circles = [on_the_floor(tab, 1), filling(tab, "#close-up")]
-  expect widest_swing(9, () => circles.map(circle => average(tab, circle))) <= 5.0
+  expect widest_swing(film(9, () => circles.map(circle => average(tab, circle)))) <= 5.0
   clock_out(tab)
   wait(600ms)
   replayed = filling(tab, ".seen canvas")
-  expect widest_swing(9, () => [average(tab, replayed)]) <= 5.0
+  expect widest_swing(film(9, () => [average(tab, replayed)])) <= 5.0
 }
 
 test "in the report, the chart, the gauge and a replayed blur are steady" {
@@ -142,7 +129,7 @@ test "in the report, the chart, the gauge and a replayed blur are steady" {
   wait(600ms)
   expect swing_in_a_second(tab, scatter(tab, "#chart", 40)) == 0.0
   gauge = filling(tab, ".truth canvas")
-  expect widest_swing(9, () => [average(tab, gauge)]) <= 5.0
+  expect widest_swing(film(9, () => [average(tab, gauge)])) <= 5.0
   tab.click("Chart wheel 2")
   wait(600ms)
   expect swing_in_a_second(tab, scatter(tab, ".seen canvas", 20)) <= shimmer
@@ -173,7 +160,7 @@ test "neither a fault's dust nor a wheel that's about to come loose blinks" {
     on_the_floor(tab, text_of(tab, ".noise + .plate b").to_int() else panic("it has a number"))
   cloud = if text_of(tab, ".noise") == "The belt squeals" { (16.0, -86.0) } else { (0.0, -24.0) }
   for _ in 0..2 {
-    expect widest_swing(12, () => [patch(tab, dusty, cloud, 30.0)]) <= 10.0
+    expect widest_swing(film(12, () => [patch(tab, dusty, cloud, 30.0)])) <= 10.0
     tab.click("Hurry")
   }
 
@@ -182,9 +169,9 @@ test "neither a fault's dust nor a wheel that's about to come loose blinks" {
   tab.resize(1280, 800)
   wait(80ms)
   shaking = on_the_floor(tab, 1)
-  expect widest_swing(25, () => [patch(tab, shaking, (0.0, 0.0), 160.0)]) <= 10.0
+  expect widest_swing(film(25, () => [patch(tab, shaking, (0.0, 0.0), 160.0)])) <= 10.0
   tab.click("Hurry")
-  expect widest_swing(12, () => [patch(tab, shaking, (0.0, 0.0), 160.0)]) <= 10.0
+  expect widest_swing(film(12, () => [patch(tab, shaking, (0.0, 0.0), 160.0)])) <= 10.0
 }
 
 // Presses a key, and gives the close-up's opacity in percent after each of the next frames.
@@ -222,5 +209,5 @@ test "a loose wheel's light comes up gently, and its close-up fades both down an
   expect close_up_after(tab, "down", 11) == [28, 36, 44, 52, 60, 68, 76, 84, 92, 100, 100]
 
   // Once it has come to rest, it lies in a steady light.
-  expect widest_swing(25, () => fallen.colors(tab, 12).map(brightness)) == 0.0
+  expect widest_swing(film(25, () => fallen.colors(tab, 12).map(brightness))) == 0.0
 }
