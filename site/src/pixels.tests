@@ -137,3 +137,9 @@ pub fn rpm_shown(frames: Film, spokes: Int, frame_ms: Int) -> F64 {
 pub fn change_in(frames: Film, frame: Int) -> List<F64> {
   List.filled_by(frames[frame].size, point => frames[frame][point] - frames[frame - 1][point])
 }
+
+// The wall that's above and to the left of a wheel.
+pub fn wall_color(tab: BrowserTab, wheel: Int) -> TestColor {
+  circle = on_the_floor(tab, wheel)
+  tab.color_at(circle.canvas, circle.x - 1.6 * circle.radius, circle.y - 1.6 * circle.radius)
+}

@@ -131,3 +131,13 @@ pub fn peek_at_queue(tab: BrowserTab, count: Size) -> List<Dealt> {
 pub fn set_error(tab: BrowserTab, dealt: Dealt, rpm: Int) {
   tab.type("Brake notches", "{120 + dealt.rpm - dealt.posted - rpm}")
 }
+
+// The apprentice's shift, just under half a second after the lamp was set.
+pub fn watching(wheel: Int, rate: Int, frame_rate: Size = 25) -> BrowserTab {
+  tab = start_shift("The apprentice")
+  tab.set_frame_rate(frame_rate)
+  tab.click("Wheel {wheel}")
+  tab.type("Lamp rate", "{rate}")
+  wait(480ms)
+  tab
+}

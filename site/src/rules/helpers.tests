@@ -1,5 +1,9 @@
 // What the tests of the rules share.
+import random { Rng }
 import ./mill { Fault, Mill }
+import ./screen/frame { Frame, FrameMs }
+import ./screen/look { Look }
+import ./screen/memory { StandMemory }
 import ./strobe { Rate, Sighting, Spokes, one_rpm }
 import ./wheel { Wheel, ticks_a_second }
 
@@ -52,3 +56,27 @@ pub fn flashes(levels: [F64]) -> Int {
 }
 
 expect flashes([0.0, 0.2, 0.6, 0.3, 0.35, 0.0, 0.15, 0.1, 0.0, 0.5]) == 2
+
+// Six spokes, of which so many tenths seem to go by in a second. Backward is negative.
+pub fn going(tenths: Int) -> Sighting {
+  Sighting { speed: (1200 + tenths) * 1000, spokes: 6, rate: 1200 }
+}
+
+// Six seconds from when the lamp arrives, in which the motion changes at random. Slow motions are
+// the likeliest, since fast ones soften the spokes and hide what follows.
+pub fn restless_looks(edit stand: StandMemory, edit rng: Rng, ms: FrameMs) -> List<Look> {
+  fastest = [3, 5, 10, 15, 20, 29, 100][rng.below(7)]
+  odds = [0.03, 0.06, 0.15, 0.5][rng.below(4)]
+  least = if rng.chance(0.3) { 0 } else { -fastest }
+  var tenths = fastest, is_hurried = false
+  List.filled_by(6000 / ms, _ => {
+    if rng.chance(odds) {
+      tenths = [least, fastest, rng.between(least, fastest)][rng.below(3)]
+    }
+
+    if rng.chance(0.002) { is_hurried = not is_hurried }
+    pace = if is_hurried { 4 } else { 1 }
+    stand.advance(going(tenths), true, Frame { ms, pace, mill_ms: pace * ms })
+    stand.turning_look()
+  })
+}

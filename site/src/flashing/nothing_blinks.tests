@@ -1,15 +1,9 @@
-// The screen never flashes. These read every canvas in every frame, to see that nothing blinks.
-import test_tabs { BrowserTab, TestColor, becomes_true, css, wait }
-import ./pixels { Circle, brightness, filling, film, on_the_floor, widest_swing }
-import ./playing { clock_out, fooled_by_wheel_3, shake_of, start_long_shift, start_shift, text_of }
+// The light is steady, and nothing blinks. These read every canvas in every frame.
+import test_tabs { BrowserTab, becomes_true, css, wait }
+import ../pixels { Circle, brightness, filling, film, on_the_floor, wall_color, widest_swing }
+import ../playing { clock_out, fooled_by_wheel_3, shake_of, start_long_shift, start_shift, text_of }
 
 with test_tabs
-
-// The wall that's above and to the left of a wheel.
-fn wall_color(tab: BrowserTab, wheel: Int) -> TestColor {
-  circle = on_the_floor(tab, wheel)
-  tab.color_at(circle.canvas, circle.x - 1.6 * circle.radius, circle.y - 1.6 * circle.radius)
-}
 
 test "the light is the same in every frame, whatever the lamp's rate" {
   set_time_limit(3m)
@@ -23,17 +17,6 @@ test "the light is the same in every frame, whatever the lamp's rate" {
       wait(40ms)
       expect wall_color(tab, 1) == steady
     }
-  }
-}
-
-test "hurrying the lamp back and forth doesn't make the light jump" {
-  tab = start_shift("The apprentice")
-  wait(600ms)
-  for key in ["right", "left", "right", "right", "left", "left"] {
-    before = wall_color(tab, 1)
-    tab.press(key)
-    wait(40ms)
-    expect (wall_color(tab, 1).r - before.r).abs() < 15
   }
 }
 
@@ -172,42 +155,4 @@ test "neither a fault's dust nor a wheel that's about to come loose blinks" {
   expect widest_swing(film(25, () => [patch(tab, shaking, (0.0, 0.0), 160.0)])) <= 10.0
   tab.click("Hurry")
   expect widest_swing(film(12, () => [patch(tab, shaking, (0.0, 0.0), 160.0)])) <= 10.0
-}
-
-// Presses a key, and gives the close-up's opacity in percent after each of the next frames.
-fn close_up_after(tab: BrowserTab, key: Str, frames: Size) -> List<Int> {
-  hub = filling(tab, "#close-up")
-  tab.press(key)
-  List.filled_by(frames, _ => {
-    wait(40ms)
-    (100 * tab.color_at(hub.canvas, hub.x, hub.y).a + 127) / 255
-  })
-}
-
-test "a loose wheel's light comes up gently, and its close-up fades both down and up" {
-  set_time_limit(5m)
-  tab = start_long_shift("Morning shift")
-  tab.type("Brake notches", "240")
-  tab.click("Wheel 4")
-  expect becomes_true(150s, () => shake_of(tab, 1) == "Shake 99%")
-  tab.resize(1280, 800)
-  expect tab.count(css(".lost")) == 0
-  while tab.count(css("#stand-0 .lost")) == 0 { wait(40ms) }
-
-  // It was a blur in the dark, so its spokes mustn't shine out at once.
-  wait(40ms)
-  falling = on_the_floor(tab, 1)
-  expect falling.colors(tab, 120).all(color => brightness(color) < 140.0)
-  wait(1300ms)  // They sharpen once it has landed.
-  fallen = Circle { ..falling, y: falling.y + falling.radius * 1.6, radius: falling.radius / 4.0 }
-  expect fallen.colors(tab, 120).any(color => brightness(color) > 180.0)
-
-  // Wheel 4, which is below it, is still turning.
-  expect close_up_after(tab, "up", 11) == [92, 84, 76, 68, 60, 52, 44, 36, 28, 20, 20]
-  expect text_of(tab, ".seems") == "Shaken loose"
-  expect close_up_after(tab, "down", 2) + close_up_after(tab, "up", 2) == [28, 36, 28, 20]
-  expect close_up_after(tab, "down", 11) == [28, 36, 44, 52, 60, 68, 76, 84, 92, 100, 100]
-
-  // Once it has come to rest, it lies in a steady light.
-  expect widest_swing(film(25, () => fallen.colors(tab, 12).map(brightness))) == 0.0
 }

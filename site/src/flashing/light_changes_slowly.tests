@@ -1,8 +1,10 @@
-// The screen never flashes, even while the player is busy. These act between every two frames.
+// Whatever the player does or a wheel suffers, the light changes too slowly to flash.
 import random
-import test_tabs { BrowserTab, css, wait }
-import ./pixels { Circle, Film, filling, film, luminance, on_the_floor }
-import ./playing { fooled_by_wheel_3, start_shift }
+import test_tabs { BrowserTab, becomes_true, css, wait }
+import ../pixels {
+  Circle, Film, brightness, filling, film, luminance, on_the_floor, wall_color, widest_swing,
+}
+import ../playing { fooled_by_wheel_3, shake_of, start_long_shift, start_shift, text_of }
 
 with test_tabs
 
@@ -27,6 +29,17 @@ fn steepest(lights: Film, apart: Int = 1) -> F64 {
   most
 }
 
+test "whisking the lamp back and forth doesn't make the light jump" {
+  tab = start_shift("The apprentice")
+  wait(600ms)
+  for key in ["right", "left", "right", "right", "left", "left"] {
+    before = wall_color(tab, 1)
+    tab.press(key)
+    wait(40ms)
+    expect (wall_color(tab, 1).r - before.r).abs() < 15
+  }
+}
+
 test "dragging the dial doesn't make the wheel flicker" {
   set_time_limit(3m)
   tab = start_shift("The apprentice")
@@ -37,7 +50,7 @@ test "dragging the dial doesn't make the wheel flicker" {
   expect 0.0 < steepest(lights) <= gentle_step
 }
 
-test "hurrying the lamp between few spokes and many doesn't make the close-up flicker" {
+test "whisking the lamp between few spokes and many doesn't make the close-up flicker" {
   set_time_limit(3m)
   tab = start_shift("The apprentice")
   wait(600ms)
@@ -120,7 +133,7 @@ test "however fast wheels are signed, neither the floor nor the close-up flicker
   expect tab.is_visible("Wheel 1-3")
 }
 
-test "hurrying the lamp between an empty stand and a wheel makes no flicker" {
+test "whisking the lamp between an empty stand and a wheel makes no flicker" {
   set_time_limit(5m)
   tab = start_shift("Piecework")
   for key in ["g", "right"] { tab.press(key) }
@@ -141,4 +154,42 @@ test "in a hurry, neither signing wheels as they come nor pressing H over and ov
   expect is_gentle(average_lights(tab, circles, 40, frame => if frame % frames_apart == 0 {
     tab.press(key)
   }))
+}
+
+// Presses a key, and gives the close-up's opacity in percent after each of the next frames.
+fn close_up_after(tab: BrowserTab, key: Str, frames: Size) -> List<Int> {
+  hub = filling(tab, "#close-up")
+  tab.press(key)
+  List.filled_by(frames, _ => {
+    wait(40ms)
+    (100 * tab.color_at(hub.canvas, hub.x, hub.y).a + 127) / 255
+  })
+}
+
+test "a loose wheel's light comes up gently, and its close-up fades both down and up" {
+  set_time_limit(5m)
+  tab = start_long_shift("Morning shift")
+  tab.type("Brake notches", "240")
+  tab.click("Wheel 4")
+  expect becomes_true(150s, () => shake_of(tab, 1) == "Shake 99%")
+  tab.resize(1280, 800)
+  expect tab.count(css(".lost")) == 0
+  while tab.count(css("#stand-0 .lost")) == 0 { wait(40ms) }
+
+  // It was a blur in the dark, so its spokes mustn't shine out at once.
+  wait(40ms)
+  falling = on_the_floor(tab, 1)
+  expect falling.colors(tab, 120).all(color => brightness(color) < 140.0)
+  wait(1300ms)  // They sharpen once it has landed.
+  fallen = Circle { ..falling, y: falling.y + falling.radius * 1.6, radius: falling.radius / 4.0 }
+  expect fallen.colors(tab, 120).any(color => brightness(color) > 180.0)
+
+  // Wheel 4, which is below it, is still turning.
+  expect close_up_after(tab, "up", 11) == [92, 84, 76, 68, 60, 52, 44, 36, 28, 20, 20]
+  expect text_of(tab, ".seems") == "Shaken loose"
+  expect close_up_after(tab, "down", 2) + close_up_after(tab, "up", 2) == [28, 36, 28, 20]
+  expect close_up_after(tab, "down", 11) == [28, 36, 44, 52, 60, 68, 76, 84, 92, 100, 100]
+
+  // Once it has come to rest, it lies in a steady light.
+  expect widest_swing(film(25, () => fallen.colors(tab, 12).map(brightness))) == 0.0
 }
