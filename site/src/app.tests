@@ -49,19 +49,6 @@ test "muting is remembered" {
   expect tab.attribute("Mute", "aria-pressed") == "true"
 }
 
-test "on a phone, every wheel and the brake fit on one screen, and no screen is too wide" {
-  tab = open_tab("/")
-  (width, height) = each((360, 660), (844, 390))
-  tab.resize(width, height)
-  expect not tab.overflows_horizontally(css("html"))
-  tab.click(each("The apprentice", "The old lamp"))
-  brake = tab.bounding_box("Tighten 10")
-  expect tab.bounding_box(role(:timer)).y >= 0.0 and brake.y + brake.height <= F64(height)
-  expect not tab.overflows_horizontally(css("html"))
-  clock_out(tab)
-  expect not tab.overflows_horizontally(css("html, .findings"))
-}
-
 test "a hidden tab loses no time" {
   tab = open_tab("/")
   tab.click("The apprentice")

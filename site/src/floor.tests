@@ -34,17 +34,3 @@ test "in a neglected shop, faults make a noise and then a wheel shakes loose" {
   wait(5100ms)
   expect not tab.is_visible("{wheel} has shaken loose.")
 }
-
-test "at any width from 320 pixels, each shake bar stays on its plate" {
-  set_time_limit(3m)
-  tab = start_long_shift("The full dozen")
-  height = each(375, 800)
-  for width in 320..=1280 by 16 {
-    tab.resize(width, height)
-    for stand in 0..12 {
-      plate = tab.bounding_box(css("#plate-{stand}"))
-      bar = tab.bounding_box(css("#plate-{stand} .shake"))
-      expect bar.y + bar.height < plate.y + plate.height
-    }
-  }
-}

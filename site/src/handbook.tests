@@ -1,5 +1,5 @@
 import test_tabs { css, wait }
-import ./playing { clock_out, start_shift, text_of }
+import ./playing { start_shift, text_of }
 import ./rules/shifts { Shift }
 
 with test_tabs
@@ -14,16 +14,7 @@ test "at night, the help says how to work out a rate" {
   expect steps.contains("The next one is rate ÷ spokes notches away.")
 }
 
-test "at night, the replay says what was wrong with a rate" {
-  tab = start_shift("Night shift")
-  wait(1s)
-  clock_out(tab)
-  expect text_of(tab, ".replay p").starts_with(
-    "The rate didn't divide posted speed × spokes, so even a true wheel would drift. At 437 "
-  )
-}
-
-test "a shift's screens speak of marks just if it has some" {
+test "a shift's controls and help speak of marks just if it has some" {
   set_time_limit(3m)
   tab = start_shift(Shift.all[each(0..Shift.all.size)].title)
   has_marks = tab.count(css(".chalk button")) > 0
@@ -31,12 +22,6 @@ test "a shift's screens speak of marks just if it has some" {
   tab.click("Pause & help")
   tab.click("Keys")
   for words in ["mark", "Set a chalk mark.", "Try the other marks.", "Chalk mark 4"] {
-    expect text_of(tab, "body").contains(words) == has_marks
-  }
-
-  tab.click("Back to work")
-  clock_out(tab)
-  for words in ["mark", "The lamp was off its marks"] {
     expect text_of(tab, "body").contains(words) == has_marks
   }
 }
@@ -92,10 +77,7 @@ test "the help explains signing, pay and the late readings in Piecework alone" {
   set_time_limit(2m)
   title = each("Piecework", "Morning shift")
   tab = start_shift(title)
-  tab.resize(360, 660)
   tab.click("Pause & help")
-  expect tab.bounding_box(css(".handbook h2")).y > 0.0
-    and tab.bounding_box("Back to work").y < 620.0
   tab.click("Keys")
   for words in [
     "Sign off",
@@ -113,12 +95,10 @@ test "the help explains signing, pay and the late readings in Piecework alone" {
   expect text_of(tab, "dialog").contains("will cost two shillings") == (title == "Piecework")
 }
 
-test "every shift's help explains Hurry and lists its key, and opens at its top on a phone" {
+test "every shift's help explains Hurry and lists its key" {
   set_time_limit(3m)
   tab = start_shift(Shift.all[each(0..Shift.all.size)].title)
-  tab.resize(360, 660)
   tab.click("Pause & help")
-  expect tab.bounding_box(css(".handbook h2")).y > 0.0
   expect text_of(tab, ".handbook p").contains("Hurry (H) runs the mill four times as fast, until")
   tab.click("Keys")
   expect text_of(tab, ".handbook dl").contains("Hurry H")

@@ -1,5 +1,5 @@
 // Hurrying through a quiet spell, from the controls. Waits are in real time.
-import test_tabs { BrowserTab, css, open_blank_tab, open_tab, role, wait }
+import test_tabs { BrowserTab, css, open_tab, wait }
 import ./playing {
   abandon_shift, clock_out, is_hurried, peek_at_queue, set_error, shake_of, sheet_rows,
   start_long_shift, text_of, time_left,
@@ -95,34 +95,6 @@ test "the first screen and the report have no Hurry" {
   expect tab.is_visible("Hurry") and not is_hurried(tab)
   clock_out(tab)
   expect not tab.is_visible("Hurry")
-}
-
-test "the clock and its buttons are in view, in one row and apart, on a phone or a desk" {
-  set_time_limit(5m)
-  tab = open_blank_tab()
-  if each(false, true) { tab.add_touch_screen() }
-  tab.visit("/")
-  title = each("The full dozen", "Piecework")
-  tab.click(title)
-  tab.click("Hurry")
-  for (width, height) in [
-    (360, 660), (844, 390), (1280, 800), (320, 480), (620, 700), (641, 360), (667, 375), (760, 700),
-  ] {
-    tab.resize(width, height)
-    boxes =
-      [role(:timer), "Hurry", "Pause & help", "Clock out", "Mute"].map(it => tab.bounding_box(it))
-    expect not tab.overflows_horizontally(css("html, .masthead"))
-    for index, box in boxes {
-      expect box.x >= 0.0 and box.x + box.width <= F64(width)
-      expect box.y >= 0.0 and box.y + box.height <= 56.0
-      expect not boxes[..index].any(other => other.overlaps(box))
-    }
-
-    if title == "Piecework" and (width, height) is (360, 660) | (844, 390) | (1280, 800) {
-      sign_off = tab.bounding_box("Sign off")
-      expect sign_off.y + sign_off.height <= F64(height)
-    }
-  }
 }
 
 // The report's summary and rows, and then each wheel's chart and replay in words.

@@ -98,6 +98,13 @@ pub fn peek_at_deal(tab: BrowserTab) -> List<Dealt> {
   dealt
 }
 
+// Sets wheel 1 to run 100 rpm or more from its posted speed, so it lasts a little over 104 seconds.
+pub fn doom_wheel_1(tab: BrowserTab) -> Dealt {
+  dealt = peek_at_deal(tab)[0]
+  tab.type("Brake notches", if dealt.rpm > dealt.posted { "0" } else { "240" })
+  dealt
+}
+
 // The full dozen with every brake hard on, about a second before most of them come loose together.
 pub fn about_to_collapse() -> BrowserTab {
   tab = start_long_shift("The full dozen")

@@ -1,5 +1,6 @@
-import test_tabs { wait }
+import test_tabs { css, wait }
 import ./playing { clock_out, fooled_by_wheel_3, start_shift, text_of }
+import ./rules/shifts { Shift }
 
 test "the replay says what was seen and what was true at each moment" with test_tabs {
   tab = fooled_by_wheel_3()
@@ -38,6 +39,26 @@ test "the replay tells of a long visit, a glance and a wheel that was never lit"
   tab.click("Chart wheel 3")
   expect text_of(tab, ".replay p")
     == "The lamp wasn't on this wheel. Point at the chart to see another moment."
+}
+
+test "at night, the replay says what was wrong with a rate" with test_tabs {
+  tab = start_shift("Night shift")
+  wait(1s)
+  clock_out(tab)
+  expect text_of(tab, ".replay p").starts_with(
+    "The rate didn't divide posted speed × spokes, so even a true wheel would drift. At 437 "
+  )
+}
+
+test "a shift's report speaks of marks just if it has some" with test_tabs {
+  set_time_limit(3m)
+  tab = start_shift(Shift.all[each(0..Shift.all.size)].title)
+  has_marks = tab.count(css(".chalk button")) > 0
+  wait(1s)
+  clock_out(tab)
+  for words in ["mark", "The lamp was off its marks"] {
+    expect text_of(tab, "body").contains(words) == has_marks
+  }
 }
 
 test "a fallen wheel isn't called a standstill, though the lamp is on it" {

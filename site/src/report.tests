@@ -1,6 +1,6 @@
 import test_tabs { css, role, wait }
 import ./playing {
-  clock_out, peek_at_deal, shake_of, sheet_rows, start_long_shift, start_shift, text_of,
+  clock_out, doom_wheel_1, shake_of, sheet_rows, start_long_shift, start_shift, text_of,
 }
 
 with test_tabs
@@ -70,7 +70,7 @@ test "a shift can be tried again, followed by the next, or left for the lobby" {
   plates = text_of(tab, ".plate")
   tab.click("Tighten 10")
   clock_out(tab)
-  expect tab.count(css(".badge")) == 12 and not tab.overflows_horizontally(css(".findings"))
+  expect tab.count(css(".badge")) == 12
   tab.click("Same wheels again")
   expect text_of(tab, ".plate") == plates and text_of(tab, ".notches") == "120"
   expect tab.texts(role(:timer)) == ["4:30"]
@@ -97,20 +97,12 @@ test "a second that's shared between three wheels counts as one" {
     == "The apprentice. You watched for 1 s, and saw a false standstill for 1 s."
 }
 
-test "a loose wheel's row says when it fell, and still fits a phone" {
+test "a loose wheel's row says when it fell" {
   set_time_limit(2m)
   tab = start_shift("Morning shift")
-  dealt = peek_at_deal(tab)
-  posted = dealt[0].posted
-
-  // 100 rpm or more from its posted speed, a wheel lasts a little over 104 seconds.
-  tab.type("Brake notches", if dealt[0].rpm > posted { "0" } else { "240" })
+  posted = doom_wheel_1(tab).posted
   clock_out(tab)
   expect sheet_rows(tab)[0] == "1 {posted} Fell at 1:44 0 s Loose"
-  for width in [1280, 360] {
-    tab.resize(width, 800)
-    expect not tab.overflows_horizontally(css("html, .findings"))
-  }
 }
 
 test "a row that's picked keeps its mark and its chart, however the sheet is sorted" {

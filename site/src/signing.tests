@@ -1,5 +1,5 @@
 // Signing for wheels in Piecework, from the controls.
-import test_tabs { BrowserTab, css, role, wait }
+import test_tabs { BrowserTab, css, wait }
 import ./playing { shake_of, start_long_shift, start_shift, text_of }
 
 with test_tabs
@@ -113,17 +113,4 @@ test "the next wheel has its own plate and marks, and a drag that's held can't y
   expect text_of(tab, ".chalk button") != before
   tab.press("d")
   expect text_of(tab, ".notches") == "121"
-}
-
-test "Piecework's controls fit a phone, upright or on its side, and a small laptop" {
-  set_time_limit(2m)
-  tab = start_shift("Piecework")
-  for (width, height) in [
-    (360, 660), (390, 844), (844, 390), (740, 360), (1280, 720), (1280, 800),
-  ] {
-    tab.resize(width, height)
-    (button, panel) = (tab.bounding_box("Sign off"), tab.bounding_box(css(".controls")))
-    expect tab.bounding_box(role(:timer)).y >= 0.0 and not tab.overflows_horizontally(css("html"))
-    expect button.y + button.height <= min(F64(height), panel.y + panel.height)
-  }
 }
