@@ -28,6 +28,9 @@ pub fn CloseUp.spoke_light(self, stand: StandMemory) -> Level {
 }
 
 pub fn CloseUp.look_of(self, stand: StandMemory) -> Look {
+  // Spokes are never sharper here than they are on the floor.
+  claim result.spin == stand.spin and result.softness >= stand.turning_look().softness
+
   Look {
     spin: stand.spin,
     light: @spoke_light(stand),

@@ -1,7 +1,7 @@
 // What the screen remembers of one stand from frame to frame, and the looks that come of it.
 import ../strobe { Sighting }
 import ./fade { Level, fade, fade_ms, is_gentle }
-import ./fall { light_in_fall }
+import ./fall { fall_ms, light_in_fall }
 import ./frame { Frame, FrameMs }
 import ./look { Look }
 import ./presence { Presence, come_or_go, fully_present, light_on_spokes }
@@ -20,10 +20,15 @@ pub data StandMemory {
 pub fn StandMemory.spoke_light(self) -> Level { light_on_spokes(@presence, @light) }
 
 pub fn StandMemory.turning_look(self) -> Look {
+  // What's painted has the very motion and softness that the other claims are about.
+  claim result.spin == @spin and result.softness == @softening.level()
+
   Look { spin: @spin, light: @spoke_light(), softness: @softening.level() }
 }
 
 pub fn StandMemory.loose_look(self) -> Look {
+  claim if 0 < @ms_since_loose <= fall_ms { result.softness == fade_ms }
+
   Look {
     spin: @spin,
     light: light_in_fall(@light, @ms_since_loose),
