@@ -1,5 +1,5 @@
 import test_tabs { BrowserTab, css, wait }
-import ./playing { clock_out, start_shift, text_of }
+import ./playing { clock_out, shake_of, sheet_column, start_shift, text_of }
 
 with test_tabs
 
@@ -52,4 +52,24 @@ test "at a false standstill, the foreman says whether the wheel gains a spoke or
       == "Looks right, but its shake bar is growing. It {verb} a whole spoke between flashes."
     expect text_of(tab, ".foreman b") == "Try another chalk mark."
   }
+}
+
+test "the example in README.md plays as it's shown" {
+  set_time_limit(3m)
+  tab = start_shift("The apprentice")
+  for button in ["Wheel 3", "Chalk mark 600"] { tab.click(button) }
+  wait(5s)
+  expect text_of(tab, ".seems") == "Seems to stand still" and shake_of(tab, 3) == "Shake 1%"
+  tab.click("Chalk mark 720")
+  expect text_of(tab, ".seems") == "Seems to creep backward"
+  obey(tab, "Tighten by tens, whichever way it seems to go.", "Tighten 10", times: 5)
+  expect text_of(tab, ".notches") == "170"
+  wait(300ms)
+  for mark in [600, 720, 800, 900] {
+    tab.click("Chalk mark {mark}")
+    expect text_of(tab, ".seems") == "Seems to stand still"
+  }
+
+  clock_out(tab)
+  expect tab.is_visible("1 of 3 wheels passed") and sheet_column(tab, 3)[2] == "600"
 }
